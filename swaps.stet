@@ -1,0 +1,111 @@
+// Finds the swap that turns a part's cheapest tree into its second cheapest.
+//
+// A spare edge can replace any chosen edge on the tree's path between its ends. The spare edges are
+// tried from the cheapest upward, so the first one whose path covers a chosen edge is that edge's
+// best replacement. Later paths skip the edges that are covered, so the search takes close to
+// linear time.
+
+import ./parts { Part, Swap }
+import ./spantrees { Graph }
+
+// A node of a tree that's been given a root.
+type Node {
+  parent: Int = 0,
+  edge_to_parent: Int = 0,
+  // Every node's turn is before its parent's.
+  turn: Int,
+  // An ancestor that's reached by edges that are all kept or covered, or else the node itself.
+  shortcut: Int,
+}
+
+// Returns the swap that adds least to the cost, or none if the part has only one tree. `ranked` has
+// to list the spare edges from the cheapest upward, and may list others among them.
+pub fn best_swap(graph: Graph, ranked: [Int], part: Part) -> Swap? {
+  tree = part.tree()
+  var nodes = rooted(graph, tree) else panic("a part's tree spans the graph")
+  var uncovered = 0, dearest_chosen = Int.min_value()
+  for edit node in nodes {
+    if node.turn == tree.size { continue }  // The root has no edge to a parent.
+    if part.places[node.edge_to_parent].is_fixed {
+      node.shortcut = node.parent
+    } else {
+      uncovered += 1
+      dearest_chosen = max(dearest_chosen, graph.edges[node.edge_to_parent].cost)
+    }
+  }
+
+  var best: Swap? = none, least_increase = i128.max_value()
+  for added in ranked {
+    if part.places[added] != :spare { continue }
+    edge = graph.edges[added]
+
+    // No swap saves anything, since the tree is the part's cheapest.
+    least_possible = max(i128(edge.cost) - dearest_chosen, 0)
+    if uncovered == 0 or least_possible >= least_increase { break }
+
+    var lower = skip_covered(edit nodes, edge.from), upper = skip_covered(edit nodes, edge.to)
+    while lower != upper {
+      // The node with the earlier turn isn't the other's ancestor, so the path goes up from it.
+      if nodes[lower].turn > nodes[upper].turn { swap(edit lower, edit upper) }
+      removed = nodes[lower].edge_to_parent
+      increase = i128(edge.cost) - graph.edges[removed].cost
+      if increase < least_increase {
+        best = Swap { removed, added }
+        least_increase = increase
+      }
+
+      uncovered -= 1
+      nodes[lower].shortcut = nodes[lower].parent
+      lower = skip_covered(edit nodes, lower)
+    }
+  }
+
+  best
+}
+
+// Follows the shortcuts up from a node to their end, and halves that path for the next search.
+inline fn skip_covered(edit nodes: [Node], start: Int) -> Int {
+  var at = start
+  while nodes[at].shortcut != at {
+    nodes[at].shortcut = nodes[nodes[at].shortcut].shortcut
+    at = nodes[at].shortcut
+  }
+
+  at
+}
+
+// Roots a tree by plucking leaves until one node is left. Each node holds the XOR of its remaining
+// neighbors, and of its edges to them, so a leaf knows its parent without any adjacency lists.
+// Returns none if the edges aren't a spanning tree.
+fn rooted(graph: Graph, tree: [Int]) -> List<Node>? {
+  var nodes = List.filled_by(graph.node_count, node => Node { turn: tree.size, shortcut: node })
+  var degrees = List.filled(graph.node_count, 0)
+  for id in tree {
+    edge = graph.edges[id]
+    nodes[edge.from].toggle_neighbor(edge.to, id)
+    nodes[edge.to].toggle_neighbor(edge.from, id)
+    degrees[edge.from] += 1
+    degrees[edge.to] += 1
+  }
+
+  var plucked = 0
+  for start in 0..nodes.size {
+    var leaf = start
+    while degrees[leaf] == 1 {
+      Node { parent, edge_to_parent, .. } = nodes[leaf]
+      nodes[leaf].turn = plucked
+      plucked += 1
+      nodes[parent].toggle_neighbor(leaf, edge_to_parent)
+      degrees[leaf] = 0
+      degrees[parent] -= 1
+      leaf = parent
+    }
+  }
+
+  if plucked == tree.size and tree.size == max(nodes.size - 1, 0) { nodes } else { none }
+}
+
+fn Node.toggle_neighbor(edit self, neighbor: Int, edge: Int) {
+  @parent ^= neighbor
+  @edge_to_parent ^= edge
+}
