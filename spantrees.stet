@@ -4,6 +4,7 @@
 pub module
 
 import ./kruskal
+import ./listing
 
 // Whether a tree may, must or must not have an edge.
 pub type Rule = optional | required | banned
@@ -14,6 +15,9 @@ pub data Edge { from: Int, to: Int, cost: Int, rule: Rule = :optional }
 
 // A spanning tree, as its edges' ids in ascending order. The cost is wide enough for any sum.
 pub data Tree { cost: i128, edges: List<Int> }
+
+// An iterator over a graph's trees. It has its own copy of the graph, so it can be kept for later.
+pub type Trees = listing.Trees
 
 // The edge with this id names a node that the graph doesn't have.
 pub data UnknownNode { edge: Int, node: Int }
@@ -46,6 +50,10 @@ pub fn Graph.cheapest_tree(self) -> Tree? {
   ids = try kruskal.cheapest_tree(self, kruskal.ranked_edges(self))
   @tree_of(ids.sorted())
 }
+
+// Lists each tree that keeps the edges' rules once, from the cheapest upward. There may be a great
+// many, so draw them one at a time, with `for`, `next` or `first_where`.
+pub fn Graph.trees(self) -> Trees { Trees.new(self) }
 
 internal fn Graph.tree_of(self, take ids: List<Int>) -> Tree {
   var cost: i128 = 0
