@@ -3,6 +3,7 @@
 
 pub module
 
+import ./choices
 import ./kruskal
 import ./listing
 
@@ -18,6 +19,9 @@ pub data Tree { cost: i128, edges: List<Int> }
 
 // An iterator over a graph's trees. It has its own copy of the graph, so it can be kept for later.
 pub type Trees = listing.Trees
+
+// How many of the cheapest trees have an edge. `in_some` means some but not all.
+pub type Role = in_all | in_some | in_none
 
 // The edge with this id names a node that the graph doesn't have.
 pub data UnknownNode { edge: Int, node: Int }
@@ -54,6 +58,19 @@ pub fn Graph.cheapest_tree(self) -> Tree? {
 // Lists each tree that keeps the edges' rules once, from the cheapest upward. There may be a great
 // many, so draw them one at a time, with `for`, `next` or `first_where`.
 pub fn Graph.trees(self) -> Trees { Trees.new(self) }
+
+// Says for each edge, by its id, whether it's in all, some or none of the cheapest trees. Returns
+// none if the graph has no trees.
+pub fn Graph.edge_roles(self) -> List<Role>? {
+  var roles = List.filled(@edges.size, Role.in_none)
+  for block in try choices.of_cheapest_trees(self) {
+    for link in block.links {
+      roles[link.id] = if block.links.size == 1 { :in_all } else { :in_some }
+    }
+  }
+
+  roles
+}
 
 internal fn Graph.tree_of(self, take ids: List<Int>) -> Tree {
   var cost: i128 = 0
