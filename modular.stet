@@ -1,0 +1,100 @@
+// Arithmetic modulo a word, and a way to rebuild a large number from its remainders. With these, a
+// determinant can be exact without its intermediate values growing.
+
+import big { Nat }
+
+// The two spare bits let sums of remainders fit in a word.
+pub type Modulus = u64 where 2 <= it < 1 << 62
+
+// This is a prime, so a small number costs no search for one.
+const first_modulus: Modulus = (1 << 61) - 1
+
+pub inline fn add(a: u64, b: u64, modulus: Modulus) -> u64 {
+  require a < modulus, b < modulus
+  claim result == (a + b) % modulus
+
+  if a + b >= modulus { a + b - modulus } else { a + b }
+}
+
+pub fn multiply(a: u64, b: u64, modulus: Modulus) -> u64 {
+  require a < modulus, b < modulus
+  claim result == a * b % modulus
+
+  a.mul_high(b).div_wide(a *% b, modulus).1
+}
+
+// A number that's been prepared so that multiplying by it needs no division, by Shoup's method.
+pub type Factor { value: u64, modulus: Modulus, ratio: u64 }
+
+pub fn Factor.new(value: u64, modulus: Modulus) -> Factor {
+  require value < modulus
+
+  Factor { value, modulus, ratio: value.div_wide(0, modulus).0 }
+}
+
+pub inline fn Factor.times(self, other: u64) -> u64 {
+  // The quotient is at most 1 too small, so the difference fits even though the products don't.
+  quotient = @ratio.mul_high(other)
+  rest = @value *% other -% quotient *% @modulus
+  if rest >= @modulus { rest - @modulus } else { rest }
+}
+
+// Returns the number that gives 1 when it's multiplied by this one, if there is one.
+pub fn inverse(value: u64, modulus: Modulus) -> u64? {
+  require value < modulus
+
+  // This is Euclid's algorithm. Each remainder is congruent to value times its multiple.
+  var remainder = Int(modulus), multiple = 0
+  var next_remainder = Int(value), next_multiple = 1
+  while next_remainder != 0 {
+    quotient = remainder / next_remainder
+    (remainder, next_remainder) = (next_remainder, remainder - quotient * next_remainder)
+    (multiple, next_multiple) = (next_multiple, multiple - quotient * next_multiple)
+  }
+
+  if remainder == 1 { u64(multiple.floor_mod(Int(modulus))) } else { none }
+}
+
+// Returns the number that's at most 2^bits and has the given remainders, by the Chinese remainder
+// theorem. `remainder_by` may return none for a few moduli, and others are then used.
+pub fn rebuild(
+  bits: Int,
+  remainder_by: fn(Modulus) -> u64?,
+  first: Modulus = first_modulus,
+) -> Nat {
+  // The number is right modulo the product, which is that of the moduli that have been used.
+  var number = Nat.zero(), product = Nat.from_u64(1), candidate = first
+  while product.bit_length() <= bits + 1 {
+    modulus = candidate
+    candidate += 1
+    if not is_probably_prime(modulus) { continue }
+    scale = inverse(remainder_of(product, modulus), modulus) else continue
+    wanted = remainder_by(modulus) else continue
+    gap = (wanted + modulus - remainder_of(number, modulus)) % modulus
+    number = number.add(product.mul(Nat.from_u64(multiply(gap, scale, modulus))))
+    product = product.mul(Nat.from_u64(modulus))
+  }
+
+  number
+}
+
+fn remainder_of(number: Nat, modulus: Modulus) -> u64 {
+  var remainder: u64 = 0
+  for limb in reverse number.limbs { remainder = remainder.div_wide(limb, modulus).1 }
+  remainder
+}
+
+// Fermat's test. A composite that passes does no harm, since every division goes through `inverse`,
+// which says if it can't be done. Primes just make that rare.
+fn is_probably_prime(candidate: Modulus) -> Bool {
+  if candidate % 2 == 0 { return candidate == 2 }
+
+  var power: u64 = 1, square: u64 = 2, exponent: u64 = candidate - 1
+  while exponent > 0 {
+    if exponent % 2 == 1 { power = multiply(power, square, candidate) }
+    square = multiply(square, square, candidate)
+    exponent /= 2
+  }
+
+  power == 1
+}
