@@ -1,0 +1,122 @@
+// Counts a connected graph's spanning trees by Kirchhoff's theorem: the count is the determinant of
+// its Laplacian matrix, less one node's row and column.
+//
+// The determinant is the product of the pivots in Gaussian elimination. On a Laplacian, a step of
+// that is the star-mesh transform. It removes a node, whose pivot is the total weight of its links,
+// and adds a * b / pivot to the weight between each two neighbors whose links weighed a and b. The
+// order of the steps is planned once, to keep the graph sparse, and then run for each modulus.
+
+import big { Nat }
+import ./modular { Factor, Modulus }
+import ./multigraph { Multigraph }
+
+// A node as it is when it's removed. Nodes are numbered here by the order of their removal.
+type Star {
+  // The neighbors that it has by then, in ascending order.
+  neighbors: List<Int>,
+  // How many of the graph's own links go to each of those.
+  links: List<u64>,
+  // The earlier stars that had this node as a neighbor, and so add to its weights.
+  sources: List<Source> = [],
+}
+
+type Source { star: Int, position: Int }
+
+pub fn count_trees(graph: Multigraph) -> Nat {
+  stars = plan(graph)
+  modular.rebuild(graph.most_bits(), modulus => determinant(stars, modulus))
+}
+
+// Returns a star for every node but the last.
+fn plan(graph: Multigraph) -> List<Star> {
+  removals = removal_order(graph)
+  var turns = List.filled(removals.size, 0)
+  for turn, removal in removals { turns[removal.node] = turn }
+
+  var stars = List<Star>()
+  for removal in removals[..removals.size - 1] {
+    neighbors = removal.neighbors.map(node => turns[node]).sorted()
+    own = graph.neighbors[removal.node]
+    links = neighbors.map(turn => u64(own.get(removals[turn].node) else 0))
+    stars.push(Star { neighbors, links })
+  }
+
+  for star in 0..stars.size {
+    for position, neighbor in copy stars[star].neighbors {
+      if neighbor < stars.size { stars[neighbor].sources.push(Source { star, position }) }
+    }
+  }
+
+  stars
+}
+
+type Removal { node: Int, neighbors: List<Int> }
+
+// Always removes a node with the fewest neighbors, since they all become neighbors of each other.
+fn removal_order(graph: Multigraph) -> List<Removal> {
+  var around = graph.neighbors.map(links => Set.of(links.keys()))
+  var queue = Heap.of(List.filled_by(around.size, node => (around[node].size, node)), is_less)
+  var removals = List<Removal>()
+  while queue.pop(is_less) is some((degree, node)) {
+    if degree != around[node].size { continue }  // This entry is out of date.
+    neighbors = replace(edit around[node], Set()).keys()
+    if removals.size + degree + 1 == around.size {
+      // All the nodes that are left are neighbors, so any order will do.
+      rest = neighbors + [node]
+      for at, each_node in rest {
+        removals.push(Removal { node: each_node, neighbors: rest[at + 1..] })
+      }
+
+      break
+    }
+
+    for neighbor in neighbors {
+      _ = around[neighbor].swap_remove(node)
+      for other in neighbors {
+        if other != neighbor { around[neighbor].add(other) }
+      }
+
+      queue.push((around[neighbor].size, neighbor), is_less)
+    }
+
+    removals.push(Removal { node, neighbors })
+  }
+
+  removals
+}
+
+fn is_less(a: (Size, Int), b: (Size, Int)) -> Bool { a < b }
+
+// Returns the determinant's remainder, or none if a pivot can't be divided by. Each true pivot is a
+// ratio of two positive minors, so that only happens for the few primes that divide one.
+fn determinant(stars: [Star], modulus: Modulus) -> u64? {
+  var weights = List<List<u64>>(), inverse_pivots = List<u64>(), product: u64 = 1
+  var row = List.filled(stars.size + 1, u64(0))
+  for star in stars {
+    for at, neighbor in star.neighbors { row[neighbor] = star.links[at] % modulus }
+    for Source { star: source, position } in star.sources {
+      share = modular.multiply(weights[source][position], inverse_pivots[source], modulus)
+      later = stars[source].neighbors[position + 1..]
+      add_scaled(edit row, later, weights[source][position + 1..], share, modulus)
+    }
+
+    var pivot: u64 = 0
+    for neighbor in star.neighbors { pivot = modular.add(pivot, row[neighbor], modulus) }
+    weights.push(star.neighbors.map(neighbor => row[neighbor]))
+    inverse_pivots.push(try modular.inverse(pivot, modulus))
+    product = modular.multiply(product, pivot, modulus)
+  }
+
+  product
+}
+
+// Adds each weight, times the share, to its node's entry in the row. Most of the time is spent
+// here.
+fn add_scaled(edit row: [u64], nodes: [Int], weights: [u64], share: u64, modulus: Modulus) {
+  require nodes.size == weights.size
+
+  factor = Factor.new(share, modulus)
+  for at, node in nodes {
+    row[node] = modular.add(row[node], factor.times(weights[at]), modulus)
+  }
+}
