@@ -18,6 +18,13 @@ pub fn of_cheapest_trees(graph: Graph) -> List<Block>? {
   blocks_of_tiers(graph, ranked.chunks_by(id => (graph.edges[id].rule, graph.edges[id].cost)))
 }
 
+// The same for all the trees, which are the cheapest if every edge has the same cost.
+pub fn of_all_trees(graph: Graph) -> List<Block>? {
+  ranked = kruskal.ranked_edges(graph)
+  _ = try kruskal.cheapest_tree(graph, ranked)
+  blocks_of_tiers(graph, ranked.chunks_by(id => graph.edges[id].rule))
+}
+
 fn blocks_of_tiers(graph: Graph, tiers: [[Int]]) -> List<Block> {
   var joined = UnionFind.new(), found = List<Block>()
   for tier in tiers {

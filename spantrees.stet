@@ -3,7 +3,9 @@
 
 pub module
 
+import big { Nat }
 import ./choices
+import ./counting
 import ./kruskal
 import ./listing
 
@@ -58,6 +60,16 @@ pub fn Graph.cheapest_tree(self) -> Tree? {
 // Lists each tree that keeps the edges' rules once, from the cheapest upward. There may be a great
 // many, so draw them one at a time, with `for`, `next` or `first_where`.
 pub fn Graph.trees(self) -> Trees { Trees.new(self) }
+
+// Returns the number of trees that `trees` lists, however large it is.
+pub fn Graph.big_count(self) -> Nat {
+  counting.exact_count(choices.of_all_trees(self) else return Nat.zero())
+}
+
+// Returns the number of trees that tie for cheapest, however large it is.
+pub fn Graph.big_cheapest_count(self) -> Nat {
+  counting.exact_count(choices.of_cheapest_trees(self) else return Nat.zero())
+}
 
 // Says for each edge, by its id, whether it's in all, some or none of the cheapest trees. Returns
 // none if the graph has no trees.
