@@ -5,7 +5,7 @@ import ./blocks { Block }
 import ./kirchhoff
 import ./multigraph { Multigraph }
 
-pub fn exact_count(blocks: [Block]) -> Nat {
+pub fn big_count(blocks: [Block]) -> Nat {
   var factors = Deque<Nat>()
   for block in blocks {
     if block.links.size > 1 {
@@ -20,4 +20,18 @@ pub fn exact_count(blocks: [Block]) -> Nat {
     second = factors.pop_front() else return first
     factors.push_back(first.mul(second))
   }
+}
+
+// Returns none if the count doesn't fit in an Int. It doesn't work out a count that's far too
+// large.
+pub fn int_count(blocks: [Block]) -> Int? {
+  var product = 1
+  for block in blocks {
+    if block.links.size == 1 { continue }
+    graph = Multigraph.of(block)
+    _ = try graph.fewest_trees()
+    product = try product.checked_mul(try kirchhoff.count_trees(graph).to_integer().to_int())
+  }
+
+  product
 }

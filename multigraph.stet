@@ -40,3 +40,29 @@ pub fn Multigraph.most_bits(self) -> Int {
 }
 
 fn bits_to_choose(options: Int) -> Int { (options - 1).bit_width() }
+
+// Returns a number that the count of trees is at least, or none if the count can't fit in an Int.
+//
+// Take the nodes one by one. Each way to give every node one link to an earlier node is a different
+// tree. Always taking the node with the most such links makes their product grow so fast that only
+// a graph with few cycles keeps it small, and such a graph is quick to count exactly.
+pub fn Multigraph.fewest_trees(self) -> Int? {
+  var links_to_taken = List.filled(@neighbors.size, 0)
+  var is_taken = List.filled(@neighbors.size, false)
+  var product = 1, queue = Heap<(Int, Int)>()
+  queue.push((1, 0), is_greater)
+  while queue.pop(is_greater) is some((options, node)) {
+    if is_taken[node] { continue }
+    is_taken[node] = true
+    product = try product.checked_mul(options)
+    for neighbor, links in @neighbors[node] {
+      if is_taken[neighbor] { continue }
+      links_to_taken[neighbor] += links
+      queue.push((links_to_taken[neighbor], neighbor), is_greater)
+    }
+  }
+
+  product
+}
+
+fn is_greater(a: (Int, Int), b: (Int, Int)) -> Bool { a > b }

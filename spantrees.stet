@@ -34,6 +34,13 @@ UnknownNode is Shown {
   }
 }
 
+// A count is more than an Int can hold.
+pub data TooManyTrees {}
+
+TooManyTrees is Shown {
+  fn text(self) -> Text { "the number of trees overflows an Int" }
+}
+
 pub type Graph { pub readonly node_count: Size, pub readonly edges: List<Edge> }
 
 // The nodes are numbered from 0 to node_count - 1.
@@ -61,14 +68,24 @@ pub fn Graph.cheapest_tree(self) -> Tree? {
 // many, so draw them one at a time, with `for`, `next` or `first_where`.
 pub fn Graph.trees(self) -> Trees { Trees.new(self) }
 
-// Returns the number of trees that `trees` lists, however large it is.
-pub fn Graph.big_count(self) -> Nat {
-  counting.exact_count(choices.of_all_trees(self) else return Nat.zero())
+// Returns the number of trees that `trees` lists. It's quick even if it fails.
+pub fn Graph.count(self) -> Int fails TooManyTrees {
+  counting.int_count(choices.of_all_trees(self) else return 0) else fail TooManyTrees {}
 }
 
-// Returns the number of trees that tie for cheapest, however large it is.
+// Returns the number of trees that tie for cheapest. It's quick even if it fails.
+pub fn Graph.cheapest_count(self) -> Int fails TooManyTrees {
+  counting.int_count(choices.of_cheapest_trees(self) else return 0) else fail TooManyTrees {}
+}
+
+// Like `count`, but it never overflows. It can be slow if a large graph has many cycles.
+pub fn Graph.big_count(self) -> Nat {
+  counting.big_count(choices.of_all_trees(self) else return Nat.zero())
+}
+
+// Like `cheapest_count`, but it never overflows. It can be slow if very many edges tie.
 pub fn Graph.big_cheapest_count(self) -> Nat {
-  counting.exact_count(choices.of_cheapest_trees(self) else return Nat.zero())
+  counting.big_count(choices.of_cheapest_trees(self) else return Nat.zero())
 }
 
 // Says for each edge, by its id, whether it's in all, some or none of the cheapest trees. Returns

@@ -1,6 +1,6 @@
 import big { Integer, Nat }
 import random
-import spantrees { Edge, Graph }
+import spantrees { Edge, Graph, TooManyTrees }
 import ./model
 import ./shapes
 
@@ -8,8 +8,10 @@ fn nat(number: Int) -> Nat { Nat.from_u64(u64(number)) }
 
 test "the counts are the model's" (seed: u64) {
   for graph in model.small_graphs(seed) {
-    expect graph.big_count() == nat(model.all_trees(graph).size)
-    expect graph.big_cheapest_count() == nat(model.cheapest_trees(graph).size)
+    all = model.all_trees(graph).size
+    cheapest = model.cheapest_trees(graph).size
+    expect graph.count() == all and graph.big_count() == nat(all)
+    expect graph.cheapest_count() == cheapest and graph.big_cheapest_count() == nat(cheapest)
   }
 }
 
@@ -35,6 +37,25 @@ test "square grids have their published counts (OEIS A007341)" {
 
 test "the counts of many blocks are multiplied" {
   expect shapes.bundles(List.filled(101, 3)).big_count() == nat(3).pow(101)
+}
+
+test "a complete graph's count overflows from 18 nodes" {
+  expect shapes.complete(17).count() == 2_862_423_051_509_815_793
+  expect shapes.complete(each(18, 100)).count() fails TooManyTrees {}
+  expect shapes.complete(each(18, 100)).cheapest_count() fails TooManyTrees {}
+  expect "{TooManyTrees {}}" == "the number of trees overflows an Int"
+}
+
+test "the largest Int is counted, and one more overflows" {
+  // The prime factors of 2^63 - 1.
+  expect shapes.bundles([7, 7, 73, 127, 337, 92_737, 649_657]).count() == Int.max_value()
+  expect shapes.bundles(List.filled(62, 2)).count() == 1 << 62
+  expect shapes.bundles(List.filled(63, 2)).count() fails TooManyTrees {}
+}
+
+test "a graph that isn't connected counts none, however many trees its pieces have" {
+  graph = Graph.new(31, shapes.complete(30).edges)
+  expect graph.count() == 0 and graph.cheapest_count() == 0
 }
 
 // Kirchhoff's determinant of the whole Laplacian, by Bareiss's method. The graph is connected.
@@ -72,5 +93,22 @@ test "a count that's too large to list equals a plain determinant" (seed: u64) {
   }
 
   graph = shapes.graph_of(node_count, ends)
-  expect graph.big_count() == plain_count(graph)
+  expected = plain_count(graph)
+  expect graph.big_count() == expected
+  expect (some(graph.count()) catch _ { none }) == expected.to_integer().to_int()
+}
+
+test "a graph that's too large for the model lists as many different trees as it counts" (
+  seed: u64,
+) {
+  var rng = random.new(seed), edges = copy shapes.grid(4, 3).edges
+  for edit edge in edges { edge.cost = rng.below(3) }
+  edges[rng.below(edges.size)].rule = :required
+  edges[rng.below(edges.size)].rule = :banned
+  graph = Graph.new(12, edges)
+
+  trees = graph.trees().list()
+  expect trees.is_sorted_by(tree => tree.cost)
+  expect trees.size == graph.count() and Set.of(trees.map(tree => tree.edges)).size == trees.size
+  expect trees.count(tree => tree.cost == trees[0].cost) == graph.cheapest_count()
 }
