@@ -1,0 +1,11 @@
+import system { FakeLog, FakeStdout }
+
+test "the demo passes over the cheapest plans, which overload the main island" {
+  var stdout = FakeStdout.new()
+  code = with Console = edit stdout, Log = FakeLog.new() { main() }
+  printed = stdout.out.utf8_lossy()
+  expect code == 0
+  expect printed.starts_with("There are 37 plans, and 3 tie for cheapest.\n")
+  expect printed.contains("  Main-Seal at 3: in some\n")
+  expect printed.ends_with("costs 22: Main-Gull, Main-Tern, Seal-Tern, Gull-Holm, Seal-Skerry\n")
+}
