@@ -25,18 +25,36 @@ pub fn multiply(a: u64, b: u64, modulus: Modulus) -> u64 {
 
 // A number that's been prepared so that multiplying by it needs no division, by Shoup's method.
 pub type Factor { value: u64, modulus: Modulus, ratio: u64 }
+  claim @ratio * @modulus <= @value * (1 << 64) < (@ratio + 1) * @modulus
 
 pub fn Factor.new(value: u64, modulus: Modulus) -> Factor {
   require value < modulus
+  claim result.value == value and result.modulus == modulus
 
   Factor { value, modulus, ratio: value.div_wide(0, modulus).0 }
 }
 
 pub inline fn Factor.times(self, other: u64) -> u64 {
+  claim result == @value * other % @modulus
+
   // The quotient is at most 1 too small, so the difference fits even though the products don't.
   quotient = @ratio.mul_high(other)
   rest = @value *% other -% quotient *% @modulus
+  proof quotient_is_close(@value, other, @modulus, @ratio, quotient)
+  prove rest == @value * other - quotient * @modulus
   if rest >= @modulus { rest - @modulus } else { rest }
+}
+
+proof fn quotient_is_close(value: Int, other: Int, modulus: Int, ratio: Int, quotient: Int) {
+  require modulus > 0, 0 <= other < 1 << 64
+  require ratio * modulus <= value * (1 << 64) < (ratio + 1) * modulus
+  require quotient == ratio * other / (1 << 64), ratio >= 0
+  claim 0 <= value * other - quotient * modulus < 2 * modulus
+
+  prove ratio * modulus * other <= value * (1 << 64) * other <= (ratio + 1) * modulus * other
+  prove quotient * (1 << 64) * modulus <= ratio * other * modulus
+  prove ratio * other * modulus < (quotient + 1) * (1 << 64) * modulus
+  prove other * modulus < (1 << 64) * modulus
 }
 
 // Returns the number that gives 1 when it's multiplied by this one, if there is one.

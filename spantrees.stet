@@ -60,6 +60,8 @@ pub fn Graph.new(node_count: Size, take edges: List<Edge>) -> Graph fails Unknow
 
 // Returns one of the cheapest trees, or none if the graph has no tree that keeps its edges' rules.
 pub fn Graph.cheapest_tree(self) -> Tree? {
+  claim if result is some(tree) { @keeps_rules(tree) and @adds_up(tree) }
+
   ids = try kruskal.cheapest_tree(self, kruskal.ranked_edges(self))
   @tree_of(ids.sorted())
 }
@@ -102,7 +104,23 @@ pub fn Graph.edge_roles(self) -> List<Role>? {
 }
 
 internal fn Graph.tree_of(self, take ids: List<Int>) -> Tree {
+  claim result.edges == old ids and @adds_up(result)
+
   var cost: i128 = 0
   for id in ids { cost += @edges[id].cost }
   Tree { cost, edges: ids }
+}
+
+// The tree has every required edge, and no banned one.
+pub spec fn Graph.keeps_rules(self, tree: Tree) -> Bool {
+  every id, edge in @edges {
+    (if edge.rule == :required { tree.edges.has(id) })
+      and (if edge.rule == :banned { not tree.edges.has(id) })
+  }
+}
+
+// The tree's edges are the graph's, and its cost is the sum of theirs.
+pub spec fn Graph.adds_up(self, tree: Tree) -> Bool {
+  (every id in tree.edges { 0 <= id < @edges.size })
+    and tree.cost == tree.edges.sum(id => @edges.get(id)?.cost else 0)
 }
