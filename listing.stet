@@ -6,7 +6,7 @@
 // and those that lack it, whose cheapest is the new one.
 
 import ./kruskal
-import ./parts { Part, Swap }
+import ./parts { Part, Place, Swap }
 import ./spantrees { Graph, Tree }
 import ./swaps
 
@@ -15,7 +15,7 @@ import ./swaps
 type PartId = whole | keeping(Size) | swapping(Size)
 
 // A part and its best swap.
-data Split { part: PartId, swap: Swap }
+data Split { part: PartId, swap: Swap, places: ProofOnly<List<Place>> }
 
 // A split that's yet to be made, and the cost of the tree that it will give.
 data Candidate { cost: i128, split: Split }
@@ -24,15 +24,25 @@ fn is_cheaper(a: Candidate, b: Candidate) -> Bool { a.cost < b.cost }
 
 // An iterator over a graph's trees, which only works each one out when it's asked for.
 pub type Trees {
-  graph: Graph,
+  pub readonly graph: Graph,
   ranked: List<Int>,
-  whole: Part?,  // This is none if the graph has no trees.
-  has_started: Bool = false,
+  whole: Part?,             // This is none if the graph has no trees.
+  last_cost: i128? = none,  // This is none until the first tree is drawn.
   splits: List<Split> = [],
   candidates: Heap<Candidate> = Heap(),
 }
+  claim if @whole is some(whole) {
+    parts.fixes_rules(@graph, whole.places)
+      and (every split in @splits { is_replayed(whole.places, @splits, split) })
+      and every candidate in @candidates.items() {
+        is_replayed(whole.places, @splits, candidate.split)
+          and parts.fixes_rules(@graph, candidate.split.places)
+      }
+  }
 
 internal fn Trees.new(take graph: Graph) -> Trees {
+  claim result.graph == old graph
+
   ranked = kruskal.ranked_edges(graph)
   whole = kruskal.cheapest_tree(graph, ranked).map(tree => Part.whole(graph, tree))
   Trees { graph, ranked, whole }
@@ -41,32 +51,55 @@ internal fn Trees.new(take graph: Graph) -> Trees {
 pub Trees is Iterator {
   // Returns a cheapest tree among those that it hasn't returned yet, or none if there are no more.
   fn next(edit self) -> Tree? {
-    var part = copy try @whole
-    if not @has_started {
-      @has_started = true
-      tree = @graph.tree_of(part.tree().sorted())
-      @add_candidate(:whole, part, tree.cost)
-      return tree
-    }
+    claim @graph == old @graph
+    claim if result is some(tree) { @graph.keeps_rules(tree.edges) and @graph.adds_up(tree) }
 
-    Candidate { cost, split } = try @candidates.pop(is_cheaper)
-    narrow(edit part, @splits, split.part)
-    at = @splits.size
-    @splits.push(split)
-
-    part.keep(split.swap.removed)
-    @add_candidate(:keeping(at), part, cost - increase(@graph, split.swap))
-    part.make_swap(split.swap)
-    @add_candidate(:swapping(at), part, cost)
-    @graph.tree_of(part.tree().sorted())
+    tree = try if @last_cost is none { @first_tree() } else { @split_cheapest() }
+    if @last_cost is some(last) and tree.cost < last { panic("trees come out in order of cost") }
+    @last_cost = tree.cost
+    tree
   }
 }
 
-// Queues the second cheapest tree of a part whose cheapest has this cost, if it has a second.
-fn Trees.add_candidate(edit self, id: PartId, part: Part, cost: i128) {
-  swap = swaps.best_swap(@graph, @ranked, part) else return
-  split = Split { part: id, swap }
-  @candidates.push(Candidate { cost: cost + increase(@graph, swap), split }, is_cheaper)
+fn Trees.first_tree(edit self) -> Tree? {
+  whole = try @whole
+  tree = @graph.tree_of(whole.tree().sorted())
+  if candidate_of(@graph, @ranked, :whole, whole, tree.cost) is some(candidate) {
+    @candidates.push(candidate, is_cheaper)
+  }
+
+  tree
+}
+
+fn Trees.split_cheapest(edit self) -> Tree? {
+  var part = copy try @whole
+  Candidate { cost, split } = try @candidates.pop(is_cheaper)
+  narrow(edit part, @splits, split.part)
+  at = @splits.size
+  @splits.push(split)
+
+  part.keep(split.swap.removed)
+  kept_cost = cost - increase(@graph, split.swap)
+  if candidate_of(@graph, @ranked, :keeping(at), part, kept_cost) is some(candidate) {
+    @candidates.push(candidate, is_cheaper)
+  }
+
+  part.make_swap(split.swap)
+  if candidate_of(@graph, @ranked, :swapping(at), part, cost) is some(candidate) {
+    @candidates.push(candidate, is_cheaper)
+  }
+
+  @graph.tree_of(part.tree().sorted())
+}
+
+// Returns the way to the second cheapest tree of a part whose cheapest has this cost, if it has
+// two.
+fn candidate_of(graph: Graph, ranked: [Int], id: PartId, part: Part, cost: i128) -> Candidate? {
+  claim if result is some(found) { found.split.part == id and found.split.places == part.places }
+
+  swap = try swaps.best_swap(graph, ranked, part)
+  split = Split { part: id, swap, places: proof_only(part.places) }
+  Candidate { cost: cost + increase(graph, swap), split }
 }
 
 fn increase(graph: Graph, swap: Swap) -> i128 {
@@ -76,17 +109,48 @@ fn increase(graph: Graph, swap: Swap) -> i128 {
 // Turns the whole into one of its parts. Each split on the way fixes another edge, so there are no
 // more of them than edges.
 fn narrow(edit part: Part, splits: [Split], target: PartId) {
-  var path = List<PartId>(), id = target
-  while id is :keeping(at) | :swapping(at) {
-    path.push(id)
-    id = splits[at].part
+  proved require every split in splits { is_replayed(part.places, splits, split) }
+  proved require is_known(splits, target)
+  claim part.places == places_of(old part.places, splits, target)
+
+  var path: List<PartId> = [target]
+  while path[path.size - 1] is :keeping(at) | :swapping(at) {
+    invariant path.size > 0 and path[0] == target
+    invariant every id in path { is_known(splits, id) }
+    invariant every i in 1..path.size { path[i] == parent_of(splits, path[i - 1]) }
+
+    path.push(splits[at].part)
   }
 
-  for step in reverse path {
+  for i, step in reverse path {
+    invariant part.places == places_of(old part.places, splits, path[min(i, path.size - 1)])
+
     match step {
+      :whole => {}
       :keeping(at) => part.keep(splits[at].swap.removed)
       :swapping(at) => part.make_swap(splits[at].swap)
-      :whole => {}
     }
   }
+}
+
+spec fn is_known(splits: [Split], id: PartId) -> Bool {
+  if id is :keeping(at) | :swapping(at) { at < splits.size }
+}
+
+spec fn parent_of(splits: [Split], id: PartId) -> PartId {
+  if id is :keeping(at) | :swapping(at) and at < splits.size { splits[at].part } else { :whole }
+}
+
+spec fn places_of(whole: [Place], splits: [Split], id: PartId) -> [Place] {
+  match id {
+    :keeping(at) if at < splits.size =>
+      parts.after_keeping(splits[at].places, splits[at].swap.removed)
+    :swapping(at) if at < splits.size => parts.after_swapping(splits[at].places, splits[at].swap)
+    else => whole
+  }
+}
+
+// Replaying the splits that led to this one's part gives the part that its swap was found in.
+spec fn is_replayed(whole: [Place], splits: [Split], split: Split) -> Bool {
+  is_known(splits, split.part) and split.places == places_of(whole, splits, split.part)
 }

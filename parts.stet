@@ -21,9 +21,15 @@ pub type Part {
   // to look at all of a dense graph's edges.
   entered: List<Int>,
 }
+  claim every id in @entered { 0 <= id < @places.size }
+  claim every id, place in @places {
+    if place.is_in_tree { @entered.has(id) }
+  }
 
 // Returns the part that has all of the graph's trees.
 pub fn Part.whole(graph: Graph, take cheapest_tree: List<Int>) -> Part {
+  claim if graph.keeps_rules(old cheapest_tree) { fixes_rules(graph, result.places) }
+
   var places = graph.edges.map(edge => if edge.rule == :banned { Place.excluded } else { :spare })
   for id in cheapest_tree {
     places[id] = if graph.edges[id].rule == :required { :kept } else { :chosen }
@@ -33,14 +39,48 @@ pub fn Part.whole(graph: Graph, take cheapest_tree: List<Int>) -> Part {
 }
 
 // Returns the ids of the cheapest tree's edges, in no particular order.
-pub fn Part.tree(self) -> List<Int> { @entered.filter(id => @places[id].is_in_tree) }
+pub fn Part.tree(self) -> List<Int> {
+  claim is_own_tree(@places, result)
+
+  @entered.filter(id => @places[id].is_in_tree)
+}
 
 // Narrows the part to the trees that have this edge of its cheapest tree.
-pub fn Part.keep(edit self, id: Int) { @places[id] = :kept }
+pub fn Part.keep(edit self, id: Int) {
+  require @places[id] == :chosen
+  claim @places == after_keeping(old @places, id)
+
+  @places[id] = :kept
+}
 
 // Narrows the part to the trees that lack the removed edge. The swap has to be the part's best.
 pub fn Part.make_swap(edit self, swap: Swap) {
+  require @places[swap.added] == :spare
+  claim @places == after_swapping(old @places, swap)
+
   @places[swap.removed] = :excluded
   @places[swap.added] = :chosen
   @entered.push(swap.added)
+}
+
+pub spec fn after_keeping(places: [Place], id: Int) -> [Place] {
+  if 0 <= id < places.size { places.with_item_at(id, :kept) } else { places }
+}
+
+pub spec fn after_swapping(places: [Place], swap: Swap) -> [Place] {
+  if not (0 <= swap.removed < places.size and 0 <= swap.added < places.size) { return places }
+  places.with_item_at(swap.removed, :excluded).with_item_at(swap.added, :chosen)
+}
+
+// The edges are those of the part's cheapest tree.
+pub spec fn is_own_tree(places: [Place], edges: [Int]) -> Bool {
+  every id, place in places { edges.has(id) == place.is_in_tree }
+}
+
+// No swap in the part can take out a required edge or put in a banned one.
+pub spec fn fixes_rules(graph: Graph, places: [Place]) -> Bool {
+  places.size == graph.edges.size and every id, edge in graph.edges {
+    (if edge.rule == :required { places[id] == :kept })
+      and (if edge.rule == :banned { places[id] == :excluded })
+  }
 }

@@ -60,7 +60,7 @@ pub fn Graph.new(node_count: Size, take edges: List<Edge>) -> Graph fails Unknow
 
 // Returns one of the cheapest trees, or none if the graph has no tree that keeps its edges' rules.
 pub fn Graph.cheapest_tree(self) -> Tree? {
-  claim if result is some(tree) { @keeps_rules(tree) and @adds_up(tree) }
+  claim if result is some(tree) { @keeps_rules(tree.edges) and @adds_up(tree) }
 
   ids = try kruskal.cheapest_tree(self, kruskal.ranked_edges(self))
   @tree_of(ids.sorted())
@@ -68,7 +68,11 @@ pub fn Graph.cheapest_tree(self) -> Tree? {
 
 // Lists each tree that keeps the edges' rules once, from the cheapest upward. There may be a great
 // many, so draw them one at a time, with `for`, `next` or `first_where`.
-pub fn Graph.trees(self) -> Trees { Trees.new(self) }
+pub fn Graph.trees(self) -> Trees {
+  claim result.graph == self
+
+  Trees.new(self)
+}
 
 // Returns the number of trees that `trees` lists. It's quick even if it fails.
 pub fn Graph.count(self) -> Int fails TooManyTrees {
@@ -111,11 +115,10 @@ internal fn Graph.tree_of(self, take ids: List<Int>) -> Tree {
   Tree { cost, edges: ids }
 }
 
-// The tree has every required edge, and no banned one.
-pub spec fn Graph.keeps_rules(self, tree: Tree) -> Bool {
+// The ids include every required edge, and no banned one.
+pub spec fn Graph.keeps_rules(self, ids: [Int]) -> Bool {
   every id, edge in @edges {
-    (if edge.rule == :required { tree.edges.has(id) })
-      and (if edge.rule == :banned { not tree.edges.has(id) })
+    (if edge.rule == :required { ids.has(id) }) and (if edge.rule == :banned { not ids.has(id) })
   }
 }
 
