@@ -22,12 +22,25 @@ data Candidate { cost: i128, split: Split }
 
 fn is_cheaper(a: Candidate, b: Candidate) -> Bool { a.cost < b.cost }
 
+// The trees that have been drawn. Only the last one's cost is really stored.
+type History { last_cost: i128? = none, trees: ProofOnly<List<Tree>> = proof_only([]) }
+  claim every tree in @trees { @last_cost is some(last) and tree.cost <= last }
+
+fn History.add(edit self, tree: Tree) {
+  claim @trees == old @trees + [tree] and @last_cost is not none
+  claim every earlier in old @trees { earlier.cost <= tree.cost }
+
+  if @last_cost is some(last) and tree.cost < last { panic("trees come out in order of cost") }
+  @last_cost = tree.cost
+  @trees = proof_only(@trees + [tree])
+}
+
 // An iterator over a graph's trees, which only works each one out when it's asked for.
 pub type Trees {
   pub readonly graph: Graph,
   ranked: List<Int>,
-  whole: Part?,             // This is none if the graph has no trees.
-  last_cost: i128? = none,  // This is none until the first tree is drawn.
+  whole: Part?,  // This is none if the graph has no trees.
+  history: History = History {},
   splits: List<Split> = [],
   candidates: Heap<Candidate> = Heap(),
 }
@@ -39,9 +52,17 @@ pub type Trees {
           and parts.fixes_rules(@graph, candidate.split.places)
       }
   }
+  claim if @history.last_cost is none { @candidates.items().is_empty() }
+  // A tree is waiting in one part, or has been drawn once, but never both.
+  claim every edges: List<Int> {
+    waiting(@candidates.items(), edges) + @history.trees.count(tree => tree.edges == edges) <= 1
+  }
+
+// The trees that `next` has returned so far, in order.
+pub spec fn Trees.drawn(self) -> [Tree] { @history.trees }
 
 internal fn Trees.new(take graph: Graph) -> Trees {
-  claim result.graph == old graph
+  claim result.graph == old graph and result.drawn().is_empty()
 
   ranked = kruskal.ranked_edges(graph)
   whole = kruskal.cheapest_tree(graph, ranked).map(tree => Part.whole(graph, tree))
@@ -53,47 +74,86 @@ pub Trees is Iterator {
   fn next(edit self) -> Tree? {
     claim @graph == old @graph
     claim if result is some(tree) { @graph.keeps_rules(tree.edges) and @graph.adds_up(tree) }
+    claim @drawn() == (old self).drawn() + if result is some(tree) { [tree] } else { [] }
+    claim if result is some(tree) {
+      every earlier in (old self).drawn() {
+        earlier.edges != tree.edges and earlier.cost <= tree.cost
+      }
+    }
 
-    tree = try if @last_cost is none { @first_tree() } else { @split_cheapest() }
-    if @last_cost is some(last) and tree.cost < last { panic("trees come out in order of cost") }
-    @last_cost = tree.cost
-    tree
+    if @history.last_cost is none { @first_tree() } else { @split_cheapest() }
   }
 }
 
 fn Trees.first_tree(edit self) -> Tree? {
+  require @history.last_cost is none
+
   whole = try @whole
   tree = @graph.tree_of(whole.tree().sorted())
-  if candidate_of(@graph, @ranked, :whole, whole, tree.cost) is some(candidate) {
-    @candidates.push(candidate, is_cheaper)
-  }
-
+  enqueue(edit @candidates, candidate_of(@graph, @ranked, :whole, whole, tree.cost))
+  @history.add(tree)
   tree
 }
 
 fn Trees.split_cheapest(edit self) -> Tree? {
-  var part = copy try @whole
-  Candidate { cost, split } = try @candidates.pop(is_cheaper)
+  whole = try @whole
+  var part = copy whole
+  Candidate { cost, split } = try dequeue(edit @candidates)
   narrow(edit part, @splits, split.part)
   at = @splits.size
   @splits.push(split)
+  prove every earlier in @splits { is_replayed(whole.places, @splits, earlier) } by {
+    stays_replayed(whole.places, old @splits, split, earlier)
+  }
+
+  prove every other in @candidates.items() { is_replayed(whole.places, @splits, other.split) } by {
+    stays_replayed(whole.places, old @splits, split, other.split)
+  }
 
   part.keep(split.swap.removed)
   kept_cost = cost - increase(@graph, split.swap)
-  if candidate_of(@graph, @ranked, :keeping(at), part, kept_cost) is some(candidate) {
-    @candidates.push(candidate, is_cheaper)
-  }
+  enqueue(edit @candidates, candidate_of(@graph, @ranked, :keeping(at), part, kept_cost))
 
   part.make_swap(split.swap)
-  if candidate_of(@graph, @ranked, :swapping(at), part, cost) is some(candidate) {
-    @candidates.push(candidate, is_cheaper)
+  enqueue(edit @candidates, candidate_of(@graph, @ranked, :swapping(at), part, cost))
+
+  tree = @graph.tree_of(part.tree().sorted())
+  prove parts.is_own_tree(part.places, tree.edges)
+  prove every edges: List<Int> {
+    waiting(@candidates.items(), edges) + Int(parts.is_own_tree(part.places, edges))
+      <= waiting(old @candidates.items(), edges)
+  } by {
+    parts.split_shares_out(split.places, split.swap, edges)
   }
 
-  @graph.tree_of(part.tree().sorted())
+  @history.add(tree)
+  tree
 }
 
-// Returns the way to the second cheapest tree of a part whose cheapest has this cost, if it has
-// two.
+fn enqueue(edit candidates: Heap<Candidate>, candidate: Candidate?) {
+  claim every item in candidates.items() { item == candidate or (old candidates).items().has(item) }
+  claim every edges: List<Int> {
+    waiting(candidates.items(), edges)
+      == waiting(old candidates.items(), edges)
+        + Int(candidate is some(added) and parts.is_other_tree(added.split.places, edges))
+  }
+
+  if candidate is some(added) { candidates.push(added, is_cheaper) }
+}
+
+fn dequeue(edit candidates: Heap<Candidate>) -> Candidate? {
+  claim if result is some(removed) { (old candidates).items().has(removed) }
+  claim every item in candidates.items() { (old candidates).items().has(item) }
+  claim every edges: List<Int> {
+    waiting(old candidates.items(), edges)
+      == waiting(candidates.items(), edges)
+        + Int(result is some(removed) and parts.is_other_tree(removed.split.places, edges))
+  }
+
+  candidates.pop(is_cheaper)
+}
+
+// Returns the way to a part's second cheapest tree, if it has one. `cost` is that of its cheapest.
 fn candidate_of(graph: Graph, ranked: [Int], id: PartId, part: Part, cost: i128) -> Candidate? {
   claim if result is some(found) { found.split.part == id and found.split.places == part.places }
 
@@ -153,4 +213,14 @@ spec fn places_of(whole: [Place], splits: [Split], id: PartId) -> [Place] {
 // Replaying the splits that led to this one's part gives the part that its swap was found in.
 spec fn is_replayed(whole: [Place], splits: [Split], split: Split) -> Bool {
   is_known(splits, split.part) and split.places == places_of(whole, splits, split.part)
+}
+
+proof fn stays_replayed(whole: [Place], splits: [Split], added: Split, split: Split) {
+  require is_replayed(whole, splits, split)
+  claim is_replayed(whole, splits + [added], split)
+}
+
+// The number of parts that could still give a tree with these edges.
+spec fn waiting(candidates: [Candidate], edges: [Int]) -> Int {
+  candidates.count(candidate => parts.is_other_tree(candidate.split.places, edges))
 }

@@ -84,3 +84,23 @@ pub spec fn fixes_rules(graph: Graph, places: [Place]) -> Bool {
       and (if edge.rule == :banned { places[id] == :excluded })
   }
 }
+
+// The edges agree with all that the part fixes, and aren't its cheapest tree.
+pub spec fn is_other_tree(places: [Place], edges: [Int]) -> Bool {
+  not is_own_tree(places, edges) and every id, place in places {
+    if place.is_fixed { edges.has(id) == place.is_in_tree }
+  }
+}
+
+// A split shares out a part's other trees. None goes two ways, and none is added.
+pub proof fn split_shares_out(places: [Place], swap: Swap, edges: [Int]) {
+  require 0 <= swap.removed < places.size, places[swap.removed] == :chosen
+  require 0 <= swap.added < places.size, places[swap.added] == :spare
+
+  spec kept = after_keeping(places, swap.removed)
+  spec swapped = after_swapping(kept, swap)
+  claim Int(is_other_tree(kept, edges))
+      + Int(is_other_tree(swapped, edges))
+      + Int(is_own_tree(swapped, edges))
+    <= Int(is_other_tree(places, edges))
+}

@@ -69,7 +69,7 @@ pub fn Graph.cheapest_tree(self) -> Tree? {
 // Lists each tree that keeps the edges' rules once, from the cheapest upward. There may be a great
 // many, so draw them one at a time, with `for`, `next` or `first_where`.
 pub fn Graph.trees(self) -> Trees {
-  claim result.graph == self
+  claim result.graph == self and result.drawn().is_empty()
 
   Trees.new(self)
 }
