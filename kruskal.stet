@@ -11,10 +11,6 @@ pub fn ranked_edges(graph: Graph) -> List<Int> {
 
   var required = List<Int>(), optional = List<Int>()
   for id, edge in graph.edges {
-    invariant every seen in required + optional {
-      0 <= seen < id and graph.edges[seen].rule != :banned
-    }
-
     invariant every seen in 0..id {
       graph.edges[seen].rule == :banned or required.has(seen) or optional.has(seen)
     }

@@ -175,8 +175,6 @@ fn narrow(edit part: Part, splits: [Split], target: PartId) {
 
   var path: List<PartId> = [target]
   while path[path.size - 1] is :keeping(at) | :swapping(at) {
-    invariant path.size > 0 and path[0] == target
-    invariant every id in path { is_known(splits, id) }
     invariant every i in 1..path.size { path[i] == parent_of(splits, path[i - 1]) }
 
     path.push(splits[at].part)

@@ -51,10 +51,8 @@ proof fn quotient_is_close(value: Int, other: Int, modulus: Int, ratio: Int, quo
   require quotient == ratio * other / (1 << 64), ratio >= 0
   claim 0 <= value * other - quotient * modulus < 2 * modulus
 
-  prove ratio * modulus * other <= value * (1 << 64) * other <= (ratio + 1) * modulus * other
   prove quotient * (1 << 64) * modulus <= ratio * other * modulus
   prove ratio * other * modulus < (quotient + 1) * (1 << 64) * modulus
-  prove other * modulus < (1 << 64) * modulus
 }
 
 // Returns the number that gives 1 when it's multiplied by this one, if there is one.
