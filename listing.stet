@@ -14,7 +14,8 @@ import ./swaps
 // number is a position in the list of splits.
 type PartId = whole | keeping(Size) | swapping(Size)
 
-// A part and its best swap.
+// A part and its best swap. `places` lets the proofs speak of the part as it was when that was
+// found.
 data Split { part: PartId, swap: Swap, places: ProofOnly<List<Place>> }
 
 // A split that's yet to be made, and the cost of the tree that it will give.
@@ -44,6 +45,7 @@ pub type Trees {
   splits: List<Split> = [],
   candidates: Heap<Candidate> = Heap(),
 }
+  // Every part can be rebuilt from the splits, and keeps the edges' rules.
   claim if @whole is some(whole) {
     parts.fixes_rules(@graph, whole.places)
       and (every split in @splits { is_replayed(whole.places, @splits, split) })

@@ -74,12 +74,12 @@ pub fn Graph.trees(self) -> Trees {
   Trees.new(self)
 }
 
-// Returns the number of trees that `trees` lists. It's quick even if it fails.
+// Returns the number of trees that `trees` lists. A huge count fails without being worked out.
 pub fn Graph.count(self) -> Int fails TooManyTrees {
   counting.int_count(choices.of_all_trees(self) else return 0) else fail TooManyTrees {}
 }
 
-// Returns the number of trees that tie for cheapest. It's quick even if it fails.
+// Returns the number of trees that tie for cheapest, and fails in the same way.
 pub fn Graph.cheapest_count(self) -> Int fails TooManyTrees {
   counting.int_count(choices.of_cheapest_trees(self) else return 0) else fail TooManyTrees {}
 }
