@@ -2,6 +2,7 @@ import big { Integer, Nat }
 import random
 import spantrees { Edge, Graph, TooManyTrees }
 import ./model
+import ./reference
 import ./shapes
 
 fn nat(number: Int) -> Nat { Nat.from_u64(u64(number)) }
@@ -58,7 +59,7 @@ test "a graph that isn't connected counts none, however many trees its pieces ha
   expect graph.count() == 0 and graph.cheapest_count() == 0
 }
 
-// Kirchhoff's determinant of the whole Laplacian, by Bareiss's method. The graph is connected.
+// Kirchhoff's determinant of the whole Laplacian.
 fn plain_count(graph: Graph) -> Nat {
   var laplacian = List.filled(graph.node_count, List.filled(graph.node_count, 0))
   for Edge { from, to, .. } in graph.edges {
@@ -68,19 +69,7 @@ fn plain_count(graph: Graph) -> Nat {
     laplacian[to][from] -= 1
   }
 
-  var rows = laplacian.map(row => row.map(Integer.from_int)), minor = Integer.from_int(1)
-  for k in 0..graph.node_count - 1 {
-    for i in k + 1..graph.node_count {
-      for j in k + 1..graph.node_count {
-        cross = rows[i][j].mul(rows[k][k]).sub(rows[i][k].mul(rows[k][j]))
-        rows[i][j] = (cross.div_rem_floor(minor) else panic("a minor is positive")).quotient
-      }
-    }
-
-    minor = rows[k][k]
-  }
-
-  minor.magnitude
+  reference.last_minor(laplacian.map(row => row.map(Integer.from_int)))
 }
 
 test "a count that's too large to list equals a plain determinant" (seed: u64) {

@@ -17,6 +17,15 @@ pub fn cheapest_trees(graph: Graph) -> List<Tree> {
   trees.filter(tree => trees.all(other => tree.cost <= other.cost))
 }
 
+// Says whether `all_trees` has this tree, without listing them.
+pub fn is_tree_of(graph: Graph, tree: Tree) -> Bool {
+  tree.edges.size == max(graph.node_count - 1, 0)
+    and tree.edges.is_sorted()
+    and keeps_rules(graph, tree.edges)
+    and connects_everything(graph, tree.edges)
+    and tree.cost == cost_of(graph, tree.edges)
+}
+
 // Returns every way to choose this many of the ids, each in its original order.
 fn sets_of(ids: [Int], size: Int) -> List<List<Int>> {
   if size == 0 { return [[]] }
