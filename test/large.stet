@@ -2,8 +2,9 @@
 // took.
 
 import big { Nat }
+import graph { UnionFind }
 import random
-import spantrees { Edge, Graph }
+import spantrees { Edge, Graph, Role, Tree }
 
 data WrongAnswer { job: Text }
 
@@ -44,10 +45,25 @@ fn ring(node_count: Size) -> Graph {
 }
 
 // Triangles that all share node 0.
-fn windmill(blades: Size) -> Graph {
+fn windmill(blades: Size, spread: Int) -> Graph {
   var ends = List<(Int, Int)>()
   for tip in 1..2 * blades by 2 { ends.extend([(0, tip), (tip, tip + 1), (tip + 1, 0)]) }
-  graph_of(2 * blades + 1, ends, 1)
+  graph_of(2 * blades + 1, ends, spread)
+}
+
+fn bipartite(left: Size, right: Size, spread: Int) -> Graph {
+  ends = List.filled_by(left * right, at => (at % left, left + at / left))
+  graph_of(left + right, ends, spread)
+}
+
+// Groups of nodes, with edges that cost 1 between all in a group, and 2 between all the others.
+fn clusters(count: Size, size: Size) -> Graph {
+  var edges = copy complete(count * size, 1).edges
+  for edit edge in edges {
+    edge.cost = if edge.from / size == edge.to / size { 1 } else { 2 }
+  }
+
+  Graph.new(count * size, edges)
 }
 
 // Draws up to `limit` trees, and returns how many it drew, or none if they were out of order.
@@ -61,6 +77,58 @@ fn draw(graph: Graph, limit: Int) -> Int? {
   }
 
   drawn
+}
+
+// Returns the costs of up to `limit` trees, or none if one is repeated or isn't a spanning tree.
+fn checked_costs(graph: Graph, limit: Int) -> List<i128>? {
+  var drawn = Set<List<Int>>(), costs = List<i128>()
+  for tree in graph.trees() {
+    if not is_spanning_tree(graph, tree) or drawn.has(tree.edges) { return none }
+    drawn.add(tree.edges)
+    costs.push(tree.cost)
+    if costs.size == limit { break }
+  }
+
+  costs
+}
+
+fn is_spanning_tree(graph: Graph, tree: Tree) -> Bool {
+  var groups = UnionFind.new(), cost: i128 = 0
+  for id in tree.edges {
+    if not groups.union(graph.edges[id].from, graph.edges[id].to) { return false }
+    cost += graph.edges[id].cost
+  }
+
+  tree.edges.size == graph.node_count - 1 and tree.edges.is_sorted() and tree.cost == cost
+}
+
+// If as many different trees are listed as the graph has, then none was skipped.
+fn lists_all(graph: Graph, count: Int) -> Bool {
+  checked_costs(graph, count + 1) is some(costs) and costs.size == count and costs.is_sorted()
+}
+
+// A windmill's tree leaves out one edge of each blade, so its least costs are found blade by blade.
+fn least_windmill_costs(graph: Graph, limit: Int) -> List<i128> {
+  var costs: List<i128> = [0]
+  for blade in graph.edges.chunks(3) {
+    whole = blade.sum(edge => edge.cost)
+    costs = blade.flat_map(left_out => costs.map(cost => cost + whole - left_out.cost)).sorted()
+    costs.truncate(limit)
+  }
+
+  costs
+}
+
+fn lists_least_of_windmill(graph: Graph, limit: Int) -> Bool {
+  checked_costs(graph, limit) == least_windmill_costs(graph, limit)
+}
+
+// An edge of a blade is left out of a cheapest tree only if it's one of that blade's dearest.
+fn windmill_roles(graph: Graph) -> List<Role> {
+  graph.edges.chunks(3).list().flat_map(blade => blade.map(edge => {
+    if blade.any(other => other.cost > edge.cost) { return Role.in_all }
+    if blade.count(other => other.cost == edge.cost) > 1 { :in_some } else { :in_none }
+  }))
 }
 
 fn overflows(graph: Graph) -> Bool {
@@ -87,6 +155,18 @@ fn main() {
   run("list 10 of a grid of a million", () => draw(sparse, 10) == 10)
   run("list 10 of a ring of a million", () => draw(long, 10) == 10)
 
+  // These check every tree, which takes longer than drawing it.
+  run("check all trees of a complete graph of 8", () => lists_all(complete(8, 50), 262_144))
+  run("check all trees that join 5 nodes to 5", () => lists_all(bipartite(5, 5, 9), 390_625))
+  run("check 20,000 of 100 triangles", () => lists_least_of_windmill(windmill(100, 1000), 20_000))
+  run("check 50 of 20,000 triangles", () => lists_least_of_windmill(windmill(20_000, 1 << 40), 50))
+  run("check 10 of a grid of a million", () => checked_costs(sparse, 10)?.size == 10)
+
+  run("roles in 300,000 triangles", () => {
+    graph = windmill(300_000, 3)
+    graph.edge_roles() == windmill_roles(graph)
+  })
+
   run("roles in a grid of a million", () => roles_fit_a_cheapest_tree(sparse))
   run("roles in a ring of a million", () => long.edge_roles() == List.filled(1_000_000, :in_some))
 
@@ -94,12 +174,21 @@ fn main() {
   run("overflow in a grid of a million", () => overflows(sparse))
   run("overflow in a complete graph of 1,000", () => overflows(dense))
   run("count ties in a complete graph of 1,000", () => dense.cheapest_count() == 1)
+
+  // Cayley's formula counts each group's trees, and the trees of groups, whose 29 links each have
+  // 20 * 20 edges to choose from.
+  run("big count of ties in 30 groups of 20", () => {
+    within = Nat.from_u64(20).pow(18 * 30)
+    between = Nat.from_u64(30).pow(28).mul(Nat.from_u64(20 * 20).pow(29))
+    clusters(30, 20).big_cheapest_count() == within.mul(between)
+  })
+
   run("big count of a complete graph of 300", () => {
     complete(300, 1).big_count() == Nat.from_u64(300).pow(298)
   })
 
   run("big count of 300,000 triangles", () => {
-    windmill(300_000).big_count() == Nat.from_u64(3).pow(300_000)
+    windmill(300_000, 1).big_count() == Nat.from_u64(3).pow(300_000)
   })
 
   // By the product of the Laplacian's eigenvalues, the count is about 2^5902.45.
