@@ -1,5 +1,6 @@
 import spantrees { Edge, Graph, Tree }
 import ./model
+import ./shapes
 
 test "a triangle's trees come out from the cheapest upward, and then there are no more" {
   var trees = Graph.new(3, [
@@ -66,4 +67,19 @@ test "the listing of a complete graph matches the model's, with many ties or few
   }
 
   expect_model_listing(Graph.new(6, edges))
+}
+
+// The spec doesn't say which order this is, so a change to the search may change the list. But a
+// listing that depended on a random seed, an address or the machine wouldn't keep matching it.
+test "trees of equal cost come in the same order on every run" {
+  listed = shapes.complete(4).trees().map(tree => tree.edges.map(id => "{id}").join(""))
+  expect listed.join(" ") == "013 123 023 134 014 024 145 015 035 045 345 234 025 124 235 125"
+}
+
+test "two listings of a graph agree, even when they're drawn in turn" (seed: u64) {
+  for graph in model.small_graphs(seed) {
+    var one = graph.trees(), other = graph.trees()
+    while one.next() is some(tree) { expect other.next() == tree }
+    expect other.next() is none
+  }
 }
