@@ -3,6 +3,8 @@
 
 pub module
 
+part definitions
+
 import big { Nat }
 import ./choices
 import ./counting
@@ -42,6 +44,7 @@ TooManyTrees is Shown {
 }
 
 pub type Graph { pub readonly node_count: Size, pub readonly edges: List<Edge> }
+  claim every edge in @edges { 0 <= edge.from < @node_count and 0 <= edge.to < @node_count }
 
 // The nodes are numbered from 0 to node_count - 1.
 pub fn Graph.new(node_count: Size, take edges: List<Edge>) -> Graph fails UnknownNode {
@@ -113,17 +116,4 @@ internal fn Graph.tree_of(self, take ids: List<Int>) -> Tree {
   var cost: i128 = 0
   for id in ids { cost += @edges[id].cost }
   Tree { cost, edges: ids }
-}
-
-// The ids include every required edge, and no banned one.
-pub spec fn Graph.keeps_rules(self, ids: [Int]) -> Bool {
-  every id, edge in @edges {
-    (if edge.rule == :required { ids.has(id) }) and (if edge.rule == :banned { not ids.has(id) })
-  }
-}
-
-// The tree's edges are the graph's, and its cost is the sum of theirs.
-pub spec fn Graph.adds_up(self, tree: Tree) -> Bool {
-  (every id in tree.edges { 0 <= id < @edges.size })
-    and tree.cost == tree.edges.sum(id => @edges.get(id)?.cost else 0)
 }
