@@ -2,18 +2,25 @@
 // close a cycle.
 
 import graph { UnionFind }
+import ./proofs/paths { group_count, is_distinct, less }
 import ./spantrees { Graph }
+
+part proofs/kruskal
 
 // Returns the ids of the edges that aren't banned, in the order that Kruskal's algorithm tries
 // them: the required ones, and then the rest from the cheapest upward.
 pub fn ranked_edges(graph: Graph) -> List<Int> {
-  claim every id, edge in graph.edges { result.has(id) == (edge.rule != :banned) }
+  claim is_ranked(graph, result)
 
   var required = List<Int>(), optional = List<Int>()
   for id, edge in graph.edges {
     invariant every seen in 0..id {
       graph.edges[seen].rule == :banned or required.has(seen) or optional.has(seen)
     }
+
+    invariant every seen in required { 0 <= seen < id and graph.edges[seen].rule == :required }
+    invariant every seen in optional { 0 <= seen < id and graph.edges[seen].rule == :optional }
+    invariant is_distinct(required) and is_distinct(optional)
 
     match edge.rule {
       :required => required.push(id)
@@ -29,28 +36,70 @@ pub fn ranked_edges(graph: Graph) -> List<Int> {
 // Returns the ids of a cheapest tree's edges. There's none if the required edges form a cycle, or
 // if the ranked edges don't connect all the nodes.
 pub fn cheapest_tree(graph: Graph, ranked: [Int]) -> List<Int>? {
-  claim if result is some(ids) {
-    every id in ids { ranked.has(id) }
-  }
-
-  claim if result is some(ids) {
-    every id in ranked {
-      if graph.edges.get(id)?.rule == :required { ids.has(id) }
-    }
-  }
+  proved require is_ranked(graph, ranked)
+  claim if result is some(ids) { graph.is_spanning(ids) and graph.keeps_rules(ids) }
+  claim if result is some(ids) { is_greedy(graph, ids, ranked) }
+  claim if result is none { has_no_trees(graph) }
 
   // This comes first so that a huge number of nodes with few edges takes no memory.
-  if ranked.size < graph.node_count - 1 { return none }
+  if ranked.size < graph.node_count - 1 {
+    proof if graph.connects_all(ranked) { paths.connecting_takes_enough_edges(graph, ranked) }
+    proof none_if_apart(graph, ranked)
+    return none
+  }
 
   var components = UnionFind.new(), tree = List<Int>()
-  for id in ranked {
+  proof paths.no_edges_join_nothing(graph)
+  for at, id in ranked {
+    invariant every node in 0..graph.node_count {
+      components.smallest_in_set(node) == graph.group_of(tree, node)
+    }
+
+    invariant is_forest_of(graph, ranked[..at], tree)
+
     edge = graph.edges[id]
+    proof tries_one_more(graph, ranked, at, tree)
+    spec before = tree
     if components.union(edge.from, edge.to) {
       tree.push(id)
+      prove every node in 0..graph.node_count {
+        components.smallest_in_set(node) == graph.group_of(tree, node)
+      } by {
+        paths.one_more_edge(graph, before, id, node)
+      }
     } else if edge.rule == :required {
       return none
     }
   }
 
+  proof tried_them_all(graph, ranked, tree)
   if tree.size < graph.node_count - 1 { none } else { tree }
+}
+
+// The ids are those that aren't banned, once each, in the order that `ranked_edges` describes.
+pub spec fn is_ranked(graph: Graph, ranked: [Int]) -> Bool {
+  graph.has_edges(ranked)
+    and is_distinct(ranked)
+    and (every id, edge in graph.edges { ranked.has(id) == (edge.rule != :banned) })
+    and every j in 0..ranked.size {
+      every i in 0..j { not outranks(graph, ranked[j], ranked[i]) }
+    }
+}
+
+pub spec fn outranks(graph: Graph, id: Int, other: Int) -> Bool {
+  graph.edge(other).rule != :required
+    and (graph.edge(id).rule == :required or graph.edge(id).cost < graph.edge(other).cost)
+}
+
+// None of the edges that were tried could take the place of a tree's edge that it outranks.
+pub spec fn is_greedy(graph: Graph, tree: [Int], tried: [Int]) -> Bool {
+  every removed in tree {
+    every added in tried {
+      if outranks(graph, added, removed) { graph.bypasses(less(tree, removed), added) }
+    }
+  }
+}
+
+pub spec fn has_no_trees(graph: Graph) -> Bool {
+  every ids: List<Int> { not (graph.is_spanning(ids) and graph.keeps_rules(ids)) }
 }

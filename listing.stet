@@ -91,7 +91,7 @@ fn Trees.first_tree(edit self) -> Tree? {
   require @history.last_cost is none
 
   whole = try @whole
-  tree = @graph.tree_of(whole.tree().sorted())
+  tree = @graph.tree_of(whole.tree())
   enqueue(edit @candidates, candidate_of(@graph, @ranked, :whole, whole, tree.cost))
   @history.add(tree)
   tree
@@ -119,7 +119,7 @@ fn Trees.split_cheapest(edit self) -> Tree? {
   part.make_swap(split.swap)
   enqueue(edit @candidates, candidate_of(@graph, @ranked, :swapping(at), part, cost))
 
-  tree = @graph.tree_of(part.tree().sorted())
+  tree = @graph.tree_of(part.tree())
   prove parts.is_own_tree(part.places, tree.edges)
   prove every edges: List<Int> {
     waiting(@candidates.items(), edges) + Int(parts.is_own_tree(part.places, edges))

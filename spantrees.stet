@@ -10,6 +10,7 @@ import ./choices
 import ./counting
 import ./kruskal
 import ./listing
+import ./proofs/paths
 
 // Whether a tree may, must or must not have an edge.
 pub type Rule = optional | required | banned
@@ -63,10 +64,13 @@ pub fn Graph.new(node_count: Size, take edges: List<Edge>) -> Graph fails Unknow
 
 // Returns one of the cheapest trees, or none if the graph has no tree that keeps its edges' rules.
 pub fn Graph.cheapest_tree(self) -> Tree? {
-  claim if result is some(tree) { @keeps_rules(tree.edges) and @adds_up(tree) }
+  claim if result is some(tree) { @has_tree(tree.edges) and @adds_up(tree) }
+  claim if result is none {
+    every ids: List<Int> { not @has_tree(ids) }
+  }
 
   ids = try kruskal.cheapest_tree(self, kruskal.ranked_edges(self))
-  @tree_of(ids.sorted())
+  @tree_of(ids)
 }
 
 // Lists each tree that keeps the edges' rules once, from the cheapest upward. There may be a great
@@ -110,10 +114,21 @@ pub fn Graph.edge_roles(self) -> List<Role>? {
   roles
 }
 
+// Puts a spanning tree's edges in order, and adds up their costs.
 internal fn Graph.tree_of(self, take ids: List<Int>) -> Tree {
-  claim result.edges == old ids and @adds_up(result)
+  claim paths.has_same_ids(result.edges, ids) and @adds_up(result)
+  claim if @is_spanning(ids) {
+    is_ascending(result.edges) and @is_spanning(result.edges) and result.cost == @cost_of(ids)
+  }
+
+  edges = ids.sorted()
+  proof if @is_spanning(old ids) {
+    paths.trees_have_no_cycles(self, old ids)
+    prove paths.is_distinct(edges)
+    paths.order_is_ignored(self, old ids, edges)
+  }
 
   var cost: i128 = 0
-  for id in ids { cost += @edges[id].cost }
-  Tree { cost, edges: ids }
+  for id in edges { cost += @edges[id].cost }
+  Tree { cost, edges }
 }

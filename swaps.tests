@@ -44,7 +44,7 @@ test "the best swap gives the model's second cheapest tree" (seed: u64) {
     match best_swap(graph, ranked, part) {
       some(best) => {
         part.make_swap(best)
-        second = graph.tree_of(part.tree().sorted())
+        second = graph.tree_of(part.tree())
         expect trees.has(second) and second.cost == trees[1].cost
       }
       none => expect trees.size == 1

@@ -221,3 +221,48 @@ pub proof fn trees_have_no_cycles(graph: Graph, tree: [Int]) {
     more_edges_bypass_more(graph, less(tree, tree[at]), tree.without(at), tree[at])
   }
 }
+
+pub spec fn has_same_ids(ids: [Int], others: [Int]) -> Bool {
+  (every id in ids { others.has(id) }) and every id in others { ids.has(id) }
+}
+
+pub proof fn one_less_edge(graph: Graph, ids: [Int], id: Int) {
+  require is_distinct(ids)
+  decreases ids.size
+  claim is_distinct(less(ids, id)) and less(ids, id).size == ids.size - Int(ids.has(id))
+  claim graph.cost_of(less(ids, id))
+    == graph.cost_of(ids) - if ids.has(id) { graph.edge(id).cost } else { 0 }
+
+  unfold less(ids, id)
+  if not ids.is_empty() {
+    rest = ids[..ids.size - 1]
+    last = ids[ids.size - 1]
+    unfold less(rest, id)
+    one_less_edge(graph, rest, id)
+    prove not rest.has(last)
+    prove less(ids, id) == if last == id { less(rest, id) } else { less(rest, id) + [last] }
+  }
+}
+
+pub proof fn order_is_ignored(graph: Graph, ids: [Int], others: [Int]) {
+  require is_distinct(ids), is_distinct(others), has_same_ids(ids, others)
+  claim ids.size == others.size and graph.cost_of(ids) == graph.cost_of(others)
+  claim if graph.is_spanning(ids) { graph.is_spanning(others) }
+
+  same_size_and_cost(graph, ids, others)
+  if graph.is_spanning(ids) { still_connects_all(graph, ids, others) }
+}
+
+proof fn same_size_and_cost(graph: Graph, ids: [Int], others: [Int]) {
+  require is_distinct(ids), is_distinct(others), has_same_ids(ids, others)
+  decreases ids.size
+  claim ids.size == others.size and graph.cost_of(ids) == graph.cost_of(others)
+
+  if ids.is_empty() {
+    if not others.is_empty() { prove ids.has(others[0]) }
+  } else {
+    one_less_edge(graph, ids, ids[0])
+    one_less_edge(graph, others, ids[0])
+    same_size_and_cost(graph, less(ids, ids[0]), less(others, ids[0]))
+  }
+}

@@ -1,0 +1,99 @@
+part of kruskal
+
+// What's true of the edges that Kruskal's algorithm has taken, from those that it has tried.
+spec fn is_forest_of(graph: Graph, tried: [Int], tree: [Int]) -> Bool {
+  opaque
+
+  (every id in tree { tried.has(id) })
+    and (every id in tried { graph.bypasses(tree, id) })
+    and (every id in tried { graph.edge(id).rule != :required or tree.has(id) })
+    and group_count(graph, tree) == graph.node_count - tree.size
+    and is_greedy(graph, tree, tried)
+}
+
+proof fn tries_one_more(graph: Graph, ranked: [Int], at: Int, tree: [Int]) {
+  require is_ranked(graph, ranked), 0 <= at < ranked.size, is_forest_of(graph, ranked[..at], tree)
+
+  spec id = ranked[at]
+  claim if not graph.bypasses(tree, id) { is_forest_of(graph, ranked[..at + 1], tree + [id]) }
+  claim if graph.bypasses(tree, id) and graph.edge(id).rule != :required {
+    is_forest_of(graph, ranked[..at + 1], tree)
+  }
+
+  claim if graph.bypasses(tree, id) and graph.edge(id).rule == :required { has_no_trees(graph) }
+
+  unfold is_forest_of(graph, ranked[..at], tree)
+  prove every taken in tree { taken != id and not outranks(graph, id, taken) }
+  prove ranked[..at + 1] == ranked[..at] + [id]
+  if not graph.bypasses(tree, id) {
+    takes_edge(graph, ranked[..at], tree, id)
+  } else if graph.edge(id).rule != :required {
+    unfold is_forest_of(graph, ranked[..at + 1], tree)
+  } else {
+    none_if_cycle_is_required(graph, tree, id)
+  }
+}
+
+proof fn takes_edge(graph: Graph, tried: [Int], tree: [Int], id: Int) {
+  require is_forest_of(graph, tried, tree), not graph.bypasses(tree, id)
+  require every taken in tree { taken != id and not outranks(graph, id, taken) }
+  claim is_forest_of(graph, tried + [id], tree + [id])
+
+  grown = tree + [id]
+  unfold is_forest_of(graph, tried, tree)
+  unfold is_forest_of(graph, tried + [id], grown)
+  paths.edge_merges_groups(graph, tree, id)
+  paths.edges_join_their_ends(graph, grown, id)
+  prove every other in tried {
+    graph.bypasses(grown, other) and graph.bypasses(less(grown, id), other)
+  } by {
+    paths.more_edges_bypass_more(graph, tree, grown, other)
+    paths.more_edges_bypass_more(graph, tree, less(grown, id), other)
+  }
+
+  prove every removed in tree {
+    every added in tried {
+      if outranks(graph, added, removed) { graph.bypasses(less(grown, removed), added) }
+    }
+  } by {
+    paths.more_edges_bypass_more(graph, less(tree, removed), less(grown, removed), added)
+  }
+
+  prove is_greedy(graph, grown, tried + [id])
+}
+
+proof fn tried_them_all(graph: Graph, ranked: [Int], tree: [Int]) {
+  require is_ranked(graph, ranked), is_forest_of(graph, ranked, tree)
+  claim if tree.size < graph.node_count - 1 { has_no_trees(graph) }
+  claim if tree.size >= graph.node_count - 1 {
+    graph.is_spanning(tree) and graph.keeps_rules(tree) and is_greedy(graph, tree, ranked)
+  }
+
+  unfold is_forest_of(graph, ranked, tree)
+  if graph.node_count > 0 { paths.one_group_is_connected(graph, tree) }
+  if tree.size < graph.node_count - 1 {
+    if graph.connects_all(ranked) { paths.still_connects_all(graph, ranked, tree) }
+    none_if_apart(graph, ranked)
+  }
+}
+
+proof fn none_if_apart(graph: Graph, ranked: [Int]) {
+  require is_ranked(graph, ranked), not graph.connects_all(ranked)
+  claim has_no_trees(graph)
+
+  prove every ids: List<Int> { not (graph.is_spanning(ids) and graph.keeps_rules(ids)) } by {
+    paths.still_connects_all(graph, ids, ranked)
+  }
+}
+
+proof fn none_if_cycle_is_required(graph: Graph, path: [Int], id: Int) {
+  require graph.bypasses(path, id), graph.edge(id).rule == :required
+  require every other in path { other != id and graph.edge(other).rule == :required }
+  claim has_no_trees(graph)
+
+  prove every ids: List<Int> { not (graph.is_spanning(ids) and graph.keeps_rules(ids)) } by {
+    paths.trees_have_no_cycles(graph, ids)
+    prove ids.has(id)
+    paths.more_edges_bypass_more(graph, path, less(ids, id), id)
+  }
+}
