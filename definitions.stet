@@ -14,6 +14,12 @@ pub spec fn Graph.is_spanning(self, ids: [Int]) -> Bool {
   @has_edges(ids) and ids.size == max(@node_count - 1, 0) and @connects_all(ids)
 }
 
+pub spec fn Graph.none_is_cheaper(self, ids: [Int]) -> Bool {
+  every other: List<Int> {
+    if @has_tree(other) { @cost_of(ids) <= @cost_of(other) }
+  }
+}
+
 // The ids include every required edge, and no banned one.
 pub spec fn Graph.keeps_rules(self, ids: [Int]) -> Bool {
   every id, edge in @edges {

@@ -2,6 +2,7 @@
 // close a cycle.
 
 import graph { UnionFind }
+import ./proofs/exchange
 import ./proofs/paths { group_count, is_distinct, less }
 import ./spantrees { Graph }
 
@@ -38,7 +39,7 @@ pub fn ranked_edges(graph: Graph) -> List<Int> {
 pub fn cheapest_tree(graph: Graph, ranked: [Int]) -> List<Int>? {
   proved require is_ranked(graph, ranked)
   claim if result is some(ids) { graph.is_spanning(ids) and graph.keeps_rules(ids) }
-  claim if result is some(ids) { is_greedy(graph, ids, ranked) }
+  claim if result is some(ids) { is_greedy(graph, ids, ranked) and graph.none_is_cheaper(ids) }
   claim if result is none { has_no_trees(graph) }
 
   // This comes first so that a huge number of nodes with few edges takes no memory.

@@ -65,6 +65,7 @@ pub fn Graph.new(node_count: Size, take edges: List<Edge>) -> Graph fails Unknow
 // Returns one of the cheapest trees, or none if the graph has no tree that keeps its edges' rules.
 pub fn Graph.cheapest_tree(self) -> Tree? {
   claim if result is some(tree) { @has_tree(tree.edges) and @adds_up(tree) }
+  claim if result is some(tree) { @none_is_cheaper(tree.edges) }
   claim if result is none {
     every ids: List<Int> { not @has_tree(ids) }
   }

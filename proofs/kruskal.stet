@@ -66,7 +66,10 @@ proof fn tried_them_all(graph: Graph, ranked: [Int], tree: [Int]) {
   require is_ranked(graph, ranked), is_forest_of(graph, ranked, tree)
   claim if tree.size < graph.node_count - 1 { has_no_trees(graph) }
   claim if tree.size >= graph.node_count - 1 {
-    graph.is_spanning(tree) and graph.keeps_rules(tree) and is_greedy(graph, tree, ranked)
+    graph.is_spanning(tree)
+      and graph.keeps_rules(tree)
+      and is_greedy(graph, tree, ranked)
+      and graph.none_is_cheaper(tree)
   }
 
   unfold is_forest_of(graph, ranked, tree)
@@ -74,6 +77,13 @@ proof fn tried_them_all(graph: Graph, ranked: [Int], tree: [Int]) {
   if tree.size < graph.node_count - 1 {
     if graph.connects_all(ranked) { paths.still_connects_all(graph, ranked, tree) }
     none_if_apart(graph, ranked)
+  } else {
+    prove graph.is_spanning(tree)
+    prove every other: List<Int> {
+      if graph.has_tree(other) { graph.cost_of(tree) <= graph.cost_of(other) }
+    } by {
+      greedy_is_cheapest(graph, ranked, tree, other)
+    }
   }
 }
 
@@ -96,4 +106,12 @@ proof fn none_if_cycle_is_required(graph: Graph, path: [Int], id: Int) {
     prove ids.has(id)
     paths.more_edges_bypass_more(graph, path, less(ids, id), id)
   }
+}
+
+proof fn greedy_is_cheapest(graph: Graph, ranked: [Int], tree: [Int], other: [Int]) {
+  require is_ranked(graph, ranked), graph.is_spanning(tree), is_greedy(graph, tree, ranked)
+  require graph.is_spanning(other), graph.keeps_rules(other)
+  claim graph.cost_of(tree) <= graph.cost_of(other)
+
+  exchange.single_swaps_decide(graph, tree, other, 0)
 }

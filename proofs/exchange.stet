@@ -1,0 +1,160 @@
+// Lemmas on swapping one edge of a spanning tree for another.
+
+import ../spantrees { Graph }
+import ./paths { less }
+
+// If `added` needs `removed` to be bypassed, then it can stand in for it.
+proof fn edges_trade_places(graph: Graph, ids: [Int], removed: Int, added: Int) {
+  require not graph.bypasses(ids, added), graph.bypasses(ids + [removed], added)
+  claim graph.bypasses(ids + [added], removed)
+
+  paths.one_more_edge(graph, ids, removed, graph.edge(added).from)
+  paths.one_more_edge(graph, ids, removed, graph.edge(added).to)
+  paths.one_more_edge(graph, ids, added, graph.edge(removed).from)
+  paths.one_more_edge(graph, ids, added, graph.edge(removed).to)
+}
+
+pub proof fn tree_bypasses_all(graph: Graph, tree: [Int], id: Int) {
+  require graph.connects_all(tree)
+  claim graph.bypasses(tree, id)
+}
+
+// Taking out a tree's edge leaves two halves, and `added` joins them.
+pub spec fn can_replace(graph: Graph, tree: [Int], removed: Int, added: Int) -> Bool {
+  not graph.bypasses(less(tree, removed), added)
+}
+
+pub proof fn swap_gives_a_tree(graph: Graph, tree: [Int], removed: Int, added: Int) {
+  require graph.is_spanning(tree), tree.has(removed), can_replace(graph, tree, removed, added)
+
+  spec swapped = less(tree, removed) + [added]
+  claim graph.is_spanning(swapped)
+  claim graph.cost_of(swapped)
+    == graph.cost_of(tree) - graph.edge(removed).cost + graph.edge(added).cost
+
+  paths.trees_have_no_cycles(graph, tree)
+  paths.one_less_edge(graph, tree, removed)
+  tree_bypasses_all(graph, tree, added)
+  paths.more_edges_bypass_more(graph, tree, less(tree, removed) + [removed], added)
+  edges_trade_places(graph, less(tree, removed), removed, added)
+  paths.still_connects_all(graph, tree, swapped)
+}
+
+// The position of the edge at which these first come to bypass edge `id`.
+spec fn closing_position(graph: Graph, ids: [Int], id: Int) -> Int {
+  opaque
+
+  require graph.bypasses(ids, id), not graph.bypasses([], id)
+  decreases ids.size
+  claim 0 <= result < ids.size
+  claim not graph.bypasses(ids[..result], id) and graph.bypasses(ids[..result] + [ids[result]], id)
+
+  rest = ids[..ids.size - 1]
+  prove rest + [ids[ids.size - 1]] == ids
+  if graph.bypasses(rest, id) { closing_position(graph, rest, id) } else { ids.size - 1 }
+}
+
+// For an edge that one tree has and another lacks, this is an edge that they can exchange for it.
+// It's on the other tree's path between that edge's ends, where the path changes halves.
+pub spec fn partner(graph: Graph, tree: [Int], other: [Int], id: Int) -> Int {
+  opaque
+
+  require graph.is_spanning(tree), graph.is_spanning(other), tree.has(id), not other.has(id)
+  claim other.has(result) and not tree.has(result)
+  claim can_replace(graph, tree, id, result) and can_replace(graph, other, result, id)
+
+  halves = less(tree, id)
+  within = other.filter(edge => graph.bypasses(halves, edge))
+  order = within + other.filter(edge => not graph.bypasses(halves, edge))
+  proof {
+    paths.trees_have_no_cycles(graph, tree)
+    paths.more_edges_bypass_more(graph, [], halves, id)
+    tree_bypasses_all(graph, other, id)
+    paths.more_edges_bypass_more(graph, other, order, id)
+  }
+
+  at = closing_position(graph, order, id)
+  proof {
+    if at < within.size {
+      paths.joins_by_way_of(
+        graph,
+        order[..at] + [order[at]],
+        halves,
+        graph.edge(id).from,
+        graph.edge(id).to,
+      )
+    }
+
+    prove other.has(order[at]) and not graph.bypasses(halves, order[at])
+    if halves.has(order[at]) { paths.edges_join_their_ends(graph, halves, order[at]) }
+    closing_edge_is_needed(graph, other, order[..at], order[at], id)
+  }
+
+  order[at]
+}
+
+proof fn closing_edge_is_needed(graph: Graph, tree: [Int], path: [Int], last: Int, id: Int) {
+  require graph.is_spanning(tree), tree.has(last), every edge in path { tree.has(edge) }
+  require not graph.bypasses(path, id), graph.bypasses(path + [last], id)
+  claim can_replace(graph, tree, last, id)
+
+  if path.has(last) { paths.more_edges_bypass_more(graph, path + [last], path, id) }
+  edges_trade_places(graph, path, last, id)
+  paths.trees_have_no_cycles(graph, tree)
+  rest = less(tree, last)
+  if graph.bypasses(rest, id) {
+    prove every edge in path { graph.bypasses(rest, edge) } by {
+      paths.edges_join_their_ends(graph, rest, edge)
+    }
+
+    paths.joins_by_way_of(graph, path + [id], rest, graph.edge(last).from, graph.edge(last).to)
+  }
+}
+
+pub proof fn no_tree_is_inside_another(graph: Graph, tree: [Int], other: [Int]) {
+  require graph.is_spanning(tree), graph.is_spanning(other), every id in tree { other.has(id) }
+  claim paths.has_same_ids(tree, other) and graph.cost_of(tree) == graph.cost_of(other)
+
+  paths.trees_have_no_cycles(graph, tree)
+  paths.trees_have_no_cycles(graph, other)
+  prove every id in other { tree.has(id) } by {
+    tree_bypasses_all(graph, tree, id)
+    paths.more_edges_bypass_more(graph, tree, less(other, id), id)
+  }
+
+  paths.order_is_ignored(graph, tree, other)
+}
+
+// Each swap of `tree` toward `other` adds at least this much to its cost.
+pub spec fn swaps_add(graph: Graph, tree: [Int], other: [Int], least: Int) -> Bool {
+  every removed in tree {
+    every added in other {
+      if not other.has(removed)
+          and not tree.has(added)
+          and can_replace(graph, tree, removed, added) {
+        graph.edge(added).cost - graph.edge(removed).cost >= least
+      }
+    }
+  }
+}
+
+// This is why looking at single swaps is enough. The other tree can be brought back to this one by
+// exchanges, and each of those saves what one of this tree's swaps would add.
+pub proof fn single_swaps_decide(graph: Graph, tree: [Int], other: [Int], least: Int) {
+  require graph.is_spanning(tree), graph.is_spanning(other)
+  require least >= 0, swaps_add(graph, tree, other, least)
+  decreases tree.count(id => not other.has(id))
+  claim graph.cost_of(other) >= graph.cost_of(tree)
+  claim paths.has_same_ids(tree, other) or graph.cost_of(other) >= graph.cost_of(tree) + least
+
+  if tree.find_where(id => not other.has(id)) is some(at) {
+    added = partner(graph, tree, other, tree[at])
+    nearer = less(other, added) + [tree[at]]
+    swap_gives_a_tree(graph, other, added, tree[at])
+    paths.trees_have_no_cycles(graph, tree)
+    count_differs_at(tree, at, id => not other.has(id), id => not nearer.has(id))
+    single_swaps_decide(graph, tree, nearer, least)
+  } else {
+    no_tree_is_inside_another(graph, tree, other)
+  }
+}
