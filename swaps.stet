@@ -6,7 +6,11 @@
 // linear time.
 
 import ./parts { Part, Swap }
+import ./proofs/leaves { degree, ends_at, far_end, is_word, xor, xor_at }
+import ./proofs/paths { less }
 import ./spantrees { Graph }
+
+part proofs/rooting
 
 // A node of a tree that's been given a root.
 type Node {
@@ -78,34 +82,69 @@ inline fn skip_covered(edit nodes: [Node], start: Int) -> Int {
 // neighbors, and of its edges to them, so a leaf knows its parent without any adjacency lists.
 // Returns none if the edges aren't a spanning tree.
 fn rooted(graph: Graph, tree: [Int]) -> List<Node>? {
+  proved require graph.is_spanning(tree)
+  claim result is some(nodes) and is_rooted(graph, tree, nodes)
+  claim if result is some(nodes) {
+    every at, node in nodes { node.shortcut == at }
+  }
+
   var nodes = List.filled_by(graph.node_count, node => Node { turn: tree.size, shortcut: node })
   var degrees = List.filled(graph.node_count, 0)
-  for id in tree {
+  proof no_edges_are_held(graph, tree.size, nodes, degrees)
+  for at, id in tree {
+    invariant holds_edges(graph, tree[..at], tree.size, nodes, degrees)
+    invariant every node_at, node in nodes { node.turn == tree.size and node.shortcut == node_at }
+
+    spec before = (nodes, degrees)
+    proof leaves.trees_have_no_loops(graph, tree, id)
     edge = graph.edges[id]
     nodes[edge.from].toggle_neighbor(edge.to, id)
     nodes[edge.to].toggle_neighbor(edge.from, id)
     degrees[edge.from] += 1
     degrees[edge.to] += 1
+    proof edge_is_added(graph, tree[..at], id, tree.size, before.0, before.1, nodes, degrees)
+    prove tree[..at] + [id] == tree[..at + 1]
   }
 
   var plucked = 0
+  spec var left = tree
+  proof nothing_is_plucked(graph, tree, nodes)
   for start in 0..nodes.size {
+    invariant is_partly_plucked(graph, tree, left, nodes, degrees)
+    invariant plucked == tree.size - left.size
+    invariant every node_at, node in nodes { node.shortcut == node_at }
+    invariant every node in 0..start { degrees[node] != 1 }
+
     var leaf = start
     while degrees[leaf] == 1 {
+      invariant is_partly_plucked(graph, tree, left, nodes, degrees)
+      invariant plucked == tree.size - left.size and 0 <= leaf < nodes.size
+      invariant every node_at, node in nodes { node.shortcut == node_at }
+      invariant every node in 0..=start { node == leaf or degrees[node] != 1 }
+      decreases left.size
+
+      spec before = (nodes, degrees)
+      proof leaf_knows_its_edge(graph, tree, left, nodes, degrees, leaf)
       Node { parent, edge_to_parent, .. } = nodes[leaf]
       nodes[leaf].turn = plucked
       plucked += 1
       nodes[parent].toggle_neighbor(leaf, edge_to_parent)
       degrees[leaf] = 0
       degrees[parent] -= 1
+      proof leaf_is_plucked(graph, tree, left, before.0, before.1, leaf, nodes, degrees)
+      spec left = less(left, edge_to_parent)
       leaf = parent
     }
   }
 
+  proof all_are_plucked(graph, tree, left, nodes, degrees)
   if plucked == tree.size and tree.size == max(nodes.size - 1, 0) { nodes } else { none }
 }
 
 fn Node.toggle_neighbor(edit self, neighbor: Int, edge: Int) {
+  claim @turn == old @turn and @shortcut == old @shortcut
+  claim toggled(old self, neighbor, edge, self)
+
   @parent ^= neighbor
   @edge_to_parent ^= edge
 }
