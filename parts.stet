@@ -1,7 +1,9 @@
 // The listing divides a graph's trees into *parts*. A part is all the trees that have some edges
 // and lack some others, and it's described by a cheapest tree among them.
 
-import ./spantrees { Graph }
+import ./proofs/exchange { can_replace }
+import ./proofs/paths { is_distinct, less }
+import ./spantrees { Graph, is_ascending }
 
 // An edge's place in a part: whether the part's cheapest tree has it, and whether all of the part's
 // trees agree with that one about it.
@@ -21,15 +23,18 @@ pub type Part {
   // to look at all of a dense graph's edges.
   entered: List<Int>,
 }
-  claim every id in @entered { 0 <= id < @places.size }
+  claim every id in @entered { 0 <= id < @places.size and @places[id] != :spare }
+  claim is_distinct(@entered)
   claim every id, place in @places {
     if place.is_in_tree { @entered.has(id) }
   }
 
 // Returns the part that has all of the graph's trees.
 pub fn Part.whole(graph: Graph, take cheapest_tree: List<Int>) -> Part {
-  claim if graph.keeps_rules(old cheapest_tree) { fixes_rules(graph, result.places) }
+  proved require graph.is_spanning(cheapest_tree) and graph.keeps_rules(cheapest_tree)
+  claim is_whole(graph, result.places) and is_own_tree(result.places, cheapest_tree)
 
+  proof paths.trees_have_no_cycles(graph, cheapest_tree)
   var places = graph.edges.map(edge => if edge.rule == :banned { Place.excluded } else { :spare })
   for id in cheapest_tree {
     places[id] = if graph.edges[id].rule == :required { :kept } else { :chosen }
@@ -40,7 +45,7 @@ pub fn Part.whole(graph: Graph, take cheapest_tree: List<Int>) -> Part {
 
 // Returns the ids of the cheapest tree's edges, in no particular order.
 pub fn Part.tree(self) -> List<Int> {
-  claim is_own_tree(@places, result)
+  claim is_distinct(result) and paths.has_same_ids(result, own_tree(@places))
 
   @entered.filter(id => @places[id].is_in_tree)
 }
@@ -75,6 +80,61 @@ pub spec fn after_swapping(places: [Place], swap: Swap) -> [Place] {
 // The edges are those of the part's cheapest tree.
 pub spec fn is_own_tree(places: [Place], edges: [Int]) -> Bool {
   every id, place in places { edges.has(id) == place.is_in_tree }
+}
+
+// The part's cheapest tree.
+pub spec fn own_tree(places: [Place]) -> [Int] {
+  opaque
+
+  claim every id in result { 0 <= id < places.size }
+  claim is_own_tree(places, result) and is_ascending(result)
+
+  range_list(0, places.size).filter(id => places[id].is_in_tree)
+}
+
+// The part keeps the edges' rules, and has a spanning tree that no swap makes cheaper.
+pub spec fn is_sound(graph: Graph, places: [Place]) -> Bool {
+  fixes_rules(graph, places) and graph.is_spanning(own_tree(places)) and swaps_add(graph, places, 0)
+}
+
+// The swap gives another of the part's trees.
+pub spec fn can_swap(graph: Graph, places: [Place], removed: Int, added: Int) -> Bool {
+  0 <= removed < places.size
+    and 0 <= added < places.size
+    and places[removed] == :chosen
+    and places[added] == :spare
+    and can_replace(graph, own_tree(places), removed, added)
+}
+
+pub spec fn increase_by(graph: Graph, removed: Int, added: Int) -> Int {
+  graph.edge(added).cost - graph.edge(removed).cost
+}
+
+// Every swap in the part adds at least this much to the cost.
+pub spec fn swaps_add(graph: Graph, places: [Place], least: Int) -> Bool {
+  every removed in 0..places.size {
+    every added in 0..places.size {
+      if can_swap(graph, places, removed, added) { increase_by(graph, removed, added) >= least }
+    }
+  }
+}
+
+pub spec fn is_best_swap(graph: Graph, places: [Place], swap: Swap) -> Bool {
+  can_swap(graph, places, swap.removed, swap.added)
+    and swaps_add(graph, places, increase_by(graph, swap.removed, swap.added))
+}
+
+pub spec fn has_no_swaps(graph: Graph, places: [Place]) -> Bool {
+  every removed in 0..places.size {
+    every added in 0..places.size { not can_swap(graph, places, removed, added) }
+  }
+}
+
+// The part fixes what the edges' rules do, and no more.
+pub spec fn is_whole(graph: Graph, places: [Place]) -> Bool {
+  fixes_rules(graph, places) and every id, edge in graph.edges {
+    if edge.rule == :optional { not places[id].is_fixed }
+  }
 }
 
 // No swap in the part can take out a required edge or put in a banned one.

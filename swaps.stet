@@ -5,12 +5,13 @@
 // best replacement. Later paths skip the edges that are covered, so the search takes close to
 // linear time.
 
-import ./parts { Part, Swap }
+import ./kruskal
+import ./parts { Part, Place, Swap, can_swap, increase_by, own_tree }
 import ./proofs/leaves { degree, ends_at, far_end, is_word, xor, xor_at }
 import ./proofs/paths { less }
 import ./spantrees { Graph }
 
-part proofs/rooting
+part proofs/rooting, proofs/covering
 
 // A node of a tree that's been given a root.
 type Node {
@@ -22,55 +23,110 @@ type Node {
   shortcut: Int,
 }
 
-// Returns the swap that adds least to the cost, or none if the part has only one tree. `ranked` has
-// to list the spare edges from the cheapest upward, and may list others among them.
+// Returns the swap that adds least to the cost, or none if the part has only one tree.
 pub fn best_swap(graph: Graph, ranked: [Int], part: Part) -> Swap? {
+  proved require kruskal.is_ranked(graph, ranked) and parts.is_sound(graph, part.places)
+  claim if result is some(found) { parts.is_best_swap(graph, part.places, found) }
+  claim if result is none { parts.has_no_swaps(graph, part.places) }
+
   tree = part.tree()
+  proof paths.order_is_ignored(graph, own_tree(part.places), tree)
   var nodes = rooted(graph, tree) else panic("a part's tree spans the graph")
+  spec var cover = Cover { graph, tree: own_tree(part.places), open: [] }
+  spec first_nodes = nodes
+  prove is_rooted(graph, cover.tree, first_nodes)
+
   var uncovered = 0, dearest_chosen = Int.min_value()
-  for edit node in nodes {
+  for at, edit node in nodes {
+    invariant identical(cover.graph, graph) and cover.tree == own_tree(part.places)
+    invariant is_opened_up_to(part.places, cover, first_nodes, nodes, at)
+    invariant cover.open.size <= uncovered and are_chosen(cover, part.places, dearest_chosen)
+
     if node.turn == tree.size { continue }  // The root has no edge to a parent.
     if part.places[node.edge_to_parent].is_fixed {
       node.shortcut = node.parent
     } else {
       uncovered += 1
       dearest_chosen = max(dearest_chosen, graph.edges[node.edge_to_parent].cost)
+      spec cover.open = cover.open + [node.edge_to_parent]
     }
   }
 
   var best: Swap? = none, least_increase = i128.max_value()
-  for added in ranked {
-    if part.places[added] != :spare { continue }
+  proof search_starts(part.places, cover, first_nodes, nodes, dearest_chosen, least_increase)
+  for at, added in ranked {
+    invariant identical(cover.graph, graph) and cover.tree == own_tree(part.places)
+    invariant has_shortcuts(cover, nodes)
+    invariant cover.open.size <= uncovered and are_chosen(cover, part.places, dearest_chosen)
+    invariant is_found(graph, part.places, best, least_increase)
+    invariant is_searched(cover, part.places, ranked[..at], least_increase)
+
+    if part.places[added] != :spare {
+      proof edge_is_done(cover, part.places, ranked, at, least_increase)
+      continue
+    }
+
     edge = graph.edges[added]
 
     // No swap saves anything, since the tree is the part's cheapest.
     least_possible = max(i128(edge.cost) - dearest_chosen, 0)
-    if uncovered == 0 or least_possible >= least_increase { break }
+    if uncovered == 0 or least_possible >= least_increase {
+      proof rest_are_no_better(cover, part.places, ranked, at, dearest_chosen, least_increase)
+      return best
+    }
 
-    var lower = skip_covered(edit nodes, edge.from), upper = skip_covered(edit nodes, edge.to)
+    var lower = skip_covered(edit nodes, edge.from, proof_only(cover))
+    var upper = skip_covered(edit nodes, edge.to, proof_only(cover))
+    proof path_starts(cover, added, lower, upper)
     while lower != upper {
+      invariant identical(cover.graph, graph) and cover.tree == own_tree(part.places)
+      invariant has_shortcuts(cover, nodes) and is_top(nodes, lower) and is_top(nodes, upper)
+      invariant is_rest_of_path(cover, added, lower, upper)
+      invariant cover.open.size <= uncovered and are_chosen(cover, part.places, dearest_chosen)
+      invariant is_found(graph, part.places, best, least_increase)
+      invariant is_searched(cover, part.places, ranked[..at], least_increase)
+      decreases cover.open.size
+
       // The node with the earlier turn isn't the other's ancestor, so the path goes up from it.
       if nodes[lower].turn > nodes[upper].turn { swap(edit lower, edit upper) }
       removed = nodes[lower].edge_to_parent
+      proof path_goes_up(cover, nodes, added, lower, upper)
+      spec least_before = least_increase
       increase = i128(edge.cost) - graph.edges[removed].cost
       if increase < least_increase {
         best = Swap { removed, added }
         least_increase = increase
       }
 
+      proof first_cover_is_best(
+        cover, part.places, ranked, at, removed, least_before, least_increase,
+      )
+      spec cover = cover.closing(removed)
       uncovered -= 1
       nodes[lower].shortcut = nodes[lower].parent
-      lower = skip_covered(edit nodes, lower)
+      lower = skip_covered(edit nodes, lower, proof_only(cover))
     }
+
+    proof edge_is_done(cover, part.places, ranked, at, least_increase)
   }
 
+  proof all_were_tried(cover, part.places, ranked, least_increase)
   best
 }
 
 // Follows the shortcuts up from a node to their end, and halves that path for the next search.
-inline fn skip_covered(edit nodes: [Node], start: Int) -> Int {
+inline fn skip_covered(edit nodes: [Node], start: Int, cover: ProofOnly<Cover>) -> Int {
+  proved require has_shortcuts(cover, nodes) and 0 <= start < nodes.size
+  claim has_shortcuts(cover, nodes) and is_top(nodes, result) and cover.is_clear(start, result)
+  claim keeps_tops(old nodes, nodes)
+
   var at = start
   while nodes[at].shortcut != at {
+    invariant has_shortcuts(cover, nodes) and 0 <= at < nodes.size and cover.is_clear(start, at)
+    invariant keeps_tops(old nodes, nodes)
+    decreases cover.tree.size - nodes[at].turn
+
+    proof path_is_halved(cover, nodes, at)
     nodes[at].shortcut = nodes[nodes[at].shortcut].shortcut
     at = nodes[at].shortcut
   }
