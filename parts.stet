@@ -124,6 +124,10 @@ pub spec fn is_best_swap(graph: Graph, places: [Place], swap: Swap) -> Bool {
     and swaps_add(graph, places, increase_by(graph, swap.removed, swap.added))
 }
 
+pub spec fn cost_after(graph: Graph, places: [Place], swap: Swap) -> Int {
+  graph.cost_of(own_tree(places)) + increase_by(graph, swap.removed, swap.added)
+}
+
 pub spec fn has_no_swaps(graph: Graph, places: [Place]) -> Bool {
   every removed in 0..places.size {
     every added in 0..places.size { not can_swap(graph, places, removed, added) }
@@ -152,7 +156,7 @@ pub spec fn is_other_tree(places: [Place], edges: [Int]) -> Bool {
   }
 }
 
-// A split shares out a part's other trees. None goes two ways, and none is added.
+// A split shares out a part's other trees. None goes two ways, and none is added or lost.
 pub proof fn split_shares_out(places: [Place], swap: Swap, edges: [Int]) {
   require 0 <= swap.removed < places.size, places[swap.removed] == :chosen
   require 0 <= swap.added < places.size, places[swap.added] == :spare
@@ -162,5 +166,5 @@ pub proof fn split_shares_out(places: [Place], swap: Swap, edges: [Int]) {
   claim Int(is_other_tree(kept, edges))
       + Int(is_other_tree(swapped, edges))
       + Int(is_own_tree(swapped, edges))
-    <= Int(is_other_tree(places, edges))
+    == Int(is_other_tree(places, edges))
 }
