@@ -20,6 +20,23 @@ pub spec fn Graph.none_is_cheaper(self, ids: [Int]) -> Bool {
   }
 }
 
+// Any tree that's cheaper than this cost is among those that were drawn.
+pub spec fn Graph.cheaper_are_among(self, drawn: [Tree], cost: Int) -> Bool {
+  every ids: List<Int> {
+    if @has_tree(ids) and @cost_of(ids) < cost { is_among(ids, drawn) }
+  }
+}
+
+pub spec fn Graph.all_are_among(self, drawn: [Tree]) -> Bool {
+  every ids: List<Int> {
+    if @has_tree(ids) { is_among(ids, drawn) }
+  }
+}
+
+pub spec fn is_among(ids: [Int], trees: [Tree]) -> Bool {
+  any tree in trees { tree.edges == ids }
+}
+
 // The ids include every required edge, and no banned one.
 pub spec fn Graph.keeps_rules(self, ids: [Int]) -> Bool {
   every id, edge in @edges {

@@ -6,9 +6,13 @@
 // and those that lack it, whose cheapest is the new one.
 
 import ./kruskal
-import ./parts { Part, Place, Swap }
+import ./parts { Part, Place, Swap, is_other_tree, own_tree }
+import ./proofs/paths
+import ./proofs/splitting
 import ./spantrees { Graph, Tree }
 import ./swaps
+
+part proofs/listing
 
 // A part takes as much memory as the graph, so only the splits that led to it are stored. The
 // number is a position in the list of splits.
@@ -23,94 +27,96 @@ data Candidate { cost: i128, split: Split }
 
 fn is_cheaper(a: Candidate, b: Candidate) -> Bool { a.cost < b.cost }
 
-// The trees that have been drawn. Only the last one's cost is really stored.
-type History { last_cost: i128? = none, trees: ProofOnly<List<Tree>> = proof_only([]) }
-  claim every tree in @trees { @last_cost is some(last) and tree.cost <= last }
-
-fn History.add(edit self, tree: Tree) {
-  claim @trees == old @trees + [tree] and @last_cost is not none
-  claim every earlier in old @trees { earlier.cost <= tree.cost }
-
-  if @last_cost is some(last) and tree.cost < last { panic("trees come out in order of cost") }
-  @last_cost = tree.cost
-  @trees = proof_only(@trees + [tree])
-}
-
 // An iterator over a graph's trees, which only works each one out when it's asked for.
 pub type Trees {
   pub readonly graph: Graph,
   ranked: List<Int>,
   whole: Part?,  // This is none if the graph has no trees.
-  history: History = History {},
+  has_started: Bool = false,
+  history: ProofOnly<List<Tree>> = proof_only([]),
   splits: List<Split> = [],
   candidates: Heap<Candidate> = Heap(),
 }
-  // Every part can be rebuilt from the splits, and keeps the edges' rules.
+  claim kruskal.is_ranked(@graph, @ranked)
+  claim if @whole is none { kruskal.has_no_trees(@graph) }
   claim if @whole is some(whole) {
-    parts.fixes_rules(@graph, whole.places)
-      and (every split in @splits { is_replayed(whole.places, @splits, split) })
-      and every candidate in @candidates.items() {
-        is_replayed(whole.places, @splits, candidate.split)
-          and parts.fixes_rules(@graph, candidate.split.places)
-      }
+    parts.is_whole(@graph, whole.places) and parts.is_sound(@graph, whole.places)
   }
-  claim if @history.last_cost is none { @candidates.items().is_empty() }
-  // A tree is waiting in one part, or has been drawn once, but never both.
-  claim every edges: List<Int> {
-    waiting(@candidates.items(), edges) + @history.trees.count(tree => tree.edges == edges) <= 1
+  // Every part can be rebuilt from the splits.
+  claim if @whole is some(whole) {
+    can_replay(whole.places, @splits) and every candidate in @candidates.items() {
+      is_replayed(whole.places, @splits, candidate.split)
+    }
   }
+  claim every candidate in @candidates.items() { is_ready(@graph, candidate) }
+  claim is_heap(@candidates.items(), is_cheaper)
+  claim if not @has_started { @candidates.items().is_empty() and @history.is_empty() }
+  claim if @has_started { accounts_for_all(@graph, @candidates.items(), @history) }
+  claim every tree in @history { @graph.cheaper_are_among(@history, tree.cost) }
 
 // The trees that `next` has returned so far, in order.
-pub spec fn Trees.drawn(self) -> [Tree] { @history.trees }
+pub spec fn Trees.drawn(self) -> [Tree] { @history }
 
 internal fn Trees.new(take graph: Graph) -> Trees {
   claim result.graph == old graph and result.drawn().is_empty()
 
   ranked = kruskal.ranked_edges(graph)
-  whole = kruskal.cheapest_tree(graph, ranked).map(tree => Part.whole(graph, tree))
+  tree = kruskal.cheapest_tree(graph, ranked) else return Trees { graph, ranked, whole: none }
+  spec first = tree
+  whole = Part.whole(graph, tree)
+  proof splitting.whole_is_sound(graph, ranked, first, whole.places)
   Trees { graph, ranked, whole }
 }
 
 pub Trees is Iterator {
   // Returns a cheapest tree among those that it hasn't returned yet, or none if there are no more.
   fn next(edit self) -> Tree? {
+    spec before = (old self).drawn()
+
     claim @graph == old @graph
-    claim if result is some(tree) { @graph.keeps_rules(tree.edges) and @graph.adds_up(tree) }
-    claim @drawn() == (old self).drawn() + if result is some(tree) { [tree] } else { [] }
+    claim @drawn() == before + if result is some(tree) { [tree] } else { [] }
+    claim if result is some(tree) { @graph.has_tree(tree.edges) and @graph.adds_up(tree) }
+
+    // No tree comes twice, or after a dearer one.
     claim if result is some(tree) {
-      every earlier in (old self).drawn() {
-        earlier.edges != tree.edges and earlier.cost <= tree.cost
-      }
+      every earlier in before { earlier.edges != tree.edges and earlier.cost <= tree.cost }
     }
 
-    if @history.last_cost is none { @first_tree() } else { @split_cheapest() }
+    // No cheaper tree is passed over, and the listing doesn't end until it has given them all.
+    claim if result is some(tree) { @graph.cheaper_are_among(before, tree.cost) }
+    claim if result is none { @graph.all_are_among(before) }
+
+    if @has_started { @split_cheapest() } else { @first_tree() }
   }
 }
 
 fn Trees.first_tree(edit self) -> Tree? {
-  require @history.last_cost is none
+  require not @has_started
+  claim @graph == old @graph and is_next_draw(@graph, old @history, result, @history)
 
   whole = try @whole
-  tree = @graph.tree_of(whole.tree())
+  tree = tree_of(@graph, whole)
   enqueue(edit @candidates, candidate_of(@graph, @ranked, :whole, whole, tree.cost))
-  @history.add(tree)
+  proof first_draw(@graph, whole.places, @candidates.items(), tree)
+  @has_started = true
+  @history = proof_only([tree])
   tree
 }
 
 fn Trees.split_cheapest(edit self) -> Tree? {
+  require @has_started
+  claim @graph == old @graph and is_next_draw(@graph, old @history, result, @history)
+
   whole = try @whole
   var part = copy whole
-  Candidate { cost, split } = try dequeue(edit @candidates)
+  cheapest = try dequeue(edit @candidates)
+  Candidate { cost, split } = cheapest
+  proof unfold is_ready(@graph, cheapest)
+  proof splitting.split_is_sound(@graph, split.places, split.swap)
+  proof split_is_recorded(whole.places, @splits, split, @candidates.items())
   narrow(edit part, @splits, split.part)
   at = @splits.size
   @splits.push(split)
-  prove every earlier in @splits { is_replayed(whole.places, @splits, earlier) } by {
-    stays_replayed(whole.places, old @splits, split, earlier)
-  }
-
-  prove every other in @candidates.items() { is_replayed(whole.places, @splits, other.split) } by {
-    stays_replayed(whole.places, old @splits, split, other.split)
-  }
 
   part.keep(split.swap.removed)
   kept_cost = cost - increase(@graph, split.swap)
@@ -119,37 +125,61 @@ fn Trees.split_cheapest(edit self) -> Tree? {
   part.make_swap(split.swap)
   enqueue(edit @candidates, candidate_of(@graph, @ranked, :swapping(at), part, cost))
 
-  tree = @graph.tree_of(part.tree())
-  prove parts.is_own_tree(part.places, tree.edges)
+  tree = tree_of(@graph, part)
   prove every edges: List<Int> {
-    waiting(@candidates.items(), edges) + Int(parts.is_own_tree(part.places, edges))
-      <= waiting(old @candidates.items(), edges)
+    if @graph.has_tree(edges) {
+      waiting(@candidates.items(), edges) + Int(edges == tree.edges)
+        == waiting(old @candidates.items(), edges)
+    }
   } by {
     parts.split_shares_out(split.places, split.swap, edges)
+    splitting.is_the_own_tree(@graph, part.places, edges)
   }
 
-  @history.add(tree)
+  proof later_draw(@graph, old @candidates.items(), @candidates.items(), @history, tree)
+  @history = proof_only(@history + [tree])
+  tree
+}
+
+// Returns a part's cheapest tree.
+fn tree_of(graph: Graph, part: Part) -> Tree {
+  proved require parts.is_sound(graph, part.places)
+  claim result.edges == own_tree(part.places)
+    and graph.has_tree(result.edges)
+    and graph.adds_up(result)
+
+  ids = part.tree()
+  proof paths.order_is_ignored(graph, own_tree(part.places), ids)
+  tree = graph.tree_of(ids)
+  proof own_tree_is_a_tree(graph, part.places, tree.edges)
   tree
 }
 
 fn enqueue(edit candidates: Heap<Candidate>, candidate: Candidate?) {
+  proved require is_heap(candidates.items(), is_cheaper)
+  claim is_heap(candidates.items(), is_cheaper)
   claim every item in candidates.items() { item == candidate or (old candidates).items().has(item) }
   claim every edges: List<Int> {
     waiting(candidates.items(), edges)
-      == waiting(old candidates.items(), edges)
-        + Int(candidate is some(added) and parts.is_other_tree(added.split.places, edges))
+      == waiting(old candidates.items(), edges) + Int(holds_tree(candidate, edges))
   }
 
   if candidate is some(added) { candidates.push(added, is_cheaper) }
 }
 
 fn dequeue(edit candidates: Heap<Candidate>) -> Candidate? {
-  claim if result is some(removed) { (old candidates).items().has(removed) }
+  proved require is_heap(candidates.items(), is_cheaper)
+  claim is_heap(candidates.items(), is_cheaper)
+  claim if result is none { (old candidates).items().is_empty() }
+  claim if result is some(removed) {
+    (old candidates).items().has(removed)
+      and every item in (old candidates).items() { removed.cost <= item.cost }
+  }
+
   claim every item in candidates.items() { (old candidates).items().has(item) }
   claim every edges: List<Int> {
     waiting(old candidates.items(), edges)
-      == waiting(candidates.items(), edges)
-        + Int(result is some(removed) and parts.is_other_tree(removed.split.places, edges))
+      == waiting(candidates.items(), edges) + Int(holds_tree(result, edges))
   }
 
   candidates.pop(is_cheaper)
@@ -157,27 +187,41 @@ fn dequeue(edit candidates: Heap<Candidate>) -> Candidate? {
 
 // Returns the way to a part's second cheapest tree, if it has one. `cost` is that of its cheapest.
 fn candidate_of(graph: Graph, ranked: [Int], id: PartId, part: Part, cost: i128) -> Candidate? {
-  claim if result is some(found) { found.split.part == id and found.split.places == part.places }
+  proved require kruskal.is_ranked(graph, ranked) and parts.is_sound(graph, part.places)
+  proved require cost == graph.cost_of(own_tree(part.places))
+  claim if result is some(found) {
+    found.split.part == id and found.split.places == part.places and is_ready(graph, found)
+  }
 
-  swap = try swaps.best_swap(graph, ranked, part)
+  claim stands_for_others(graph, result, part.places)
+
+  swap = swaps.best_swap(graph, ranked, part) else {
+    proof none_stands_for_no_others(graph, part.places)
+    return none
+  }
+
   split = Split { part: id, swap, places: proof_only(part.places) }
   Candidate { cost: cost + increase(graph, swap), split }
 }
 
 fn increase(graph: Graph, swap: Swap) -> i128 {
+  require 0 <= swap.removed < graph.edges.size, 0 <= swap.added < graph.edges.size
+
   i128(graph.edges[swap.added].cost) - graph.edges[swap.removed].cost
 }
 
 // Turns the whole into one of its parts. Each split on the way fixes another edge, so there are no
 // more of them than edges.
 fn narrow(edit part: Part, splits: [Split], target: PartId) {
-  proved require every split in splits { is_replayed(part.places, splits, split) }
+  proved require can_replay(part.places, splits)
   proved require is_known(splits, target)
   claim part.places == places_of(old part.places, splits, target)
 
   var path: List<PartId> = [target]
   while path[path.size - 1] is :keeping(at) | :swapping(at) {
     invariant every i in 1..path.size { path[i] == parent_of(splits, path[i - 1]) }
+    invariant path.size > 0 and every step in path { is_known(splits, step) }
+    decreases number_of(path[path.size - 1])
 
     path.push(splits[at].part)
   }
@@ -191,36 +235,4 @@ fn narrow(edit part: Part, splits: [Split], target: PartId) {
       :swapping(at) => part.make_swap(splits[at].swap)
     }
   }
-}
-
-spec fn is_known(splits: [Split], id: PartId) -> Bool {
-  if id is :keeping(at) | :swapping(at) { at < splits.size }
-}
-
-spec fn parent_of(splits: [Split], id: PartId) -> PartId {
-  if id is :keeping(at) | :swapping(at) and at < splits.size { splits[at].part } else { :whole }
-}
-
-spec fn places_of(whole: [Place], splits: [Split], id: PartId) -> [Place] {
-  match id {
-    :keeping(at) if at < splits.size =>
-      parts.after_keeping(splits[at].places, splits[at].swap.removed)
-    :swapping(at) if at < splits.size => parts.after_swapping(splits[at].places, splits[at].swap)
-    else => whole
-  }
-}
-
-// Replaying the splits that led to this one's part gives the part that its swap was found in.
-spec fn is_replayed(whole: [Place], splits: [Split], split: Split) -> Bool {
-  is_known(splits, split.part) and split.places == places_of(whole, splits, split.part)
-}
-
-proof fn stays_replayed(whole: [Place], splits: [Split], added: Split, split: Split) {
-  require is_replayed(whole, splits, split)
-  claim is_replayed(whole, splits + [added], split)
-}
-
-// The number of parts that could still give a tree with these edges.
-spec fn waiting(candidates: [Candidate], edges: [Int]) -> Int {
-  candidates.count(candidate => parts.is_other_tree(candidate.split.places, edges))
 }

@@ -117,18 +117,13 @@ pub fn Graph.edge_roles(self) -> List<Role>? {
 
 // Puts a spanning tree's edges in order, and adds up their costs.
 internal fn Graph.tree_of(self, take ids: List<Int>) -> Tree {
-  claim paths.has_same_ids(result.edges, ids) and @adds_up(result)
-  claim if @is_spanning(ids) {
-    is_ascending(result.edges) and @is_spanning(result.edges) and result.cost == @cost_of(ids)
-  }
+  proved require @is_spanning(ids)
+  claim is_ascending(result.edges) and paths.has_same_ids(result.edges, ids)
+  claim @is_spanning(result.edges) and @adds_up(result) and result.cost == @cost_of(ids)
 
+  proof paths.trees_have_no_cycles(self, ids)
   edges = ids.sorted()
-  proof if @is_spanning(old ids) {
-    paths.trees_have_no_cycles(self, old ids)
-    prove paths.is_distinct(edges)
-    paths.order_is_ignored(self, old ids, edges)
-  }
-
+  proof paths.order_is_ignored(self, old ids, edges)
   var cost: i128 = 0
   for id in edges { cost += @edges[id].cost }
   Tree { cost, edges }

@@ -37,14 +37,14 @@ pub proof fn is_the_own_tree(graph: Graph, places: [Place], ids: [Int]) {
   if parts.is_own_tree(places, ids) { one_order_ascends(ids, own_tree(places)) }
 }
 
-pub proof fn others_cost_more(graph: Graph, places: [Place], swap: Swap, other: [Int]) {
-  require is_sound(graph, places), parts.is_best_swap(graph, places, swap)
+pub proof fn others_cost_more(graph: Graph, places: [Place], least: Int, other: [Int]) {
+  require is_sound(graph, places), least >= 0, parts.swaps_add(graph, places, least)
   require graph.is_spanning(other), is_other_tree(places, other)
-  claim graph.cost_of(other) >= parts.cost_after(graph, places, swap)
+  claim graph.cost_of(other) >= graph.cost_of(own_tree(places)) + least
 
-  least = increase_by(graph, swap.removed, swap.added)
   prove every removed in own_tree(places) { other.has(removed) or places[removed] == :chosen }
   prove every added in other { own_tree(places).has(added) or places[added] == :spare }
+
   exchange.single_swaps_decide(graph, own_tree(places), other, least)
 }
 
@@ -86,6 +86,10 @@ pub proof fn split_is_sound(graph: Graph, places: [Place], swap: Swap) {
     other = less(own_tree(swapped), removed) + [added]
     exchange.swap_gives_a_tree(graph, own_tree(swapped), removed, added)
     prove not other.has(swap.removed)
-    others_cost_more(graph, places, swap, other)
+    prove every id, place in places {
+      if place.is_fixed { other.has(id) == place.is_in_tree }
+    }
+
+    others_cost_more(graph, places, increase_by(graph, swap.removed, swap.added), other)
   }
 }

@@ -1,0 +1,188 @@
+// What a listing knows about its splits and its candidates, and why each draw keeps that true.
+
+part of listing
+
+spec fn is_known(splits: [Split], id: PartId) -> Bool { number_of(id) <= splits.size }
+
+// A part's number is more than that of the part that it was split from.
+spec fn number_of(id: PartId) -> Int {
+  if id is :keeping(at) | :swapping(at) { at + 1 } else { 0 }
+}
+
+spec fn parent_of(splits: [Split], id: PartId) -> PartId {
+  if id is :keeping(at) | :swapping(at) and at < splits.size { splits[at].part } else { :whole }
+}
+
+spec fn places_of(whole: [Place], splits: [Split], id: PartId) -> [Place] {
+  match id {
+    :keeping(at) if at < splits.size =>
+      parts.after_keeping(splits[at].places, splits[at].swap.removed)
+    :swapping(at) if at < splits.size => parts.after_swapping(splits[at].places, splits[at].swap)
+    else => whole
+  }
+}
+
+// Replaying the splits that led to this one's part gives the part that its swap was found in.
+spec fn is_replayed(whole: [Place], splits: [Split], split: Split) -> Bool {
+  is_known(splits, split.part) and split.places == places_of(whole, splits, split.part)
+}
+
+// Each split can be made again, after the earlier ones that led to it.
+spec fn can_replay(whole: [Place], splits: [Split]) -> Bool {
+  every at, split in splits {
+    number_of(split.part) <= at and is_replayed(whole, splits, split) and is_allowed(split)
+  }
+}
+
+spec fn is_allowed(split: Split) -> Bool {
+  split.places.get(split.swap.removed) == :chosen and split.places.get(split.swap.added) == :spare
+}
+
+proof fn stays_replayed(whole: [Place], splits: [Split], added: Split, split: Split) {
+  require is_replayed(whole, splits, split)
+  claim is_replayed(whole, splits + [added], split)
+}
+
+proof fn split_is_recorded(whole: [Place], splits: [Split], added: Split, others: [Candidate]) {
+  require can_replay(whole, splits), is_replayed(whole, splits, added), is_allowed(added)
+  require every other in others { is_replayed(whole, splits, other.split) }
+  claim can_replay(whole, splits + [added])
+  claim every other in others { is_replayed(whole, splits + [added], other.split) } by {
+    stays_replayed(whole, splits, added, other.split)
+  }
+
+  prove every earlier in splits + [added] { is_replayed(whole, splits + [added], earlier) } by {
+    stays_replayed(whole, splits, added, earlier)
+  }
+}
+
+// The candidate's swap and cost are those of its part's second cheapest tree.
+spec fn is_ready(graph: Graph, candidate: Candidate) -> Bool {
+  opaque
+
+  Split { swap, places, .. } = candidate.split
+  parts.is_sound(graph, places)
+    and parts.is_best_swap(graph, places, swap)
+    and candidate.cost == parts.cost_after(graph, places, swap)
+}
+
+// The number of parts that could still give a tree with these edges.
+spec fn waiting(candidates: [Candidate], edges: [Int]) -> Int {
+  candidates.count(candidate => is_other_tree(candidate.split.places, edges))
+}
+
+spec fn times_drawn(drawn: [Tree], edges: [Int]) -> Int { drawn.count(tree => tree.edges == edges) }
+
+// Each of the graph's trees is waiting in one part, or has been drawn once, but not both.
+spec fn accounts_for_all(graph: Graph, candidates: [Candidate], drawn: [Tree]) -> Bool {
+  every edges: List<Int> {
+    if graph.has_tree(edges) { waiting(candidates, edges) + times_drawn(drawn, edges) == 1 }
+  }
+}
+
+proof fn waiting_trees_cost_more(graph: Graph, candidates: [Candidate], least: Int, edges: [Int]) {
+  require every candidate in candidates { is_ready(graph, candidate) and least <= candidate.cost }
+  require graph.is_spanning(edges), waiting(candidates, edges) > 0
+  claim least <= graph.cost_of(edges)
+
+  if candidates.first_where(each_one => is_other_tree(each_one.split.places, edges))
+      is some(found) {
+    unfold is_ready(graph, found)
+    increase = parts.increase_by(graph, found.split.swap.removed, found.split.swap.added)
+    splitting.others_cost_more(graph, found.split.places, increase, edges)
+  }
+}
+
+proof fn own_tree_is_a_tree(graph: Graph, places: [Place], edges: [Int]) {
+  require parts.is_sound(graph, places), graph.is_spanning(edges), spantrees.is_ascending(edges)
+  require paths.has_same_ids(edges, own_tree(places))
+  claim edges == own_tree(places) and graph.has_tree(edges)
+
+  splitting.is_the_own_tree(graph, places, edges)
+}
+
+spec fn holds_tree(candidate: Candidate?, edges: [Int]) -> Bool {
+  candidate is some(found) and is_other_tree(found.split.places, edges)
+}
+
+// The candidate holds all the part's trees but its cheapest, so if it's none, there are no others.
+spec fn stands_for_others(graph: Graph, candidate: Candidate?, places: [Place]) -> Bool {
+  every edges: List<Int> {
+    if graph.has_tree(edges) { holds_tree(candidate, edges) == is_other_tree(places, edges) }
+  }
+}
+
+proof fn none_stands_for_no_others(graph: Graph, places: [Place]) {
+  require parts.is_sound(graph, places), parts.has_no_swaps(graph, places)
+  claim every edges: List<Int> {
+    if graph.has_tree(edges) { not is_other_tree(places, edges) }
+  } by {
+    splitting.no_swap_no_other(graph, places, edges)
+  }
+}
+
+// All that `next` claims about one draw.
+spec fn is_next_draw(graph: Graph, before: [Tree], drawn: Tree?, after: [Tree]) -> Bool {
+  tree = drawn else return after == before and graph.all_are_among(before)
+  after == before + [tree]
+    and graph.has_tree(tree.edges)
+    and graph.adds_up(tree)
+    and graph.cheaper_are_among(before, tree.cost)
+    and every earlier in before { earlier.edges != tree.edges and earlier.cost <= tree.cost }
+}
+
+proof fn first_draw(graph: Graph, places: [Place], candidates: [Candidate], tree: Tree) {
+  require parts.is_whole(graph, places), parts.is_sound(graph, places)
+  require tree.edges == own_tree(places), graph.adds_up(tree)
+  require every edges: List<Int> {
+    if graph.has_tree(edges) {
+      waiting(candidates, edges) == Int(is_other_tree(places, edges))
+    }
+  }
+
+  claim accounts_for_all(graph, candidates, [tree])
+  claim graph.cheaper_are_among([], tree.cost) and graph.cheaper_are_among([tree], tree.cost)
+
+  prove every edges: List<Int> {
+    if graph.has_tree(edges) {
+      is_other_tree(places, edges) == (edges != tree.edges) and tree.cost <= graph.cost_of(edges)
+    }
+  } by {
+    splitting.is_the_own_tree(graph, places, edges)
+    if edges != tree.edges { splitting.others_cost_more(graph, places, 0, edges) }
+  }
+}
+
+proof fn later_draw(
+  graph: Graph,
+  candidates: [Candidate],
+  new_candidates: [Candidate],
+  before: [Tree],
+  tree: Tree,
+) {
+  require accounts_for_all(graph, candidates, before)
+  require every earlier in before { graph.cheaper_are_among(before, earlier.cost) }
+  require every candidate in candidates {
+    is_ready(graph, candidate) and tree.cost <= candidate.cost
+  }
+
+  require graph.has_tree(tree.edges), graph.adds_up(tree)
+  require every edges: List<Int> {
+    if graph.has_tree(edges) {
+      waiting(new_candidates, edges) + Int(edges == tree.edges) == waiting(candidates, edges)
+    }
+  }
+
+  spec after = before + [tree]
+  claim accounts_for_all(graph, new_candidates, after) and is_next_draw(graph, before, tree, after)
+  claim every earlier in after { graph.cheaper_are_among(after, earlier.cost) }
+
+  prove times_drawn(before, tree.edges) == 0
+  prove every edges: List<Int> {
+    if graph.has_tree(edges) and not spantrees.is_among(edges, before) {
+      tree.cost <= graph.cost_of(edges)
+    }
+  } by {
+    waiting_trees_cost_more(graph, candidates, tree.cost, edges)
+  }
+}
