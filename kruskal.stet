@@ -8,6 +8,11 @@ import ./spantrees { Graph }
 
 part proofs/kruskal
 
+// This is as many as a UnionFind takes.
+pub const max_nodes = 1 << 32
+
+pub fn too_many_nodes() -> never { panic("a graph of more than 2^32 nodes isn't supported") }
+
 // Returns the ids of the edges that aren't banned, in the order that Kruskal's algorithm tries
 // them: the required ones, and then the rest from the cheapest upward.
 pub fn ranked_edges(graph: Graph) -> List<Int> {
@@ -40,6 +45,7 @@ pub fn cheapest_tree(graph: Graph, ranked: [Int]) -> List<Int>? {
   proved require is_ranked(graph, ranked)
   claim if result is some(ids) { graph.is_spanning(ids) and graph.keeps_rules(ids) }
   claim if result is some(ids) { is_greedy(graph, ids, ranked) and graph.none_is_cheaper(ids) }
+  claim if result is not none { graph.node_count <= max_nodes }
   claim if result is none { has_no_trees(graph) }
 
   // This comes first so that a huge number of nodes with few edges takes no memory.
@@ -49,6 +55,7 @@ pub fn cheapest_tree(graph: Graph, ranked: [Int]) -> List<Int>? {
     return none
   }
 
+  if graph.node_count > max_nodes { too_many_nodes() }
   var components = UnionFind.new(), tree = List<Int>()
   proof paths.no_edges_join_nothing(graph)
   for at, id in ranked {

@@ -73,6 +73,8 @@ pub Trees is Iterator {
   fn next(edit self) -> Tree? {
     spec before = (old self).drawn()
 
+    claim never panics
+    claim terminates
     claim @graph == old @graph
     claim @drawn() == before + if result is some(tree) { [tree] } else { [] }
     claim if result is some(tree) { @graph.has_tree(tree.edges) and @graph.adds_up(tree) }
@@ -119,6 +121,7 @@ fn Trees.split_cheapest(edit self) -> Tree? {
   @splits.push(split)
 
   part.keep(split.swap.removed)
+  proof paths.cost_fits(@graph, own_tree(part.places))
   kept_cost = cost - increase(@graph, split.swap)
   enqueue(edit @candidates, candidate_of(@graph, @ranked, :keeping(at), part, kept_cost))
 
@@ -200,6 +203,7 @@ fn candidate_of(graph: Graph, ranked: [Int], id: PartId, part: Part, cost: i128)
     return none
   }
 
+  proof paths.cost_fits(graph, own_tree(part.places))
   split = Split { part: id, swap, places: proof_only(part.places) }
   Candidate { cost: cost + increase(graph, swap), split }
 }

@@ -60,7 +60,7 @@ pub fn Part.keep(edit self, id: Int) {
 
 // Narrows the part to the trees that lack the removed edge. The swap has to be the part's best.
 pub fn Part.make_swap(edit self, swap: Swap) {
-  require @places[swap.added] == :spare
+  require @places[swap.added] == :spare, @places[swap.removed] != :spare
   claim @places == after_swapping(old @places, swap)
 
   @places[swap.removed] = :excluded

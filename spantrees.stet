@@ -64,6 +64,8 @@ pub fn Graph.new(node_count: Size, take edges: List<Edge>) -> Graph fails Unknow
 
 // Returns one of the cheapest trees, or none if the graph has no tree that keeps its edges' rules.
 pub fn Graph.cheapest_tree(self) -> Tree? {
+  claim never panics except [kruskal.too_many_nodes]
+  claim terminates
   claim if result is some(tree) { @has_tree(tree.edges) and @adds_up(tree) }
   claim if result is some(tree) { @none_is_cheaper(tree.edges) }
   claim if result is none {
@@ -77,6 +79,8 @@ pub fn Graph.cheapest_tree(self) -> Tree? {
 // Lists each tree that keeps the edges' rules once, from the cheapest upward. There may be a great
 // many, so draw them one at a time, with `for`, `next` or `first_where`.
 pub fn Graph.trees(self) -> Trees {
+  claim never panics except [kruskal.too_many_nodes]
+  claim terminates
   claim result.graph == self and result.drawn().is_empty()
 
   Trees.new(self)

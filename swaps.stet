@@ -31,7 +31,7 @@ pub fn best_swap(graph: Graph, ranked: [Int], part: Part) -> Swap? {
 
   tree = part.tree()
   proof paths.order_is_ignored(graph, own_tree(part.places), tree)
-  var nodes = rooted(graph, tree) else panic("a part's tree spans the graph")
+  var nodes = rooted(graph, tree) else never
   spec var cover = Cover { graph, tree: own_tree(part.places), open: [] }
   spec first_nodes = nodes
   prove is_rooted(graph, cover.tree, first_nodes)

@@ -266,3 +266,10 @@ proof fn same_size_and_cost(graph: Graph, ids: [Int], others: [Int]) {
     same_size_and_cost(graph, less(ids, ids[0]), less(others, ids[0]))
   }
 }
+
+pub proof fn cost_fits(graph: Graph, tree: [Int]) {
+  require graph.is_spanning(tree)
+  claim -(1 << 120) <= graph.cost_of(tree) <= 1 << 120
+
+  sum_bounds(tree, id => graph.edge(id).cost, -(1 << 63), 1 << 63)
+}
