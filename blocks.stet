@@ -2,11 +2,20 @@
 // some cycle has both. So a spanning tree is any choice of one spanning tree from each block, and
 // an edge that's alone in its block is in every tree.
 
+part proofs/search
+
 // An edge between two different nodes. It keeps its id when the nodes are renumbered.
 pub data Link { from: Int, to: Int, id: Int } where from != to
 
+pub spec fn are_within(links: [Link], node_count: Int) -> Bool {
+  every link in links { 0 <= link.from < node_count and 0 <= link.to < node_count }
+}
+
 // A block numbers its own nodes, from 0.
 pub data Block { node_count: Size, links: List<Link> }
+
+// The turn of a node that the search hasn't reached.
+const unvisited = -1
 
 // What a depth-first search learns about a node.
 type Visit {
@@ -14,6 +23,14 @@ type Visit {
   parent: Int?,
   // The earliest turn of a node that one link reaches from this node or its descendants.
   earliest: Int,
+  // The one of those that the link leaves from.
+  via: ProofOnly<Int>,
+  // The turn after its last descendant's, or the number of nodes until that's known.
+  end: ProofOnly<Int>,
+}
+
+fn Visit.new(node: Int, turn: Int, parent: Int?, node_count: Size) -> Visit {
+  Visit { turn, parent, earliest: turn, via: proof_only(node), end: proof_only(node_count) }
 }
 
 // A node's number in the block that has the link to its parent.
@@ -21,6 +38,8 @@ type Member { block: Int, number: Int }
 
 // Returns the blocks, by Hopcroft and Tarjan's method. Each link is in exactly one.
 pub fn split(node_count: Size, links: [Link]) -> List<Block> {
+  proved require are_within(links, node_count)
+
   (order, visits) = search(node_count, links)
 
   // A block's node 0 is the one that the search entered it from.
@@ -52,37 +71,72 @@ pub fn split(node_count: Size, links: [Link]) -> List<Block> {
 // Returns the nodes in the order that a depth-first search reaches them, and each node's visit. It
 // keeps its own stack, since a path can be as long as the graph.
 fn search(node_count: Size, links: [Link]) -> (List<Int>, List<Visit>) {
+  proved require are_within(links, node_count)
+  claim result.1.size == node_count and is_search(links, result.0, result.1)
+
   var untried = List.filled(node_count, List<Int>())
-  for link in links {
+  for at, link in links {
+    invariant untried.size == node_count and lists_neighbors(links[..at], untried)
+
+    spec before = untried
     untried[link.from].push(link.to)
     untried[link.to].push(link.from)
+    proof link_is_listed(links[..at], link, before, untried)
+    prove links[..at] + [link] == links[..at + 1]
   }
 
-  unvisited = Visit { turn: -1, parent: none, earliest: -1 }
-  var order = List<Int>(), visits = List.filled(node_count, unvisited), path = List<Int>()
+  var visits = List.filled(node_count, Visit.new(0, unvisited, none, node_count))
+  var order = List<Int>(), path = List<Int>()
+  proof walk_starts(links, Walk { order, visits, path, untried })
   for root in 0..node_count {
-    if visits[root] != unvisited { continue }
-    visits[root] = Visit { turn: order.size, parent: none, earliest: order.size }
+    invariant visits.size == node_count and path.is_empty()
+    invariant Walk { order, visits, path, untried }.is_valid(links)
+    invariant every node in 0..root { visits[node].turn != unvisited }
+
+    if visits[root].turn != unvisited { continue }
+    spec idle = Walk { order, visits, path, untried }
+    visits[root] = Visit.new(root, order.size, none, node_count)
     order.push(root)
     path.push(root)
+    proof node_is_entered(links, idle, root, Walk { order, visits, path, untried })
     while path.last() is some(node) {
+      spec walk = Walk { order, visits, path, untried }
+
+      invariant visits.size == node_count and walk.is_valid(links)
+      invariant every seen in 0..=root { visits[seen].turn != unvisited }
+      decreases (untried.sum(list => list.size), path.size)
+
+      spec before = Walk { order, visits, path, untried }
+      proof top_is_in_range(links, before)
       match untried[node].pop() {
-        some(next) if visits[next] == unvisited => {
-          visits[next] = Visit { turn: order.size, parent: node, earliest: order.size }
+        some(next) if visits[next].turn == unvisited => {
+          visits[next] = Visit.new(next, order.size, node, node_count)
           order.push(next)
           path.push(next)
+          proof node_is_entered(links, before, next, Walk { order, visits, path, untried })
         }
-        some(next) => visits[node].earliest = min(visits[node].earliest, visits[next].turn)
+        some(next) => {
+          visits[node].reach(visits[next].turn, proof_only(node))
+          proof link_is_tried(links, before, Walk { order, visits, path, untried })
+        }
         none => {
-          if visits[node].parent is some(parent) {
-            visits[parent].earliest = min(visits[parent].earliest, visits[node].earliest)
-          }
-
+          visits[node].end = proof_only(order.size)
+          Visit { parent, earliest, via, .. } = visits[node]
+          if parent is some(above) { visits[above].reach(earliest, via) }
           _ = path.pop()
+          proof node_is_left(links, before, Walk { order, visits, path, untried })
         }
       }
     }
   }
 
+  proof walk_ends(links, Walk { order, visits, path, untried })
   (order, visits)
+}
+
+// Notes that a link leads from this node or a descendant, `via`, to the node that had this turn.
+fn Visit.reach(edit self, turn: Int, via: ProofOnly<Int>) {
+  claim has_reached(old self, turn, via, self)
+
+  if turn < @earliest { (@earliest, @via) = (turn, via) }
 }
