@@ -2,7 +2,7 @@
 // some cycle has both. So a spanning tree is any choice of one spanning tree from each block, and
 // an edge that's alone in its block is in every tree.
 
-part proofs/search
+part proofs/search, proofs/bridges
 
 // An edge between two different nodes. It keeps its id when the nodes are renumbered.
 pub data Link { from: Int, to: Int, id: Int } where from != to
@@ -13,6 +13,34 @@ pub spec fn are_within(links: [Link], node_count: Int) -> Bool {
 
 // A block numbers its own nodes, from 0.
 pub data Block { node_count: Size, links: List<Link> }
+
+// A way to put each node on one of two sides.
+pub spec data Sides { of: List<Bool> }
+
+pub spec fn Sides.are_crossed(self, link: Link) -> Bool { @of.get(link.from) != @of.get(link.to) }
+
+// The nodes can be put on two sides so that just the link with this id crosses between them.
+pub spec fn is_bridge(links: [Link], id: Int) -> Bool {
+  opaque
+
+  any sides: Sides {
+    every link in links { sides.are_crossed(link) == (link.id == id) }
+  }
+}
+
+pub spec fn has_link(links: [Link], id: Int) -> Bool {
+  any link in links { link.id == id }
+}
+
+pub spec fn is_in_a_block(blocks: [Block], id: Int) -> Bool {
+  any block in blocks { has_link(block.links, id) }
+}
+
+pub spec fn are_sound(blocks: [Block]) -> Bool {
+  every block in blocks {
+    block.node_count > 0 and are_within(block.links, block.node_count)
+  }
+}
 
 // The turn of a node that the search hasn't reached.
 const unvisited = -1
@@ -38,13 +66,28 @@ type Member { block: Int, number: Int }
 
 // Returns the blocks, by Hopcroft and Tarjan's method. Each link is in exactly one.
 pub fn split(node_count: Size, links: [Link]) -> List<Block> {
-  proved require are_within(links, node_count)
+  proved require are_within(links, node_count) and links.all_distinct(link => link.id)
+  claim are_sound(result)
+  claim every link in links { is_in_a_block(result, link.id) }
+  claim every block in result {
+    every link in block.links {
+      has_link(links, link.id) and (block.links.size == 1) == is_bridge(links, link.id)
+    }
+  }
 
   (order, visits) = search(node_count, links)
+  proof unfold is_nested(links, visits)
 
   // A block's node 0 is the one that the search entered it from.
   var blocks = List<Block>(), members = List<Member?>.filled(node_count, none)
-  for node in order {
+  proof no_members_yet(visits, members)
+  for turn, node in order {
+    invariant are_members_up_to(visits, members, blocks.map(block => Int(block.node_count)), turn)
+    invariant members.size == node_count
+    invariant every block in blocks { block.links.is_empty() and 0 < block.node_count <= turn + 1 }
+
+    spec before = (members, blocks.map(block => Int(block.node_count)))
+    proof next_is_placed(links, order, visits, before.0, before.1, turn)
     parent = visits[node].parent else continue
     var block = blocks.size
     if visits[node].earliest < visits[parent].turn and members[parent] is some(member) {
@@ -55,16 +98,43 @@ pub fn split(node_count: Size, links: [Link]) -> List<Block> {
 
     members[node] = Member { block, number: blocks[block].node_count }
     blocks[block].node_count += 1
+    proof member_is_added(
+      order,
+      visits,
+      before.0,
+      before.1,
+      turn,
+      block,
+      members,
+      blocks.map(block_now => Int(block_now.node_count)),
+    )
   }
 
-  for link in links {
+  spec sizes = blocks.map(block => Int(block.node_count))
+  for at, link in links {
+    invariant blocks.size == sizes.size and are_sound(blocks)
+    invariant every number, block in blocks {
+      block.node_count == sizes[number]
+        and block.links.map(each_link => each_link.id)
+          == ids_in(visits, members, links[..at], number)
+    }
+
+    proof link_has_a_block(links, order, visits, members, sizes, link)
     var lower = link.from, upper = link.to
     if visits[lower].turn < visits[upper].turn { swap(edit lower, edit upper) }
-    Member { block, number } = members[lower] else panic("a link's lower end has a parent")
+    Member { block, number } = members[lower] else never
     to = if members[upper] is some(member) and member.block == block { member.number } else { 0 }
     blocks[block].links.push(Link { from: number, to, id: link.id })
+    prove every each_block in 0..blocks.size {
+      ids_in(visits, members, links[..at + 1], each_block)
+        == ids_in(visits, members, links[..at], each_block)
+          + if each_block == block { [link.id] } else { [] }
+    } by {
+      unfold ids_in(visits, members, links[..at + 1], each_block)
+    }
   }
 
+  proof blocks_show_bridges(links, order, visits, members, sizes, blocks)
   blocks
 }
 
