@@ -36,6 +36,15 @@ pub spec fn is_in_a_block(blocks: [Block], id: Int) -> Bool {
   any block in blocks { has_link(block.links, id) }
 }
 
+// The blocks have just these links, and the bridges are those that are alone in theirs.
+pub spec fn is_split(links: [Link], blocks: [Block]) -> Bool {
+  (every link in links { is_in_a_block(blocks, link.id) }) and every block in blocks {
+    every link in block.links {
+      has_link(links, link.id) and (block.links.size == 1) == is_bridge(links, link.id)
+    }
+  }
+}
+
 pub spec fn are_sound(blocks: [Block]) -> Bool {
   every block in blocks {
     block.node_count > 0 and are_within(block.links, block.node_count)
@@ -67,13 +76,7 @@ type Member { block: Int, number: Int }
 // Returns the blocks, by Hopcroft and Tarjan's method. Each link is in exactly one.
 pub fn split(node_count: Size, links: [Link]) -> List<Block> {
   proved require are_within(links, node_count) and links.all_distinct(link => link.id)
-  claim are_sound(result)
-  claim every link in links { is_in_a_block(result, link.id) }
-  claim every block in result {
-    every link in block.links {
-      has_link(links, link.id) and (block.links.size == 1) == is_bridge(links, link.id)
-    }
-  }
+  claim are_sound(result) and is_split(links, result)
 
   (order, visits) = search(node_count, links)
   proof unfold is_nested(links, visits)

@@ -14,6 +14,24 @@ pub spec fn Graph.is_spanning(self, ids: [Int]) -> Bool {
   @has_edges(ids) and ids.size == max(@node_count - 1, 0) and @connects_all(ids)
 }
 
+pub spec fn Graph.has_no_trees(self) -> Bool {
+  every ids: List<Int> { not @has_tree(ids) }
+}
+
+pub spec fn Graph.is_cheapest(self, ids: [Int]) -> Bool { @has_tree(ids) and @none_is_cheaper(ids) }
+
+// An edge that isn't in all or none of the cheapest trees is in some.
+pub spec fn Graph.has_role(self, id: Int, role: Role) -> Bool {
+  opaque
+
+  (role == :in_all) == (every ids: List<Int> {
+    if @is_cheapest(ids) { ids.has(id) }
+  })
+    and (role == :in_none) == (every ids: List<Int> {
+      if @is_cheapest(ids) { not ids.has(id) }
+    })
+}
+
 pub spec fn Graph.none_is_cheaper(self, ids: [Int]) -> Bool {
   every other: List<Int> {
     if @has_tree(other) { @cost_of(ids) <= @cost_of(other) }

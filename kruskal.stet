@@ -46,7 +46,7 @@ pub fn cheapest_tree(graph: Graph, ranked: [Int]) -> List<Int>? {
   claim if result is some(ids) { graph.is_spanning(ids) and graph.keeps_rules(ids) }
   claim if result is some(ids) { is_greedy(graph, ids, ranked) and graph.none_is_cheaper(ids) }
   claim if result is not none { graph.node_count <= max_nodes }
-  claim if result is none { has_no_trees(graph) }
+  claim if result is none { graph.has_no_trees() }
 
   // This comes first so that a huge number of nodes with few edges takes no memory.
   if ranked.size < graph.node_count - 1 {
@@ -106,8 +106,4 @@ pub spec fn is_greedy(graph: Graph, tree: [Int], tried: [Int]) -> Bool {
       if outranks(graph, added, removed) { graph.bypasses(less(tree, removed), added) }
     }
   }
-}
-
-pub spec fn has_no_trees(graph: Graph) -> Bool {
-  every ids: List<Int> { not (graph.is_spanning(ids) and graph.keeps_rules(ids)) }
 }

@@ -38,7 +38,7 @@ pub type Trees {
   candidates: Heap<Candidate> = Heap(),
 }
   claim kruskal.is_ranked(@graph, @ranked)
-  claim if @whole is none { kruskal.has_no_trees(@graph) }
+  claim if @whole is none { @graph.has_no_trees() }
   claim if @whole is some(whole) {
     parts.is_whole(@graph, whole.places) and parts.is_sound(@graph, whole.places)
   }

@@ -6,6 +6,7 @@ pub module
 part definitions
 
 import big { Nat }
+import ./blocks
 import ./choices
 import ./counting
 import ./kruskal
@@ -68,9 +69,7 @@ pub fn Graph.cheapest_tree(self) -> Tree? {
   claim terminates
   claim if result is some(tree) { @has_tree(tree.edges) and @adds_up(tree) }
   claim if result is some(tree) { @none_is_cheaper(tree.edges) }
-  claim if result is none {
-    every ids: List<Int> { not @has_tree(ids) }
-  }
+  claim (result is none) == @has_no_trees()
 
   ids = try kruskal.cheapest_tree(self, kruskal.ranked_edges(self))
   @tree_of(ids)
@@ -109,9 +108,28 @@ pub fn Graph.big_cheapest_count(self) -> Nat {
 // Says for each edge, by its id, whether it's in all, some or none of the cheapest trees. Returns
 // none if the graph has no trees.
 pub fn Graph.edge_roles(self) -> List<Role>? {
+  claim (result is none) == @has_no_trees()
+  claim if result is some(roles) {
+    roles.size == @edges.size and every id, role in roles { @has_role(id, role) }
+  }
+
   var roles = List.filled(@edges.size, Role.in_none)
-  for block in try choices.of_cheapest_trees(self) {
-    for link in block.links {
+  found = try choices.of_cheapest_trees(self)
+  for done, block in found {
+    invariant roles.size == @edges.size
+    invariant every id, role in roles {
+      @has_role(id, role) or (role == :in_none and not blocks.is_in_a_block(found[..done], id))
+    }
+
+    for at, link in block.links {
+      invariant roles.size == @edges.size
+      invariant every id, role in roles {
+        @has_role(id, role)
+          or (role == :in_none
+            and not blocks.is_in_a_block(found[..done], id)
+            and not blocks.has_link(block.links[..at], id))
+      }
+
       roles[link.id] = if block.links.size == 1 { :in_all } else { :in_some }
     }
   }

@@ -54,6 +54,30 @@ spec fn closing_position(graph: Graph, ids: [Int], id: Int) -> Int {
   if graph.bypasses(rest, id) { closing_position(graph, rest, id) } else { ids.size - 1 }
 }
 
+// An edge on a tree's path between the ends of edge `id`, which isn't one of `avoided`.
+pub spec fn replaced_edge(graph: Graph, tree: [Int], avoided: [Int], id: Int) -> Int {
+  opaque
+
+  require graph.is_spanning(tree), not graph.bypasses(avoided, id)
+  claim tree.has(result) and not avoided.has(result) and can_replace(graph, tree, result, id)
+
+  first = tree.filter(edge => avoided.has(edge))
+  order = first + tree.filter(edge => not avoided.has(edge))
+  proof {
+    paths.more_edges_bypass_more(graph, [], avoided, id)
+    tree_bypasses_all(graph, tree, id)
+    paths.more_edges_bypass_more(graph, tree, order, id)
+  }
+
+  at = closing_position(graph, order, id)
+  proof if at < first.size {
+    paths.more_edges_bypass_more(graph, order[..at] + [order[at]], avoided, id)
+  }
+
+  proof closing_edge_is_needed(graph, tree, order[..at], order[at], id)
+  order[at]
+}
+
 // For an edge that one tree has and another lacks, this is an edge that they can exchange for it.
 // It's on the other tree's path between that edge's ends, where the path changes halves.
 pub spec fn partner(graph: Graph, tree: [Int], other: [Int], id: Int) -> Int {
@@ -65,32 +89,11 @@ pub spec fn partner(graph: Graph, tree: [Int], other: [Int], id: Int) -> Int {
 
   halves = less(tree, id)
   within = other.filter(edge => graph.bypasses(halves, edge))
-  order = within + other.filter(edge => not graph.bypasses(halves, edge))
-  proof {
-    paths.trees_have_no_cycles(graph, tree)
-    paths.more_edges_bypass_more(graph, [], halves, id)
-    tree_bypasses_all(graph, other, id)
-    paths.more_edges_bypass_more(graph, other, order, id)
-  }
-
-  at = closing_position(graph, order, id)
-  proof {
-    if at < within.size {
-      paths.joins_by_way_of(
-        graph,
-        order[..at] + [order[at]],
-        halves,
-        graph.edge(id).from,
-        graph.edge(id).to,
-      )
-    }
-
-    prove other.has(order[at]) and not graph.bypasses(halves, order[at])
-    if halves.has(order[at]) { paths.edges_join_their_ends(graph, halves, order[at]) }
-    closing_edge_is_needed(graph, other, order[..at], order[at], id)
-  }
-
-  order[at]
+  proof paths.trees_have_no_cycles(graph, tree)
+  proof paths.joins_by_way_of(graph, within, halves, graph.edge(id).from, graph.edge(id).to)
+  found = replaced_edge(graph, other, within, id)
+  proof if halves.has(found) { paths.edges_join_their_ends(graph, halves, found) }
+  found
 }
 
 proof fn closing_edge_is_needed(graph: Graph, tree: [Int], path: [Int], last: Int, id: Int) {

@@ -20,7 +20,7 @@ proof fn tries_one_more(graph: Graph, ranked: [Int], at: Int, tree: [Int]) {
     is_forest_of(graph, ranked[..at + 1], tree)
   }
 
-  claim if graph.bypasses(tree, id) and graph.edge(id).rule == :required { has_no_trees(graph) }
+  claim if graph.bypasses(tree, id) and graph.edge(id).rule == :required { graph.has_no_trees() }
 
   unfold is_forest_of(graph, ranked[..at], tree)
   prove every taken in tree { taken != id and not outranks(graph, id, taken) }
@@ -64,7 +64,7 @@ proof fn takes_edge(graph: Graph, tried: [Int], tree: [Int], id: Int) {
 
 proof fn tried_them_all(graph: Graph, ranked: [Int], tree: [Int]) {
   require is_ranked(graph, ranked), is_forest_of(graph, ranked, tree)
-  claim if tree.size < graph.node_count - 1 { has_no_trees(graph) }
+  claim if tree.size < graph.node_count - 1 { graph.has_no_trees() }
   claim if tree.size >= graph.node_count - 1 {
     graph.is_spanning(tree)
       and graph.keeps_rules(tree)
@@ -89,9 +89,9 @@ proof fn tried_them_all(graph: Graph, ranked: [Int], tree: [Int]) {
 
 proof fn none_if_apart(graph: Graph, ranked: [Int]) {
   require is_ranked(graph, ranked), not graph.connects_all(ranked)
-  claim has_no_trees(graph)
+  claim graph.has_no_trees()
 
-  prove every ids: List<Int> { not (graph.is_spanning(ids) and graph.keeps_rules(ids)) } by {
+  prove every ids: List<Int> { not graph.has_tree(ids) } by {
     paths.still_connects_all(graph, ids, ranked)
   }
 }
@@ -99,9 +99,9 @@ proof fn none_if_apart(graph: Graph, ranked: [Int]) {
 proof fn none_if_cycle_is_required(graph: Graph, path: [Int], id: Int) {
   require graph.bypasses(path, id), graph.edge(id).rule == :required
   require every other in path { other != id and graph.edge(other).rule == :required }
-  claim has_no_trees(graph)
+  claim graph.has_no_trees()
 
-  prove every ids: List<Int> { not (graph.is_spanning(ids) and graph.keeps_rules(ids)) } by {
+  prove every ids: List<Int> { not graph.has_tree(ids) } by {
     paths.trees_have_no_cycles(graph, ids)
     prove ids.has(id)
     paths.more_edges_bypass_more(graph, path, less(ids, id), id)

@@ -52,7 +52,7 @@ pub proof fn joins_by_way_of(graph: Graph, ids: [Int], others: [Int], a: Int, b:
   joins_its_group(graph, ids, others, b)
 }
 
-proof fn joins_its_group(graph: Graph, ids: [Int], others: [Int], node: Int) {
+pub proof fn joins_its_group(graph: Graph, ids: [Int], others: [Int], node: Int) {
   require every id in ids { graph.bypasses(others, id) }
   decreases ids.size
   claim graph.joins(others, node, graph.group_of(ids, node))
@@ -272,4 +272,18 @@ pub proof fn cost_fits(graph: Graph, tree: [Int]) {
   claim -(1 << 120) <= graph.cost_of(tree) <= 1 << 120
 
   sum_bounds(tree, id => graph.edge(id).cost, -(1 << 63), 1 << 63)
+}
+
+// Lists that bypass each other's edges give each node the same group.
+pub proof fn same_groups(graph: Graph, ids: [Int], others: [Int], node: Int) {
+  require node >= 0, every id in ids { graph.bypasses(others, id) }
+  require every id in others { graph.bypasses(ids, id) }
+  claim graph.group_of(ids, node) == graph.group_of(others, node)
+
+  joins_its_group(graph, ids, others, node)
+  joins_its_group(graph, others, ids, node)
+  group_is_a_node(graph, ids, node)
+  group_is_a_node(graph, others, node)
+  group_is_a_node(graph, others, graph.group_of(ids, node))
+  group_is_a_node(graph, ids, graph.group_of(others, node))
 }
