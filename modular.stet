@@ -3,6 +3,8 @@
 
 import big { Nat }
 
+part proofs/remainders
+
 // The two spare bits let sums of remainders fit in a word.
 pub type Modulus = u64 where 2 <= it < 1 << 62
 
@@ -58,45 +60,104 @@ proof fn quotient_is_close(value: Int, other: Int, modulus: Int, ratio: Int, quo
 // Returns the number that gives 1 when it's multiplied by this one, if there is one.
 pub fn inverse(value: u64, modulus: Modulus) -> u64? {
   require value < modulus
+  claim never panics
+  claim if result is some(found) { found < modulus and value * found % modulus == 1 }
 
   // This is Euclid's algorithm. Each remainder is congruent to value times its multiple.
   var remainder = Int(modulus), multiple = 0
   var next_remainder = Int(value), next_multiple = 1
+  spec var wraps = (1, 0)
   while next_remainder != 0 {
+    invariant 0 <= next_remainder < remainder
+    invariant remainder == value * multiple + modulus * wraps.0
+    invariant next_remainder == value * next_multiple + modulus * wraps.1
+    invariant are_small(remainder, multiple, next_remainder, next_multiple, modulus)
+
     quotient = remainder / next_remainder
+    proof stay_small(remainder, multiple, next_remainder, next_multiple, modulus)
     (remainder, next_remainder) = (next_remainder, remainder - quotient * next_remainder)
     (multiple, next_multiple) = (next_multiple, multiple - quotient * next_multiple)
+    spec wraps = (wraps.1, wraps.0 - quotient * wraps.1)
   }
 
-  if remainder == 1 { u64(multiple.floor_mod(Int(modulus))) } else { none }
+  if remainder != 1 { return none }
+  proof is_inverse(value, multiple, wraps.0, modulus)
+  u64(multiple.floor_mod(Int(modulus)))
 }
 
 // Returns the number that's at most 2^bits and has the given remainders, by the Chinese remainder
 // theorem. `remainder_by` may return none for a few moduli, and others are then used.
 pub fn rebuild(
-  bits: Int,
+  bits: Size,
   remainder_by: fn(Modulus) -> u64?,
   first: Modulus = first_modulus,
 ) -> Nat {
+  claim every wanted: Nat {
+    if wanted.value() <= big.power(2, bits) and has_remainders(wanted, remainder_by) {
+      result.value() == wanted.value()
+    }
+  }
+
   // The number is right modulo the product, which is that of the moduli that have been used.
-  var number = Nat.zero(), product = Nat.from_u64(1), candidate = first
-  while product.bit_length() <= bits + 1 {
-    modulus = candidate
-    candidate += 1
+  var number = Nat.zero(), product = Nat.from_u64(1)
+  for modulus in first..1 << 62 {
+    invariant number.value() < product.value()
+    invariant every wanted: Nat {
+      if has_remainders(wanted, remainder_by) { wanted.value() % product.value() == number.value() }
+    }
+
+    if product.bit_length() > bits + 1 {
+      proof powers_grow(bits, product.bit_length() - 1)
+      prove big.power(2, bits) < product.value()
+      prove every wanted: Nat {
+        if wanted.value() <= big.power(2, bits) {
+          wanted.value() % product.value() == wanted.value()
+        }
+      } by {
+        remainder_is(wanted.value(), product.value(), 0, wanted.value())
+      }
+
+      return number
+    }
+
     if not is_probably_prime(modulus) { continue }
     scale = inverse(remainder_of(product, modulus), modulus) else continue
-    wanted = remainder_by(modulus) else continue
-    gap = (wanted + modulus - remainder_of(number, modulus)) % modulus
-    number = number.add(product.mul(Nat.from_u64(multiply(gap, scale, modulus))))
+    remainder = remainder_by(modulus) else continue
+    gap = (remainder % modulus + modulus - remainder_of(number, modulus)) % modulus
+    steps = multiply(gap, scale, modulus)
+    prove every wanted: Nat {
+      if has_remainders(wanted, remainder_by) {
+        wanted.value() % (product.value() * modulus) == number.value() + product.value() * steps
+      }
+    } by {
+      one_more_modulus(wanted.value(), product.value(), modulus, scale)
+    }
+
+    number = number.add(product.mul(Nat.from_u64(steps)))
     product = product.mul(Nat.from_u64(modulus))
   }
 
-  number
+  panic("there are far more primes below 2^62 than a count needs")
+}
+
+// Each remainder that's given is this number's.
+pub spec fn has_remainders(number: Nat, remainder_by: fn(Modulus) -> u64?) -> Bool {
+  every modulus: Modulus {
+    if remainder_by(modulus) is some(remainder) { remainder == number.value() % modulus }
+  }
 }
 
 fn remainder_of(number: Nat, modulus: Modulus) -> u64 {
+  claim result == number.value() % modulus
+
   var remainder: u64 = 0
-  for limb in reverse number.limbs { remainder = remainder.div_wide(limb, modulus).1 }
+  for at, limb in reverse number.limbs {
+    invariant remainder == big.limbs_value(number.limbs[at..]) % modulus
+
+    proof one_more_limb(number.limbs, at, modulus)
+    remainder = remainder.div_wide(limb, modulus).1
+  }
+
   remainder
 }
 
