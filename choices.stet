@@ -10,7 +10,7 @@ import ./blocks { Block, Link, Sides, has_link, is_in_a_block }
 import ./kruskal
 import ./proofs/paths { is_distinct, less }
 import ./proofs/roles { role_in_tier }
-import ./spantrees { Graph, Role }
+import ./spantrees { Graph, Role, Rule }
 
 part proofs/tiers
 
@@ -22,9 +22,9 @@ pub fn of_cheapest_trees(graph: Graph) -> List<Block>? {
 
   ranked = kruskal.ranked_edges(graph)
   _tree = try kruskal.cheapest_tree(graph, ranked)
-  tiers = ranked.chunks_by(id => (graph.edges[id].rule, graph.edges[id].cost))
-  prove tiers == ranked.chunks_by(id => (graph.edge(id).rule, graph.edge(id).cost))
-  proof runs_are_tiers(ranked, id => (graph.edge(id).rule, graph.edge(id).cost))
+  tiers = ranked.chunks_by(id => rank_of(graph, id))
+  prove tiers == ranked.chunks_by(id => some((graph.edge(id).rule, graph.edge(id).cost)))
+  proof runs_are_tiers(ranked, id => some((graph.edge(id).rule, graph.edge(id).cost)))
   found = blocks_of_tiers(graph, tiers)
   proof tiers_show_roles(graph, ranked, tiers, found, roles.in_order(graph, _tree))
   found
@@ -38,10 +38,15 @@ pub fn of_all_trees(graph: Graph) -> List<Block>? {
   ranked = kruskal.ranked_edges(graph)
   _tree = try kruskal.cheapest_tree(graph, ranked)
   prove graph.has_tree(roles.in_order(graph, _tree))
-  tiers = ranked.chunks_by(id => graph.edges[id].rule)
-  prove tiers == ranked.chunks_by(id => graph.edge(id).rule)
-  proof runs_are_tiers(ranked, id => graph.edge(id).rule)
+  tiers = ranked.chunks_by(id => graph.edges.get(id)?.rule)
+  proof runs_are_tiers(ranked, id => graph.edges.get(id)?.rule)
   blocks_of_tiers(graph, tiers)
+}
+
+// Edges of the same rank tie for a place in a cheapest tree.
+fn rank_of(graph: Graph, id: Int) -> (Rule, Int)? {
+  edge = try graph.edges.get(id)
+  (edge.rule, edge.cost)
 }
 
 // Only the graph's edges are in blocks, and each one's role is that which its block implies.

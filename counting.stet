@@ -1,11 +1,13 @@
 // Counts the ways to choose a spanning tree from each of some blocks.
 
 import big { Nat }
-import ./blocks { Block }
+import ./blocks { Block, are_sound }
 import ./kirchhoff
 import ./multigraph { Multigraph }
 
 pub fn big_count(blocks: [Block]) -> Nat {
+  proved require are_sound(blocks)
+
   var factors = Deque<Nat>()
   for block in blocks {
     if block.links.size > 1 {
@@ -25,6 +27,8 @@ pub fn big_count(blocks: [Block]) -> Nat {
 // Returns none if the count doesn't fit in an Int. It doesn't work out a count that's far too
 // large.
 pub fn int_count(blocks: [Block]) -> Int? {
+  proved require are_sound(blocks)
+
   var product = 1
   for block in blocks {
     if block.links.size == 1 { continue }

@@ -3,6 +3,9 @@
 
 pub module
 
+must only panic explicitly
+must terminate
+
 part definitions
 
 import big { Nat }
@@ -108,6 +111,7 @@ pub fn Graph.big_cheapest_count(self) -> Nat {
 // Says for each edge, by its id, whether it's in all, some or none of the cheapest trees. Returns
 // none if the graph has no trees.
 pub fn Graph.edge_roles(self) -> List<Role>? {
+  claim never panics except [kruskal.too_many_nodes]
   claim (result is none) == @has_no_trees()
   claim if result is some(roles) {
     roles.size == @edges.size and every id, role in roles { @has_role(id, role) }
