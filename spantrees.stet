@@ -90,21 +90,37 @@ pub fn Graph.trees(self) -> Trees {
 
 // Returns the number of trees that `trees` lists. A huge count fails without being worked out.
 pub fn Graph.count(self) -> Int fails TooManyTrees {
+  claim terminates
+  claim if @has_no_trees() { succeeds and result == 0 }
+
+  // So a count that doesn't fit is always reported, and never wraps.
+  claim if succeeds and @big_count() returns exact { result == exact.value() }
+
   counting.int_count(choices.of_all_trees(self) else return 0) else fail TooManyTrees {}
 }
 
 // Returns the number of trees that tie for cheapest, and fails in the same way.
 pub fn Graph.cheapest_count(self) -> Int fails TooManyTrees {
+  claim terminates
+  claim if @has_no_trees() { succeeds and result == 0 }
+  claim if succeeds and @big_cheapest_count() returns exact { result == exact.value() }
+
   counting.int_count(choices.of_cheapest_trees(self) else return 0) else fail TooManyTrees {}
 }
 
 // Like `count`, but it never overflows. It can be slow if a large graph has many cycles.
 pub fn Graph.big_count(self) -> Nat {
+  claim terminates
+  claim if @has_no_trees() { result.value() == 0 }
+
   counting.big_count(choices.of_all_trees(self) else return Nat.zero())
 }
 
 // Like `cheapest_count`, but it never overflows. It can be slow if very many edges tie.
 pub fn Graph.big_cheapest_count(self) -> Nat {
+  claim terminates
+  claim if @has_no_trees() { result.value() == 0 }
+
   counting.big_count(choices.of_cheapest_trees(self) else return Nat.zero())
 }
 
@@ -112,6 +128,7 @@ pub fn Graph.big_cheapest_count(self) -> Nat {
 // none if the graph has no trees.
 pub fn Graph.edge_roles(self) -> List<Role>? {
   claim never panics except [kruskal.too_many_nodes]
+  claim terminates
   claim (result is none) == @has_no_trees()
   claim if result is some(roles) {
     roles.size == @edges.size and every id, role in roles { @has_role(id, role) }
