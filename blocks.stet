@@ -79,18 +79,14 @@ pub fn split(node_count: Size, links: [Link]) -> List<Block> {
   claim are_sound(result) and is_split(links, result)
 
   (order, visits) = search(node_count, links)
-  proof unfold is_nested(links, visits)
 
   // A block's node 0 is the one that the search entered it from.
   var blocks = List<Block>(), members = List<Member?>.filled(node_count, none)
-  proof no_members_yet(visits, members)
   for turn, node in order {
     invariant are_members_up_to(visits, members, blocks.map(block => Int(block.node_count)), turn)
-    invariant members.size == node_count
     invariant every block in blocks { block.links.is_empty() and 0 < block.node_count <= turn + 1 }
 
     spec before = (members, blocks.map(block => Int(block.node_count)))
-    proof next_is_placed(links, order, visits, before.0, before.1, turn)
     parent = visits[node].parent else continue
     var block = blocks.size
     if visits[node].earliest < visits[parent].turn and members[parent] is some(member) {
@@ -151,11 +147,8 @@ fn search(node_count: Size, links: [Link]) -> (List<Int>, List<Visit>) {
   for at, link in links {
     invariant untried.size == node_count and lists_neighbors(links[..at], untried)
 
-    spec before = untried
     untried[link.from].push(link.to)
     untried[link.to].push(link.from)
-    proof link_is_listed(links[..at], link, before, untried)
-    prove links[..at] + [link] == links[..at + 1]
   }
 
   var visits = List.filled(node_count, Visit.new(0, unvisited, none, node_count))
@@ -164,7 +157,6 @@ fn search(node_count: Size, links: [Link]) -> (List<Int>, List<Visit>) {
   for root in 0..node_count {
     invariant visits.size == node_count and path.is_empty()
     invariant Walk { order, visits, path, untried }.is_valid(links)
-    invariant every node in 0..root { visits[node].turn != unvisited }
 
     if visits[root].turn != unvisited { continue }
     spec idle = Walk { order, visits, path, untried }
@@ -176,11 +168,9 @@ fn search(node_count: Size, links: [Link]) -> (List<Int>, List<Visit>) {
       spec walk = Walk { order, visits, path, untried }
 
       invariant visits.size == node_count and walk.is_valid(links)
-      invariant every seen in 0..=root { visits[seen].turn != unvisited }
       decreases (untried.sum(list => list.size), path.size)
 
       spec before = Walk { order, visits, path, untried }
-      proof top_is_in_range(links, before)
       match untried[node].pop() {
         some(next) if visits[next].turn == unvisited => {
           visits[next] = Visit.new(next, order.size, node, node_count)
@@ -203,7 +193,6 @@ fn search(node_count: Size, links: [Link]) -> (List<Int>, List<Visit>) {
     }
   }
 
-  proof walk_ends(links, Walk { order, visits, path, untried })
   (order, visits)
 }
 

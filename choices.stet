@@ -69,11 +69,7 @@ fn blocks_of_tiers(graph: Graph, tiers: [[Int]]) -> List<Block> {
   claim blocks.are_sound(result) and are_blocks_of_tiers(graph, tiers, result)
 
   var joined = UnionFind.new(), found = List<Block>()
-  proof paths.no_edges_join_nothing(graph)
   for at, tier in tiers {
-    invariant tracks(graph, joined, flat(tiers[..at]))
-    invariant blocks.are_sound(found) and are_blocks_of_tiers(graph, tiers[..at], found)
-
     spec earlier = flat(tiers[..at])
     proof tier_is_between(tiers, at)
     (group_count, links) = links_of(graph, tier, edit joined, proof_only(earlier))
@@ -145,7 +141,6 @@ fn join_ends(
     invariant tracks(graph, joined, earlier + ids[..at])
 
     _ = joined.union(graph.edges[link.id].from, graph.edges[link.id].to)
-    prove earlier + ids[..at + 1] == (earlier + ids[..at]) + [link.id]
     prove every node in 0..graph.node_count {
       joined.smallest_in_set(node) == graph.group_of(earlier + ids[..at + 1], node)
     } by {

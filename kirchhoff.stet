@@ -103,7 +103,6 @@ fn removal_order(graph: Multigraph) -> List<Removal> {
   var queue = Heap.of(List.filled_by(around.size, node => (around[node].size, node)), is_less)
   var removals = List<Removal>()
   while queue.pop(is_less) is some((degree, node)) {
-    invariant around.size == graph.neighbors.size and removals.size < around.size
     invariant are_nodes(around, queue.items()) and names_nodes(removals, around.size)
     invariant if removals.is_empty() {
       queue.size > 0 and every entry in queue.items() { entry.0 == around[entry.1].size }
@@ -117,8 +116,6 @@ fn removal_order(graph: Multigraph) -> List<Removal> {
       // All the nodes that are left are neighbors, so any order will do.
       rest = neighbors + [node]
       for at, each_node in rest {
-        invariant names_nodes(removals, around.size) and removals.size >= at
-
         removals.push(Removal { node: each_node, neighbors: rest[at + 1..] })
       }
 
@@ -130,8 +127,6 @@ fn removal_order(graph: Multigraph) -> List<Removal> {
 
       _ = around[neighbor].swap_remove(node)
       for other in neighbors {
-        invariant around.size == graph.neighbors.size and are_nodes(around, queue.items())
-
         if other != neighbor { around[neighbor].add(other) }
       }
 
@@ -154,22 +149,14 @@ fn determinant(stars: [Star], modulus: Modulus) -> u64? {
 
   var weights = List<List<u64>>(), inverse_pivots = List<u64>(), product: u64 = 1
   var row = List.filled(stars.size + 1, u64(0))
-  for done, star in stars {
-    invariant row.size == stars.size + 1 and are_reduced(row, modulus) and product < modulus
-    invariant weights.size == done and inverse_pivots.size == done
+  for star in stars {
     invariant are_reduced(inverse_pivots, modulus) and every at, earlier in weights {
       earlier.size == stars[at].neighbors.size and are_reduced(earlier, modulus)
     }
 
-    for at, neighbor in star.neighbors {
-      invariant row.size == stars.size + 1 and are_reduced(row, modulus)
-
-      row[neighbor] = star.links[at] % modulus
-    }
+    for at, neighbor in star.neighbors { row[neighbor] = star.links[at] % modulus }
 
     for Source { star: source, position } in star.sources {
-      invariant row.size == stars.size + 1 and are_reduced(row, modulus)
-
       share = modular.multiply(weights[source][position], inverse_pivots[source], modulus)
       later = stars[source].neighbors[position + 1..]
       add_scaled(edit row, later, weights[source][position + 1..], share, modulus)

@@ -57,7 +57,6 @@ pub fn cheapest_tree(graph: Graph, ranked: [Int]) -> List<Int>? {
 
   if graph.node_count > max_nodes { too_many_nodes() }
   var components = UnionFind.new(), tree = List<Int>()
-  proof paths.no_edges_join_nothing(graph)
   for at, id in ranked {
     invariant every node in 0..graph.node_count {
       components.smallest_in_set(node) == graph.group_of(tree, node)

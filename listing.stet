@@ -224,7 +224,6 @@ fn narrow(edit part: Part, splits: [Split], target: PartId) {
   var path: List<PartId> = [target]
   while path[path.size - 1] is :keeping(at) | :swapping(at) {
     invariant every i in 1..path.size { path[i] == parent_of(splits, path[i - 1]) }
-    invariant path.size > 0 and every step in path { is_known(splits, step) }
     decreases number_of(path[path.size - 1])
 
     path.push(splits[at].part)

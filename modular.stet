@@ -151,12 +151,7 @@ fn remainder_of(number: Nat, modulus: Modulus) -> u64 {
   claim result == number.value() % modulus
 
   var remainder: u64 = 0
-  for at, limb in reverse number.limbs {
-    invariant remainder == big.limbs_value(number.limbs[at..]) % modulus
-
-    proof one_more_limb(number.limbs, at, modulus)
-    remainder = remainder.div_wide(limb, modulus).1
-  }
+  for limb in reverse number.limbs { remainder = remainder.div_wide(limb, modulus).1 }
 
   remainder
 }

@@ -85,7 +85,6 @@ pub fn Multigraph.fewest_trees(self) -> Int? {
   var product = 1, queue = Heap<(Int, Int)>()
   queue.push((1, 0), is_greater)
   while queue.pop(is_greater) is some((options, node)) {
-    invariant links_to_taken.size == @neighbors.size and is_taken.size == @neighbors.size
     invariant every entry in queue.items() { 0 <= entry.1 < @neighbors.size }
     decreases (is_taken.count(taken => not taken), queue.size)
 
@@ -93,9 +92,6 @@ pub fn Multigraph.fewest_trees(self) -> Int? {
     is_taken[node] = true
     product = try product.checked_mul(options)
     for neighbor, links in @neighbors[node] {
-      invariant links_to_taken.size == @neighbors.size
-      invariant every entry in queue.items() { 0 <= entry.1 < @neighbors.size }
-
       if is_taken[neighbor] { continue }
       links_to_taken[neighbor] = try links_to_taken[neighbor].checked_add(links)
       queue.push((links_to_taken[neighbor], neighbor), is_greater)

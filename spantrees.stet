@@ -137,13 +137,7 @@ pub fn Graph.edge_roles(self) -> List<Role>? {
   var roles = List.filled(@edges.size, Role.in_none)
   found = try choices.of_cheapest_trees(self)
   for done, block in found {
-    invariant roles.size == @edges.size
-    invariant every id, role in roles {
-      @has_role(id, role) or (role == :in_none and not blocks.is_in_a_block(found[..done], id))
-    }
-
     for at, link in block.links {
-      invariant roles.size == @edges.size
       invariant every id, role in roles {
         @has_role(id, role)
           or (role == :in_none

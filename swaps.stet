@@ -37,10 +37,8 @@ pub fn best_swap(graph: Graph, ranked: [Int], part: Part) -> Swap? {
   prove is_rooted(graph, cover.tree, first_nodes)
 
   var uncovered = 0, dearest_chosen = Int.min_value()
-  for at, edit node in nodes {
+  for edit node in nodes {
     invariant identical(cover.graph, graph) and cover.tree == own_tree(part.places)
-    invariant is_opened_up_to(part.places, cover, first_nodes, nodes, at)
-    invariant cover.open.size <= uncovered and are_chosen(cover, part.places, dearest_chosen)
 
     if node.turn == tree.size { continue }  // The root has no edge to a parent.
     if part.places[node.edge_to_parent].is_fixed {
@@ -61,10 +59,7 @@ pub fn best_swap(graph: Graph, ranked: [Int], part: Part) -> Swap? {
     invariant is_found(graph, part.places, best, least_increase)
     invariant is_searched(cover, part.places, ranked[..at], least_increase)
 
-    if part.places[added] != :spare {
-      proof edge_is_done(cover, part.places, ranked, at, least_increase)
-      continue
-    }
+    if part.places[added] != :spare { continue }
 
     edge = graph.edges[added]
 
@@ -84,7 +79,6 @@ pub fn best_swap(graph: Graph, ranked: [Int], part: Part) -> Swap? {
       invariant is_rest_of_path(cover, added, lower, upper)
       invariant cover.open.size <= uncovered and are_chosen(cover, part.places, dearest_chosen)
       invariant is_found(graph, part.places, best, least_increase)
-      invariant is_searched(cover, part.places, ranked[..at], least_increase)
       decreases cover.open.size
 
       // The node with the earlier turn isn't the other's ancestor, so the path goes up from it.
@@ -122,8 +116,6 @@ inline fn skip_covered(edit nodes: [Node], start: Int, cover: ProofOnly<Cover>) 
 
   var at = start
   while nodes[at].shortcut != at {
-    invariant has_shortcuts(cover, nodes) and 0 <= at < nodes.size and cover.is_clear(start, at)
-    invariant keeps_tops(old nodes, nodes)
     decreases cover.tree.size - nodes[at].turn
 
     proof path_is_halved(cover, nodes, at)
@@ -136,7 +128,7 @@ inline fn skip_covered(edit nodes: [Node], start: Int, cover: ProofOnly<Cover>) 
 
 // Roots a tree by plucking leaves until one node is left. Each node holds the XOR of its remaining
 // neighbors, and of its edges to them, so a leaf knows its parent without any adjacency lists.
-// Returns none if the edges aren't a spanning tree.
+// The last line tests that the edges were a spanning tree, though callers are proved to pass one.
 fn rooted(graph: Graph, tree: [Int]) -> List<Node>? {
   proved require graph.is_spanning(tree)
   claim result is some(nodes) and is_rooted(graph, tree, nodes)
@@ -146,11 +138,7 @@ fn rooted(graph: Graph, tree: [Int]) -> List<Node>? {
 
   var nodes = List.filled_by(graph.node_count, node => Node { turn: tree.size, shortcut: node })
   var degrees = List.filled(graph.node_count, 0)
-  proof no_edges_are_held(graph, tree.size, nodes, degrees)
   for at, id in tree {
-    invariant holds_edges(graph, tree[..at], tree.size, nodes, degrees)
-    invariant every node_at, node in nodes { node.turn == tree.size and node.shortcut == node_at }
-
     spec before = (nodes, degrees)
     proof leaves.trees_have_no_loops(graph, tree, id)
     edge = graph.edges[id]
@@ -159,7 +147,6 @@ fn rooted(graph: Graph, tree: [Int]) -> List<Node>? {
     degrees[edge.from] += 1
     degrees[edge.to] += 1
     proof edge_is_added(graph, tree[..at], id, tree.size, before.0, before.1, nodes, degrees)
-    prove tree[..at] + [id] == tree[..at + 1]
   }
 
   var plucked = 0
@@ -167,15 +154,10 @@ fn rooted(graph: Graph, tree: [Int]) -> List<Node>? {
   proof nothing_is_plucked(graph, tree, nodes)
   for start in 0..nodes.size {
     invariant is_partly_plucked(graph, tree, left, nodes, degrees)
-    invariant plucked == tree.size - left.size
-    invariant every node_at, node in nodes { node.shortcut == node_at }
-    invariant every node in 0..start { degrees[node] != 1 }
 
     var leaf = start
     while degrees[leaf] == 1 {
-      invariant is_partly_plucked(graph, tree, left, nodes, degrees)
       invariant plucked == tree.size - left.size and 0 <= leaf < nodes.size
-      invariant every node_at, node in nodes { node.shortcut == node_at }
       invariant every node in 0..=start { node == leaf or degrees[node] != 1 }
       decreases left.size
 

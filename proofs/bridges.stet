@@ -52,38 +52,6 @@ spec fn are_members_up_to(visits: [Visit], members: [Member?], sizes: [Int], end
     }
 }
 
-proof fn no_members_yet(visits: [Visit], members: [Member?]) {
-  require members.size == visits.size, every member in members { member is none }
-  claim are_members_up_to(visits, members, [], 0)
-
-  unfold are_members_up_to(visits, members, [], 0)
-}
-
-proof fn next_is_placed(
-  links: [Link],
-  order: [Int],
-  visits: [Visit],
-  members: [Member?],
-  sizes: [Int],
-  turn: Int,
-) {
-  require is_search(links, order, visits), 0 <= turn < order.size
-  require are_members_up_to(visits, members, sizes, turn)
-
-  spec visit = visits[order[turn]]
-  claim if visit.parent is none { are_members_up_to(visits, members, sizes, turn + 1) }
-  claim if visit.parent is some(parent) {
-    0 <= parent < visits.size
-      and members.size == visits.size
-      and (members[parent] is not none) == (visits[parent].parent is not none)
-      and if members[parent] is some(member) { 0 <= member.block < sizes.size }
-  }
-
-  unfold is_nested(links, visits)
-  unfold are_members_up_to(visits, members, sizes, turn)
-  unfold are_members_up_to(visits, members, sizes, turn + 1)
-}
-
 proof fn member_is_added(
   order: [Int],
   visits: [Visit],
@@ -115,9 +83,6 @@ proof fn member_is_added(
   require every other, member in members { other == node or new_members[other] == member }
 
   claim are_members_up_to(visits, new_members, new_sizes, turn + 1)
-
-  unfold are_members_up_to(visits, members, sizes, turn)
-  unfold are_members_up_to(visits, new_members, new_sizes, turn + 1)
 }
 
 proof fn link_has_a_block(
@@ -140,9 +105,6 @@ proof fn link_has_a_block(
     and if members[upper] is some(other) and other.block == member.block {
       1 <= other.number < sizes[member.block]
     }
-
-  link_goes_up(links, order, visits, link)
-  unfold are_members_up_to(visits, members, sizes, order.size)
 }
 
 // The ids of the links that belong in this block.
@@ -174,9 +136,6 @@ proof fn link_goes_up(links: [Link], order: [Int], visits: [Visit], link: Link) 
 
   spec lower = visits[lower_end(visits, link)]
   claim escapes(visits, link, lower) and lower.parent is not none
-
-  unfold is_nested(links, visits)
-  prove visits[upper_end(visits, link)].turn < lower.turn < visits[upper_end(visits, link)].end
 }
 
 spec fn link_between(links: [Link], a: Int, b: Int) -> Link {
@@ -255,10 +214,7 @@ proof fn side_is_inherited(
   claim sides.of.get(node) == sides.of.get(top)
 
   if node != top {
-    unfold is_nested(links, visits)
-    prove visits[top].turn < visits[node].turn
     up = link_to_parent(links, visits, node)
-    prove not sides.are_crossed(up)
     side_is_inherited(links, order, visits, sides, skipped, top, upper_end(visits, up))
   }
 }
@@ -282,9 +238,7 @@ proof fn escape_crosses_with_parent(
   claim visits[node].parent is some(parent)
     and sides.are_crossed(link) == (sides.of.get(node) != sides.of.get(parent))
 
-  unfold is_nested(links, visits)
   upper = upper_end(visits, link)
-  prove visits[upper].turn < visits[node].turn < visits[upper].end
   side_is_inherited(links, order, visits, sides, node, node, lower_end(visits, link))
   side_is_inherited(links, order, visits, sides, node, upper, visits[node].parent else never)
 }
@@ -301,9 +255,6 @@ proof fn second_escape_is_a_way_round(
   require escapes(visits, other, visits[lower_end(visits, link)])
   claim not is_bridge(links, link.id)
 
-  unfold is_bridge(links, link.id)
-  link_goes_up(links, order, visits, link)
-  prove every each_link in links { each_link == link or each_link.id != link.id }
   prove every sides: Sides {
     not every each_link in links { sides.are_crossed(each_link) == (each_link.id == link.id) }
   } by {
@@ -315,8 +266,6 @@ proof fn second_escape_is_a_way_round(
 pub proof fn sides_show_a_bridge(links: [Link], id: Int, sides: Sides) {
   require every link in links { sides.are_crossed(link) == (link.id == id) }
   claim is_bridge(links, id)
-
-  unfold is_bridge(links, id)
 }
 
 // The two sides are the lower end's descendants, and all the other nodes.
@@ -393,10 +342,6 @@ proof fn shared_block_has_no_bridge(
 
   claim not is_bridge(links, link.id)
 
-  link_goes_up(links, order, visits, link)
-  link_goes_up(links, order, visits, other)
-  link_has_a_block(links, order, visits, members, sizes, link)
-  unfold is_nested(links, visits)
   up = link_to_parent(links, visits, node)
   if up != link {
     second_escape_is_a_way_round(links, order, visits, link, up)
@@ -412,9 +357,6 @@ proof fn shared_block_has_no_bridge(
     )
   } else {
     child = joined_child(links, order, visits, members, sizes, node, lower_end(visits, other))
-    to_child = link_to_parent(links, visits, child)
-    prove has_tried(visits, upper_end(visits, to_child), child)
-    prove visits[node].turn < visits[child].turn and visits[child].end <= visits[node].end
     second_escape_is_a_way_round(
       links,
       order,
@@ -448,9 +390,6 @@ proof fn lone_link_is_a_bridge(
     prove lower_end(visits, other) != node
     child = child_above(links, order, visits, node, lower_end(visits, other))
     prove joins_parent(visits, visits[child])
-    prove block_of(members, child) == block_of(members, node) by {
-      unfold are_members_up_to(visits, members, sizes, order.size)
-    }
 
     prove link_to_parent(links, visits, child) == link
   }
@@ -475,8 +414,6 @@ proof fn block_shows_bridge(
   claim has_link(links, id) and (ids.size == 1) == is_bridge(links, id)
 
   link = links.first_where(each_link => each_link.id == id) else never
-  prove every other in links { other == link or other.id != id }
-  prove block_of(members, lower_end(visits, link)) == block
   if ids.size == 1 {
     lone_link_is_a_bridge(links, order, visits, members, sizes, link)
   } else {
@@ -505,10 +442,8 @@ proof fn blocks_show_bridges(
   }
 
   claim every link in links { is_in_a_block(blocks, link.id) } by {
-    link_has_a_block(links, order, visits, members, sizes, link)
     number = block_of(members, lower_end(visits, link))
     prove ids_in(visits, members, links, number).has(link.id)
-    prove has_link(blocks[number].links, link.id)
   }
 
   claim every number, block in blocks {

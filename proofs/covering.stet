@@ -146,7 +146,6 @@ proof fn edge_parts_them(graph: Graph, tree: [Int], nodes: [Node], lower: Int, u
   claim nodes[lower].turn < tree.size
   claim not graph.joins(less(tree, nodes[lower].edge_to_parent), lower, upper)
 
-  prove nodes[lower].turn < tree.size
   prove root_above(graph, tree, nodes, lower, upper)
     == root_above(graph, tree, nodes, lower, nodes[lower].parent)
 
@@ -172,13 +171,6 @@ proof fn search_starts(
   } by {
     joins_its_parent(cover.graph, cover.tree, nodes, at, id)
   }
-
-  prove every id, place in places { place != :chosen or cover.open.has(id) } by {
-    prove is_hung(cover.graph, cover.tree.size, nodes, id)
-  }
-
-  unfold has_shortcuts(cover, nodes)
-  unfold is_searched(cover, places, [], least)
 }
 
 proof fn path_is_halved(cover: Cover, nodes: [Node], at: Int) {
@@ -192,10 +184,6 @@ proof fn path_is_halved(cover: Cover, nodes: [Node], at: Int) {
     and has_shortcuts(cover, with_shortcut(nodes, at, nodes[next].shortcut))
 
   unfold has_shortcuts(cover, nodes)
-  after = with_shortcut(nodes, at, nodes[next].shortcut)
-  prove cover.is_clear(at, nodes[next].shortcut)
-  stays_rooted(cover.graph, cover.tree, nodes, after)
-  unfold has_shortcuts(cover, after)
 }
 
 proof fn path_starts(cover: Cover, added: Int, a: Int, b: Int) {
@@ -228,20 +216,6 @@ proof fn path_goes_up(cover: Cover, nodes: [Node], added: Int, lower: Int, upper
   prove every at, node in nodes {
     at == lower or node.turn == cover.tree.size or node.edge_to_parent != removed
   }
-
-  prove less(cover.open, removed).size < cover.open.size by { unfold less(cover.open, removed) }
-  unfold has_shortcuts(closed, after)
-}
-
-// A spare edge that's yet to be tried costs no less than the one that's being tried.
-proof fn later_edges_cost_more(graph: Graph, places: [Place], ranked: [Int], at: Int) {
-  require kruskal.is_ranked(graph, ranked), parts.fixes_rules(graph, places)
-  require 0 <= at < ranked.size, places[ranked[at]] == :spare
-  claim every id, place in places {
-    if place == :spare and not ranked[..at].has(id) {
-      graph.edge(id).cost >= graph.edge(ranked[at]).cost
-    }
-  }
 }
 
 proof fn first_cover_is_best(
@@ -258,19 +232,12 @@ proof fn first_cover_is_best(
   require is_searched(cover, places, ranked[..at], least)
   require new_least <= least, new_least <= increase_by(cover.graph, removed, ranked[at])
   claim is_searched(cover.closing(removed), places, ranked[..at], new_least)
-
-  later_edges_cost_more(cover.graph, places, ranked, at)
-  unfold is_searched(cover, places, ranked[..at], least)
-  unfold is_searched(cover.closing(removed), places, ranked[..at], new_least)
 }
 
 proof fn edge_is_done(cover: Cover, places: [Place], ranked: [Int], at: Int, least: Int) {
   require 0 <= at < ranked.size, is_searched(cover, places, ranked[..at], least)
   require every id in cover.open { not can_swap(cover.graph, places, id, ranked[at]) }
   claim is_searched(cover, places, ranked[..at + 1], least)
-
-  unfold is_searched(cover, places, ranked[..at], least)
-  unfold is_searched(cover, places, ranked[..at + 1], least)
 }
 
 proof fn rest_are_no_better(
@@ -286,15 +253,10 @@ proof fn rest_are_no_better(
   require is_searched(cover, places, ranked[..at], least), are_chosen(cover, places, dearest)
   require cover.open.is_empty() or max(cover.graph.edge(ranked[at]).cost - dearest, 0) >= least
   claim parts.swaps_add(cover.graph, places, least)
-
-  later_edges_cost_more(cover.graph, places, ranked, at)
-  unfold is_searched(cover, places, ranked[..at], least)
 }
 
 proof fn all_were_tried(cover: Cover, places: [Place], ranked: [Int], least: Int) {
   require kruskal.is_ranked(cover.graph, ranked), parts.fixes_rules(cover.graph, places)
   require is_searched(cover, places, ranked, least)
   claim parts.swaps_add(cover.graph, places, least)
-
-  unfold is_searched(cover, places, ranked, least)
 }

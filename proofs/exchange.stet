@@ -7,11 +7,6 @@ import ./paths { less }
 proof fn edges_trade_places(graph: Graph, ids: [Int], removed: Int, added: Int) {
   require not graph.bypasses(ids, added), graph.bypasses(ids + [removed], added)
   claim graph.bypasses(ids + [added], removed)
-
-  paths.one_more_edge(graph, ids, removed, graph.edge(added).from)
-  paths.one_more_edge(graph, ids, removed, graph.edge(added).to)
-  paths.one_more_edge(graph, ids, added, graph.edge(removed).from)
-  paths.one_more_edge(graph, ids, added, graph.edge(removed).to)
 }
 
 pub proof fn tree_bypasses_all(graph: Graph, tree: [Int], id: Int) {
@@ -36,6 +31,8 @@ pub proof fn swap_gives_a_tree(graph: Graph, tree: [Int], removed: Int, added: I
   paths.one_less_edge(graph, tree, removed)
   tree_bypasses_all(graph, tree, added)
   paths.more_edges_bypass_more(graph, tree, less(tree, removed) + [removed], added)
+
+  // The added edge joins the same two halves as the removed one did.
   edges_trade_places(graph, less(tree, removed), removed, added)
   paths.still_connects_all(graph, tree, swapped)
 }
@@ -102,6 +99,8 @@ proof fn closing_edge_is_needed(graph: Graph, tree: [Int], path: [Int], last: In
   claim can_replace(graph, tree, last, id)
 
   if path.has(last) { paths.more_edges_bypass_more(graph, path + [last], path, id) }
+
+  // So a way round `id` without `last` would be a way round `last`, and the tree has no cycle.
   edges_trade_places(graph, path, last, id)
   paths.trees_have_no_cycles(graph, tree)
   rest = less(tree, last)

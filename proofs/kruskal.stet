@@ -22,14 +22,9 @@ proof fn tries_one_more(graph: Graph, ranked: [Int], at: Int, tree: [Int]) {
 
   claim if graph.bypasses(tree, id) and graph.edge(id).rule == :required { graph.has_no_trees() }
 
-  unfold is_forest_of(graph, ranked[..at], tree)
-  prove every taken in tree { taken != id and not outranks(graph, id, taken) }
-  prove ranked[..at + 1] == ranked[..at] + [id]
   if not graph.bypasses(tree, id) {
     takes_edge(graph, ranked[..at], tree, id)
-  } else if graph.edge(id).rule != :required {
-    unfold is_forest_of(graph, ranked[..at + 1], tree)
-  } else {
+  } else if graph.edge(id).rule == :required {
     none_if_cycle_is_required(graph, tree, id)
   }
 }
@@ -40,14 +35,10 @@ proof fn takes_edge(graph: Graph, tried: [Int], tree: [Int], id: Int) {
   claim is_forest_of(graph, tried + [id], tree + [id])
 
   grown = tree + [id]
-  unfold is_forest_of(graph, tried, tree)
-  unfold is_forest_of(graph, tried + [id], grown)
   paths.edge_merges_groups(graph, tree, id)
-  paths.edges_join_their_ends(graph, grown, id)
   prove every other in tried {
     graph.bypasses(grown, other) and graph.bypasses(less(grown, id), other)
   } by {
-    paths.more_edges_bypass_more(graph, tree, grown, other)
     paths.more_edges_bypass_more(graph, tree, less(grown, id), other)
   }
 
@@ -58,8 +49,6 @@ proof fn takes_edge(graph: Graph, tried: [Int], tree: [Int], id: Int) {
   } by {
     paths.more_edges_bypass_more(graph, less(tree, removed), less(grown, removed), added)
   }
-
-  prove is_greedy(graph, grown, tried + [id])
 }
 
 proof fn tried_them_all(graph: Graph, ranked: [Int], tree: [Int]) {
@@ -76,9 +65,7 @@ proof fn tried_them_all(graph: Graph, ranked: [Int], tree: [Int]) {
   if graph.node_count > 0 { paths.one_group_is_connected(graph, tree) }
   if tree.size < graph.node_count - 1 {
     if graph.connects_all(ranked) { paths.still_connects_all(graph, ranked, tree) }
-    none_if_apart(graph, ranked)
   } else {
-    prove graph.is_spanning(tree)
     prove every other: List<Int> {
       if graph.has_tree(other) { graph.cost_of(tree) <= graph.cost_of(other) }
     } by {
@@ -103,7 +90,6 @@ proof fn none_if_cycle_is_required(graph: Graph, path: [Int], id: Int) {
 
   prove every ids: List<Int> { not graph.has_tree(ids) } by {
     paths.trees_have_no_cycles(graph, ids)
-    prove ids.has(id)
     paths.more_edges_bypass_more(graph, path, less(ids, id), id)
   }
 }

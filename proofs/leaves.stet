@@ -36,15 +36,6 @@ pub spec fn xor(a: Int, b: Int) -> Int {
 proof fn xor_laws(a: Int, b: Int, c: Int) {
   require is_word(a), is_word(b), is_word(c)
   claim xor(xor(a, b), c) == xor(xor(a, c), b) and xor(xor(a, b), b) == a and xor(0, b) == b
-
-  prove (a ^ b) ^ c == (a ^ c) ^ b and (a ^ b) ^ b == a and 0 ^ b == b
-
-  unfold xor(a, b)
-  unfold xor(a, c)
-  unfold xor(xor(a, b), c)
-  unfold xor(xor(a, c), b)
-  unfold xor(xor(a, b), b)
-  unfold xor(0, b)
 }
 
 // A node holds one XOR of its neighbors, and one of its edges' ids.
@@ -75,9 +66,6 @@ pub proof fn with_one_more(graph: Graph, ids: [Int], id: Int, node: Int, held: H
   claim degree(graph, ids + [id], node) == degree(graph, ids, node) + Int(ends_at(graph, id, node))
   claim xor_at(graph, ids + [id], node, held)
     == toggle(graph, xor_at(graph, ids, node, held), id, node, held)
-
-  unfold degree(graph, ids + [id], node)
-  unfold xor_at(graph, ids + [id], node, held)
 }
 
 pub proof fn with_one_less(graph: Graph, ids: [Int], id: Int, node: Int, held: Held) {
@@ -90,7 +78,6 @@ pub proof fn with_one_less(graph: Graph, ids: [Int], id: Int, node: Int, held: H
 
   rest = ids[..ids.size - 1]
   last = ids[ids.size - 1]
-  prove ids == rest + [last] and not rest.has(last)
   with_one_more(graph, rest, last, node, held)
   xor_laws(
     xor_at(graph, rest, node, held),
@@ -103,7 +90,6 @@ pub proof fn with_one_less(graph: Graph, ids: [Int], id: Int, node: Int, held: H
   if last == id {
     prove less(ids, id) == rest
   } else {
-    prove less(ids, id) == less(rest, id) + [last]
     with_one_less(graph, rest, id, node, held)
     with_one_more(graph, less(rest, id), last, node, held)
   }
@@ -119,9 +105,6 @@ pub proof fn leaf_holds_its_edge(graph: Graph, ids: [Int], leaf: Int) {
 
   rest = ids[..ids.size - 1]
   last = ids[ids.size - 1]
-  prove ids == rest + [last]
-  with_one_more(graph, rest, last, leaf, :edges)
-  with_one_more(graph, rest, last, leaf, :neighbors)
   if ends_at(graph, last, leaf) {
     xor_laws(0, last, 0)
     xor_laws(0, far_end(graph, last, leaf), 0)

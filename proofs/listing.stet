@@ -38,22 +38,11 @@ spec fn is_allowed(split: Split) -> Bool {
   split.places.get(split.swap.removed) == :chosen and split.places.get(split.swap.added) == :spare
 }
 
-proof fn stays_replayed(whole: [Place], splits: [Split], added: Split, split: Split) {
-  require is_replayed(whole, splits, split)
-  claim is_replayed(whole, splits + [added], split)
-}
-
 proof fn split_is_recorded(whole: [Place], splits: [Split], added: Split, others: [Candidate]) {
   require can_replay(whole, splits), is_replayed(whole, splits, added), is_allowed(added)
   require every other in others { is_replayed(whole, splits, other.split) }
   claim can_replay(whole, splits + [added])
-  claim every other in others { is_replayed(whole, splits + [added], other.split) } by {
-    stays_replayed(whole, splits, added, other.split)
-  }
-
-  prove every earlier in splits + [added] { is_replayed(whole, splits + [added], earlier) } by {
-    stays_replayed(whole, splits, added, earlier)
-  }
+  claim every other in others { is_replayed(whole, splits + [added], other.split) }
 }
 
 // The candidate's swap and cost are those of its part's second cheapest tree.
@@ -87,7 +76,6 @@ proof fn waiting_trees_cost_more(graph: Graph, candidates: [Candidate], least: I
 
   if candidates.first_where(each_one => is_other_tree(each_one.split.places, edges))
       is some(found) {
-    unfold is_ready(graph, found)
     increase = parts.increase_by(graph, found.split.swap.removed, found.split.swap.added)
     splitting.others_cost_more(graph, found.split.places, increase, edges)
   }
@@ -177,7 +165,6 @@ proof fn later_draw(
   claim accounts_for_all(graph, new_candidates, after) and is_next_draw(graph, before, tree, after)
   claim every earlier in after { graph.cheaper_are_among(after, earlier.cost) }
 
-  prove times_drawn(before, tree.edges) == 0
   prove every edges: List<Int> {
     if graph.has_tree(edges) and not spantrees.is_among(edges, before) {
       tree.cost <= graph.cost_of(edges)

@@ -29,8 +29,6 @@ pub proof fn one_more_edge(graph: Graph, ids: [Int], id: Int, node: Int) {
   spec b = graph.group_of(ids, graph.edge(id).to)
   claim graph.group_of(ids + [id], node)
     == if graph.group_of(ids, node) == max(a, b) { min(a, b) } else { graph.group_of(ids, node) }
-
-  unfold graph.group_of(ids + [id], node)
 }
 
 pub proof fn edges_join_their_ends(graph: Graph, ids: [Int], id: Int) {
@@ -38,8 +36,6 @@ pub proof fn edges_join_their_ends(graph: Graph, ids: [Int], id: Int) {
   decreases ids.size
   claim graph.bypasses(ids, id)
 
-  unfold graph.group_of(ids, graph.edge(id).from)
-  unfold graph.group_of(ids, graph.edge(id).to)
   if ids[ids.size - 1] != id { edges_join_their_ends(graph, ids[..ids.size - 1], id) }
 }
 
@@ -47,9 +43,6 @@ pub proof fn edges_join_their_ends(graph: Graph, ids: [Int], id: Int) {
 pub proof fn joins_by_way_of(graph: Graph, ids: [Int], others: [Int], a: Int, b: Int) {
   require every id in ids { graph.bypasses(others, id) }
   claim if graph.joins(ids, a, b) { graph.joins(others, a, b) }
-
-  joins_its_group(graph, ids, others, a)
-  joins_its_group(graph, ids, others, b)
 }
 
 pub proof fn joins_its_group(graph: Graph, ids: [Int], others: [Int], node: Int) {
@@ -57,7 +50,6 @@ pub proof fn joins_its_group(graph: Graph, ids: [Int], others: [Int], node: Int)
   decreases ids.size
   claim graph.joins(others, node, graph.group_of(ids, node))
 
-  unfold graph.group_of(ids, node)
   if not ids.is_empty() {
     rest = ids[..ids.size - 1]
     joins_its_group(graph, rest, others, node)
@@ -71,8 +63,6 @@ pub proof fn more_edges_join_more(graph: Graph, ids: [Int], more: [Int], a: Int,
   claim if graph.joins(ids, a, b) { graph.joins(more, a, b) }
 
   prove every id in ids { graph.bypasses(more, id) } by { edges_join_their_ends(graph, more, id) }
-
-  joins_by_way_of(graph, ids, more, a, b)
 }
 
 pub proof fn more_edges_bypass_more(graph: Graph, ids: [Int], more: [Int], id: Int) {
@@ -102,8 +92,6 @@ pub proof fn group_is_a_node(graph: Graph, ids: [Int], node: Int) {
   claim 0 <= graph.group_of(ids, node) <= node
   claim graph.group_of(ids, graph.group_of(ids, node)) == graph.group_of(ids, node)
 
-  unfold graph.group_of(ids, node)
-  unfold graph.group_of(ids, graph.group_of(ids, node))
   if not ids.is_empty() {
     rest = ids[..ids.size - 1]
     group_is_a_node(graph, rest, node)
@@ -120,21 +108,8 @@ pub proof fn edge_merges_groups(graph: Graph, ids: [Int], id: Int) {
   merged = max(graph.group_of(ids, graph.edge(id).from), graph.group_of(ids, graph.edge(id).to))
   group_is_a_node(graph, ids, graph.edge(id).from)
   group_is_a_node(graph, ids, graph.edge(id).to)
-  prove every node in 0..graph.node_count {
-    (graph.group_of(ids + [id], node) == node)
-      == (graph.group_of(ids, node) == node and (node != merged or graph.bypasses(ids, id)))
-  } by {
-    one_more_edge(graph, ids, id, node)
-    group_is_a_node(graph, ids, node)
-  }
 
-  if graph.bypasses(ids, id) {
-    count_same(
-      nodes,
-      node => graph.group_of(ids + [id], node) == node,
-      node => graph.group_of(ids, node) == node,
-    )
-  } else {
+  if not graph.bypasses(ids, id) {
     count_differs_at(
       nodes,
       merged,
@@ -147,23 +122,16 @@ pub proof fn edge_merges_groups(graph: Graph, ids: [Int], id: Int) {
 pub proof fn no_edges_join_nothing(graph: Graph) {
   claim group_count(graph, []) == graph.node_count
   claim every node in 0..graph.node_count { graph.group_of([], node) == node }
-
-  prove every node in 0..graph.node_count { graph.group_of([], node) == node } by {
-    unfold graph.group_of([], node)
-  }
 }
 
 pub proof fn few_edges_leave_many_groups(graph: Graph, ids: [Int]) {
   decreases ids.size
   claim group_count(graph, ids) >= graph.node_count - ids.size
 
-  if ids.is_empty() {
-    no_edges_join_nothing(graph)
-  } else {
+  if not ids.is_empty() {
     rest = ids[..ids.size - 1]
     few_edges_leave_many_groups(graph, rest)
     edge_merges_groups(graph, rest, ids[ids.size - 1])
-    prove rest + [ids[ids.size - 1]] == ids
   }
 }
 
@@ -185,7 +153,6 @@ pub proof fn one_group_is_connected(graph: Graph, ids: [Int]) {
   if group_count(graph, ids) == 1 {
     prove every node in 0..graph.node_count { graph.joins(ids, node, 0) } by {
       group_is_a_node(graph, ids, node)
-      prove nodes[graph.group_of(ids, node)] == graph.group_of(ids, node)
     }
   }
 }
@@ -237,10 +204,8 @@ pub proof fn one_less_edge(graph: Graph, ids: [Int], id: Int) {
   if not ids.is_empty() {
     rest = ids[..ids.size - 1]
     last = ids[ids.size - 1]
-    unfold less(rest, id)
     one_less_edge(graph, rest, id)
     prove not rest.has(last)
-    prove less(ids, id) == if last == id { less(rest, id) } else { less(rest, id) + [last] }
   }
 }
 
@@ -258,9 +223,7 @@ proof fn same_size_and_cost(graph: Graph, ids: [Int], others: [Int]) {
   decreases ids.size
   claim ids.size == others.size and graph.cost_of(ids) == graph.cost_of(others)
 
-  if ids.is_empty() {
-    if not others.is_empty() { prove ids.has(others[0]) }
-  } else {
+  if not ids.is_empty() {
     one_less_edge(graph, ids, ids[0])
     one_less_edge(graph, others, ids[0])
     same_size_and_cost(graph, less(ids, ids[0]), less(others, ids[0]))
@@ -283,7 +246,6 @@ pub proof fn same_groups(graph: Graph, ids: [Int], others: [Int], node: Int) {
   joins_its_group(graph, ids, others, node)
   joins_its_group(graph, others, ids, node)
   group_is_a_node(graph, ids, node)
-  group_is_a_node(graph, others, node)
   group_is_a_node(graph, others, graph.group_of(ids, node))
   group_is_a_node(graph, ids, graph.group_of(others, node))
 }

@@ -41,18 +41,6 @@ proof fn powers_grow(low: Int, high: Int) {
   claim big.power(2, low) < big.power(2, high)
 }
 
-proof fn one_more_limb(limbs: [u64], at: Int, modulus: Int) {
-  require 0 <= at < limbs.size, modulus > 0
-
-  spec high = big.limbs_value(limbs[at + 1..])
-  claim big.limbs_value(limbs[at..]) % modulus == (high % modulus * (1 << 64) + limbs[at]) % modulus
-
-  prove big.limbs_value(limbs[at..]) == limbs[at] + (1 << 64) * high
-  low = high % modulus * (1 << 64) + limbs[at]
-  quotient = high / modulus * (1 << 64) + low / modulus
-  remainder_is(big.limbs_value(limbs[at..]), modulus, quotient, low % modulus)
-}
-
 // Adding some number of products gives the right remainder by one more modulus. `scale` undoes
 // multiplying by the product, so it finds that number.
 proof fn one_more_modulus(wanted: Int, product: Int, modulus: Int, scale: Int) {
@@ -66,6 +54,8 @@ proof fn one_more_modulus(wanted: Int, product: Int, modulus: Int, scale: Int) {
   spec gap = (wanted % modulus + modulus - number % modulus) % modulus
   claim wanted % (product * modulus) == number + product * (gap * scale % modulus)
 
+  // The number that's wanted is `number` plus `times` products, and gap * scale has the same
+  // remainder as `times`.
   times = wanted / product
   unit = product / modulus * scale + product % modulus * scale / modulus
   prove product * scale == modulus * unit + 1
@@ -81,5 +71,7 @@ proof fn one_more_modulus(wanted: Int, product: Int, modulus: Int, scale: Int) {
     times / modulus + times * unit - wraps * scale,
     times % modulus,
   )
+
+  // A whole modulus of products adds nothing to the new remainder.
   remainder_is(wanted, product * modulus, times / modulus, number + product * (times % modulus))
 }

@@ -138,12 +138,9 @@ pub proof fn tier_decides_role(graph: Graph, earlier: [Int], tier: [Int], id: In
   require graph.is_cheapest(tree), is_its_tier(graph, earlier, tier, id)
   claim graph.has_role(id, role_in_tier(graph, earlier, tier, id))
 
-  unfold graph.has_role(id, role_in_tier(graph, earlier, tier, id))
   rivals = less(earlier + tier, id)
-  paths.more_edges_bypass_more(graph, earlier, rivals, id)
   if graph.edge(id).rule == :required {
     paths.trees_have_no_cycles(graph, tree)
-    prove tree.has(id)
     paths.more_edges_bypass_more(graph, rivals, less(tree, id), id)
   } else {
     if graph.bypasses(earlier, id) {

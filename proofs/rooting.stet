@@ -100,17 +100,6 @@ spec fn toggled(node: Node, neighbor: Int, id: Int, after: Node) -> Bool {
     and after.turn == node.turn
 }
 
-proof fn no_edges_are_held(graph: Graph, last_turn: Int, nodes: [Node], degrees: [Int]) {
-  require nodes.size == graph.node_count, degrees.size == nodes.size
-  require every at, node in nodes {
-    node.parent == 0 and node.edge_to_parent == 0 and degrees[at] == 0
-  }
-
-  claim holds_edges(graph, [], last_turn, nodes, degrees)
-
-  unfold holds_edges(graph, [], last_turn, nodes, degrees)
-}
-
 proof fn edge_is_added(
   graph: Graph,
   ids: [Int],
@@ -136,18 +125,6 @@ proof fn edge_is_added(
   }
 
   claim holds_edges(graph, ids + [id], last_turn, new_nodes, new_degrees)
-
-  unfold holds_edges(graph, ids, last_turn, nodes, degrees)
-  unfold holds_edges(graph, ids + [id], last_turn, new_nodes, new_degrees)
-  prove every at, node in new_nodes {
-    new_degrees[at] == degree(graph, ids + [id], at)
-      and node.turn == last_turn
-      and node.parent == xor_at(graph, ids + [id], at, :neighbors)
-      and node.edge_to_parent == xor_at(graph, ids + [id], at, :edges)
-  } by {
-    leaves.with_one_more(graph, ids, id, at, :neighbors)
-    leaves.with_one_more(graph, ids, id, at, :edges)
-  }
 }
 
 proof fn nothing_is_plucked(graph: Graph, tree: [Int], nodes: [Node]) {
@@ -155,7 +132,6 @@ proof fn nothing_is_plucked(graph: Graph, tree: [Int], nodes: [Node]) {
   claim is_partly_hung(graph, tree, tree, nodes)
 
   paths.trees_have_no_cycles(graph, tree)
-  unfold is_partly_hung(graph, tree, tree, nodes)
 }
 
 proof fn leaf_knows_its_edge(
@@ -177,11 +153,9 @@ proof fn leaf_knows_its_edge(
   claim degrees[parent] >= 1
 
   unfold holds_edges(graph, left, tree.size, nodes, degrees)
-  unfold is_partly_hung(graph, tree, left, nodes)
   leaves.leaf_holds_its_edge(graph, left, leaf)
   leaves.trees_have_no_loops(graph, tree, id)
   paths.one_less_edge(graph, left, id)
-  prove degree(graph, left, parent) >= 1
 }
 
 proof fn leaf_is_plucked(
@@ -211,21 +185,8 @@ proof fn leaf_is_plucked(
 
   rest = less(left, id)
   leaf_knows_its_edge(graph, tree, left, nodes, degrees, leaf)
-  prove is_partly_hung(graph, tree, rest, new_nodes) by {
-    unfold is_partly_hung(graph, tree, left, nodes)
-    unfold is_partly_hung(graph, tree, rest, new_nodes)
-    paths.one_less_edge(graph, left, id)
-    prove new_nodes
-      == nodes.with_item_at(leaf, new_nodes[leaf]).with_item_at(parent, new_nodes[parent])
-    prove has_parents(graph, tree, new_nodes)
-    prove every other in tree {
-      rest.has(other) or is_hung(graph, tree.size, new_nodes, other)
-    }
-  }
+  prove is_partly_hung(graph, tree, rest, new_nodes) by { paths.one_less_edge(graph, left, id) }
 
-  prove paths.is_distinct(left) by { unfold is_partly_hung(graph, tree, left, nodes) }
-  unfold holds_edges(graph, left, tree.size, nodes, degrees)
-  unfold holds_edges(graph, rest, tree.size, new_nodes, new_degrees)
   prove every at, node in new_nodes {
     new_degrees[at] == degree(graph, rest, at)
       and if at != leaf and node.turn == tree.size {
@@ -243,24 +204,7 @@ proof fn all_are_plucked(graph: Graph, tree: [Int], left: [Int], nodes: [Node], 
   require every at in 0..degrees.size { degrees[at] != 1 }
   claim left.is_empty() and is_rooted(graph, tree, nodes)
 
-  unfold holds_edges(graph, left, tree.size, nodes, degrees)
-  unfold is_partly_hung(graph, tree, left, nodes)
   if not left.is_empty() {
     prove degrees[leaves.far_leaf(graph, tree, left, graph.edge(left[0]).from)] == 1
   }
-
-  prove every a in 0..nodes.size {
-    every b in 0..a { nodes[a].turn != tree.size or nodes[b].turn != tree.size }
-  } by {
-    two_fail_the_test(nodes, a, b, node => node.turn != tree.size)
-  }
-}
-
-proof fn two_fail_the_test(nodes: [Node], a: Int, b: Int, test: fn(Node) -> Bool) {
-  require 0 <= b < a < nodes.size, not test(nodes[a]), not test(nodes[b])
-  claim nodes.count(test) <= nodes.size - 2
-
-  count_join(nodes[..a], nodes[a..], test)
-  prove nodes[..a].count(test) < a
-  prove nodes[a..].count(test) < nodes.size - a
 }

@@ -111,23 +111,6 @@ spec fn lists_neighbors(links: [Link], lists: [List<Int>]) -> Bool {
   }
 }
 
-proof fn link_is_listed(links: [Link], link: Link, lists: [List<Int>], after: [List<Int>]) {
-  require lists_neighbors(links, lists), are_within([link], lists.size), after.size == lists.size
-  require after[link.from] == lists[link.from] + [link.to]
-  require after[link.to] == lists[link.to] + [link.from]
-  require every node, list in lists { node == link.from or node == link.to or after[node] == list }
-  claim lists_neighbors(links + [link], after)
-
-  prove every node, list in after {
-    every next in list {
-      0 <= next < after.size and are_linked(links + [link], node, next)
-    }
-  } by {
-    unfold are_linked(links, node, next)
-    unfold are_linked(links + [link], node, next)
-  }
-}
-
 // A search that's under way.
 spec data Walk { order: List<Int>, visits: List<Visit>, path: List<Int>, untried: List<List<Int>> }
 
@@ -192,26 +175,6 @@ proof fn walk_starts(links: [Link], walk: Walk) {
   require walk.visits.size == walk.untried.size
   require every visit in walk.visits { visit.turn == unvisited }
   claim walk.is_valid(links)
-
-  unfold is_nested(links, walk.visits)
-  unfold reaches_earliest(links, walk.order, walk.visits)
-  unfold walk.has_path()
-  unfold walk.has_links(links)
-}
-
-proof fn top_is_in_range(links: [Link], walk: Walk) {
-  require walk.is_valid(links), not walk.path.is_empty()
-
-  spec node = walk.top()
-  claim 0 <= node < walk.visits.size and walk.visits[node].turn != unvisited
-  claim every next in walk.untried[node] { 0 <= next < walk.visits.size }
-  claim if walk.visits[node].parent is some(parent) {
-    0 <= parent < walk.visits.size and parent != node
-  }
-
-  unfold walk.has_path()
-  unfold walk.has_links(links)
-  unfold is_nested(links, walk.visits)
 }
 
 proof fn order_fits(order: [Int], visits: [Visit]) {
@@ -235,34 +198,10 @@ proof fn node_is_entered(links: [Link], walk: Walk, next: Int, after: Walk) {
 
   claim after.is_valid(links)
 
-  prove is_numbered(after.order, after.visits)
   order_fits(after.order, after.visits)
-  unfold walk.has_path()
-  unfold reaches_earliest(links, walk.order, walk.visits)
-  prove after.has_path() by {
-    unfold is_nested(links, walk.visits)
-    unfold after.has_path()
-  }
+  prove after.has_path()
 
-  prove reaches_earliest(links, after.order, after.visits) by {
-    unfold reaches_earliest(links, after.order, after.visits)
-  }
-
-  unfold walk.has_links(links)
-  prove after.has_links(links) by { unfold after.has_links(links) }
-  prove is_nested(links, after.visits) by {
-    unfold is_nested(links, walk.visits)
-    unfold is_nested(links, after.visits)
-  }
-}
-
-// The visits differ only in their `earliest` and its `via`.
-spec fn have_same_shape(visits: [Visit], others: [Visit]) -> Bool {
-  others.size == visits.size and every node, visit in visits {
-    others[node].turn == visit.turn
-      and others[node].parent == visit.parent
-      and others[node].end == visit.end
-  }
+  prove after.has_links(links)
 }
 
 proof fn link_is_tried(links: [Link], walk: Walk, after: Walk) {
@@ -280,21 +219,7 @@ proof fn link_is_tried(links: [Link], walk: Walk, after: Walk) {
 
   claim after.is_valid(links)
 
-  prove have_same_shape(walk.visits, after.visits)
-  order_fits(walk.order, walk.visits)
-  unfold walk.has_path()
-  prove after.has_path() by { unfold after.has_path() }
-  prove is_nested(links, after.visits) by {
-    unfold is_nested(links, walk.visits)
-    unfold is_nested(links, after.visits)
-  }
-
-  unfold walk.has_links(links)
-  unfold reaches_earliest(links, walk.order, walk.visits)
-  prove after.has_links(links) by { unfold after.has_links(links) }
-  prove reaches_earliest(links, after.order, after.visits) by {
-    unfold reaches_earliest(links, after.order, after.visits)
-  }
+  prove after.has_links(links)
 }
 
 proof fn node_is_left(links: [Link], walk: Walk, after: Walk) {
@@ -324,33 +249,7 @@ proof fn node_is_left(links: [Link], walk: Walk, after: Walk) {
 
   prove is_numbered(after.order, after.visits)
   order_fits(walk.order, walk.visits)
-  unfold walk.has_path()
-  prove every other, visit in walk.visits {
-    visit.turn <= left.turn or (not walk.path.has(other) and visit.end <= walk.order.size)
-  }
 
-  prove after.has_path() by { unfold after.has_path() }
-  prove is_nested(links, after.visits) by {
-    unfold is_nested(links, walk.visits)
-    unfold is_nested(links, after.visits)
-  }
-
-  unfold reaches_earliest(links, walk.order, walk.visits)
-  prove after.has_links(links) by {
-    unfold walk.has_links(links)
-    unfold after.has_links(links)
-  }
-
-  prove reaches_earliest(links, after.order, after.visits) by {
-    unfold reaches_earliest(links, after.order, after.visits)
-  }
-}
-
-proof fn walk_ends(links: [Link], walk: Walk) {
-  require walk.is_valid(links), walk.path.is_empty()
-  require every visit in walk.visits { visit.turn != unvisited }
-  claim is_search(links, walk.order, walk.visits)
-
-  unfold walk.has_path()
-  unfold walk.has_links(links)
+  prove after.has_path()
+  prove is_nested(links, after.visits)
 }

@@ -25,8 +25,6 @@ pub proof fn whole_is_sound(graph: Graph, ranked: [Int], tree: [Int], places: [P
 proof fn one_order_ascends(ids: [Int], others: [Int]) {
   require is_ascending(ids), is_ascending(others), paths.has_same_ids(ids, others)
   claim ids == others
-
-  same_members_sorted(ids, others, (a, b) => a < b)
 }
 
 // A tree has only one ascending list of edges.
@@ -41,9 +39,6 @@ pub proof fn others_cost_more(graph: Graph, places: [Place], least: Int, other: 
   require is_sound(graph, places), least >= 0, parts.swaps_add(graph, places, least)
   require graph.is_spanning(other), is_other_tree(places, other)
   claim graph.cost_of(other) >= graph.cost_of(own_tree(places)) + least
-
-  prove every removed in own_tree(places) { other.has(removed) or places[removed] == :chosen }
-  prove every added in other { own_tree(places).has(added) or places[added] == :spare }
 
   exchange.single_swaps_decide(graph, own_tree(places), other, least)
 }

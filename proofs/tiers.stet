@@ -8,8 +8,6 @@ proof fn tier_is_between(tiers: [[Int]], at: Int) {
   require 0 <= at < tiers.size
   claim flat(tiers[..at + 1]) == flat(tiers[..at]) + tiers[at]
   claim flat(tiers) == flat(tiers[..at]) + tiers[at] + flat(tiers[at + 1..])
-
-  prove tiers == tiers[..at] + [tiers[at]] + tiers[at + 1..]
 }
 
 // The runs make up the list. The key is the same all through each, and changes from one to the
@@ -88,7 +86,6 @@ proof fn group_is_on_one_side(
   claim side_of(graph, earlier, groups, sides, node)
     == side_of(graph, earlier, groups, sides, graph.group_of(ids, node))
 
-  unfold graph.group_of(ids, node)
   if not ids.is_empty() {
     rest = ids[..ids.size - 1]
     last = graph.edge(ids[ids.size - 1])
@@ -116,9 +113,6 @@ proof fn bridge_has_no_way_round(
   prove every link in links {
     side_of(graph, earlier, groups, sides, graph.edge(link.id).from) == sides.of.get(link.from)
       and side_of(graph, earlier, groups, sides, graph.edge(link.id).to) == sides.of.get(link.to)
-  } by {
-    unfold side_of(graph, earlier, groups, sides, graph.edge(link.id).from)
-    unfold side_of(graph, earlier, groups, sides, graph.edge(link.id).to)
   }
 
   prove every other in rest {
@@ -126,10 +120,6 @@ proof fn bridge_has_no_way_round(
       == side_of(graph, earlier, groups, sides, graph.edge(other).to)
   } by {
     if earlier.has(other) { paths.edges_join_their_ends(graph, earlier, other) }
-    if graph.bypasses(earlier, other) {
-      unfold side_of(graph, earlier, groups, sides, graph.edge(other).from)
-      unfold side_of(graph, earlier, groups, sides, graph.edge(other).to)
-    }
   }
 
   group_is_on_one_side(graph, earlier, groups, sides, rest, graph.edge(id).from)
@@ -181,7 +171,6 @@ proof fn merging_keeps_bridges(
     blocks.is_bridge(links, link.id) == not graph.bypasses(less(earlier + tier, link.id), link.id)
   } by {
     if graph.bypasses(less(earlier + tier, link.id), link.id) {
-      unfold blocks.is_bridge(links, link.id)
       prove every sides: Sides {
         not every other in links { sides.are_crossed(other) == (other.id == link.id) }
       } by {
@@ -207,7 +196,6 @@ proof fn other_edges_join_no_more(graph: Graph, earlier: [Int], tier: [Int], lin
 
   prove every id in earlier + tier { graph.bypasses(used, id) } by {
     paths.more_edges_bypass_more(graph, earlier, used, id)
-    if used.has(id) { paths.edges_join_their_ends(graph, used, id) }
   }
 
   prove every node in 0..graph.node_count {
@@ -235,18 +223,6 @@ spec fn are_blocks_of_tiers(graph: Graph, tiers: [[Int]], found: [Block]) -> Boo
     }
 }
 
-proof fn role_with_one_more(graph: Graph, tiers: [[Int]], at: Int, id: Int, role: Role) {
-  require 0 <= at < tiers.size
-  require has_tier_role(graph, tiers[..at], id, role)
-    or (tiers[at].has(id) and role == role_in_tier(graph, flat(tiers[..at]), tiers[at], id))
-  claim has_tier_role(graph, tiers[..at + 1], id, role)
-
-  unfold has_tier_role(graph, tiers[..at], id, role)
-  unfold has_tier_role(graph, tiers[..at + 1], id, role)
-  prove every earlier in 0..=at { tiers[..at + 1][..earlier] == tiers[..at][..earlier] }
-  prove tiers[..at + 1][at] == tiers[at] and tiers[..at + 1][..at] == tiers[..at]
-}
-
 proof fn tier_is_added(
   graph: Graph,
   tiers: [[Int]],
@@ -259,22 +235,6 @@ proof fn tier_is_added(
   require are_links_of(graph, flat(tiers[..at]), tiers[at], links)
   require keep_bridges(graph, flat(tiers[..at]), tiers[at], links), blocks.is_split(links, added)
   claim are_blocks_of_tiers(graph, tiers[..at + 1], found + added)
-
-  tier_is_between(tiers, at)
-  prove every block in found + added {
-    every link in block.links {
-      has_tier_role(graph, tiers[..at + 1], link.id, role_in(block))
-    }
-  } by {
-    role_with_one_more(graph, tiers, at, link.id, role_in(block))
-  }
-
-  prove every id in flat(tiers[..at + 1]) {
-    is_in_a_block(found + added, id) or has_tier_role(graph, tiers[..at + 1], id, :in_none)
-  } by {
-    prove not is_in_a_block(found, id) and not is_in_a_block(added, id)
-    role_with_one_more(graph, tiers, at, id, :in_none)
-  }
 }
 
 spec fn ties(graph: Graph, id: Int, other: Int) -> Bool {
@@ -295,29 +255,6 @@ proof fn ties_are_a_tier(graph: Graph, earlier: [Int], tier: [Int], later: [Int]
   require earlier.is_empty() or not ties(graph, earlier[earlier.size - 1], id)
   require later.is_empty() or not ties(graph, later[0], id)
   claim roles.is_its_tier(graph, earlier, tier, id)
-
-  ranked = earlier + tier + later
-  at = earlier.size + (tier.find(id) else never)
-  prove ranked[at] == id
-  prove every place, other in earlier + tier {
-    ranked[place] == other and graph.edge(other).rule != :banned
-  }
-
-  prove every place, other in earlier {
-    ranked[place] == other and not kruskal.outranks(graph, id, other)
-  }
-
-  if graph.edge(id).rule == :optional {
-    prove every place, other in earlier { kruskal.outranks(graph, other, id) } by {
-      prove ranked[earlier.size - 1] == earlier[earlier.size - 1] and ranked[place] == other
-    }
-
-    prove every place, other in later { kruskal.outranks(graph, id, other) } by {
-      prove ranked[earlier.size + tier.size] == later[0]
-      prove ranked[earlier.size + tier.size + place] == other
-      prove ranked.has(later[0]) and ranked.has(other)
-    }
-  }
 }
 
 proof fn tier_role_is_right(
@@ -332,7 +269,6 @@ proof fn tier_role_is_right(
   require graph.is_cheapest(tree), has_tier_role(graph, tiers, id, role)
   claim 0 <= id < graph.edges.size and graph.has_role(id, role)
 
-  unfold has_tier_role(graph, tiers, id, role)
   prove every at, tier in tiers {
     if tier.has(id) {
       0 <= id < graph.edges.size
@@ -369,10 +305,6 @@ proof fn tiers_show_roles(
   prove every id in 0..graph.edges.size {
     is_in_a_block(found, id) or graph.has_role(id, :in_none)
   } by {
-    if ranked.has(id) {
-      tier_role_is_right(graph, ranked, tiers, tree, id, :in_none)
-    } else {
-      unfold graph.has_role(id, :in_none)
-    }
+    if ranked.has(id) { tier_role_is_right(graph, ranked, tiers, tree, id, :in_none) }
   }
 }
