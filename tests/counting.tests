@@ -54,6 +54,19 @@ test "the largest Int is counted, and one more overflows" {
   expect shapes.bundles(List.filled(63, 2)).count() fails TooManyTrees {}
 }
 
+// A tree of this ring leaves out one of its seven steps, so there are size^5 * (size + 6). It's one
+// block, and the quick bound that detects overflow is within 1% of that.
+fn thick_ring(size: Size) -> Graph {
+  Graph.new(7, shapes.bundles(List.filled(6, size)).edges + [Edge { from: 6, to: 0, cost: 1 }])
+}
+
+test "a single block's count that only just fits isn't taken for an overflow" {
+  expect thick_ring(1447).count() == 1447.pow(5) * 1453
+  expect thick_ring(1447).cheapest_count() == 1447.pow(5) * 1453
+  expect thick_ring(1448).count() fails TooManyTrees {}
+  expect thick_ring(1448).big_count() == nat(1448).pow(5).mul(nat(1454))
+}
+
 test "a graph that isn't connected counts none, however many trees its pieces have" {
   graph = Graph.new(31, shapes.complete(30).edges)
   expect graph.count() == 0 and graph.cheapest_count() == 0
