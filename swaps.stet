@@ -31,7 +31,7 @@ pub fn best_swap(graph: Graph, ranked: [Int], part: Part) -> Swap? {
 
   tree = part.tree()
   proof paths.order_is_ignored(graph, own_tree(part.places), tree)
-  var nodes = rooted(graph, tree) else never
+  var nodes = rooted(graph, tree)
   spec var cover = Cover { graph, tree: own_tree(part.places), open: [] }
   spec first_nodes = nodes
   prove is_rooted(graph, cover.tree, first_nodes)
@@ -128,13 +128,9 @@ inline fn skip_covered(edit nodes: [Node], start: Int, cover: ProofOnly<Cover>) 
 
 // Roots a tree by plucking leaves until one node is left. Each node holds the XOR of its remaining
 // neighbors, and of its edges to them, so a leaf knows its parent without any adjacency lists.
-// The last line tests that the edges were a spanning tree, though callers are proved to pass one.
-fn rooted(graph: Graph, tree: [Int]) -> List<Node>? {
+fn rooted(graph: Graph, tree: [Int]) -> List<Node> {
   proved require graph.is_spanning(tree)
-  claim result is some(nodes) and is_rooted(graph, tree, nodes)
-  claim if result is some(nodes) {
-    every at, node in nodes { node.shortcut == at }
-  }
+  claim is_rooted(graph, tree, result) and every at, node in result { node.shortcut == at }
 
   var nodes = List.filled_by(graph.node_count, node => Node { turn: tree.size, shortcut: node })
   var degrees = List.filled(graph.node_count, 0)
@@ -176,7 +172,7 @@ fn rooted(graph: Graph, tree: [Int]) -> List<Node>? {
   }
 
   proof all_are_plucked(graph, tree, left, nodes, degrees)
-  if plucked == tree.size and tree.size == max(nodes.size - 1, 0) { nodes } else { none }
+  nodes
 }
 
 fn Node.toggle_neighbor(edit self, neighbor: Int, edge: Int) {

@@ -32,10 +32,6 @@ test "an edge that was swapped out never comes back" {
   expect best_swap(graph, kruskal.ranked_edges(graph), part) == Swap { removed: 1, added: 3 }
 }
 
-test "edges that don't form a spanning tree are noticed" {
-  expect rooted(square(), [0, 1, 3]) is none and rooted(square(), [0, 1]) is none
-}
-
 test "the best swap gives the model's second cheapest tree" (seed: u64) {
   for graph in model.small_graphs(seed) {
     ranked = kruskal.ranked_edges(graph)
