@@ -60,17 +60,28 @@ Drawing a tree takes time that's close to linear in the graph's size, at worst, 
 A graph that has enough edges to connect more than 2^32 nodes isn't supported, and causes a panic.
 
 ## What's proved, checked and tested
-**Proved,** for calls that return:
+The claims are on the calls in spantrees.stet and on `next` in listing.stet, and definitions.stet says what their words mean. A *tree* here is a set of edges that connects all the nodes with no cycle, and has every required edge and no banned one.
+
+**Proved,** for every graph:
 - `Graph.new` accepts exactly the edges that end at the graph's nodes.
-- Each tree that's returned has every required edge and no banned one, and its cost is the sum of its edges' costs.
-- A listing never returns the same list of edges twice.
+- Each tree that's returned is such a tree. Its edges are in ascending order, and its cost is the sum of theirs.
+- A listing gives every tree exactly once. Each is a cheapest one among those that are left, and the listing only ends when none is left.
+- `cheapest_tree` gives a cheapest tree, and is none only if there's no tree.
+- `edge_roles` gives each edge its true role, and is none only if there's no tree.
+- Those calls and the listing never panic, unless the graph is over the limit of 2^32 nodes. None of these proofs rests on a check at run time.
+- All four counts are 0 if there's no tree. If `count` or `cheapest_count` returns a number, it's the same as the big count, so it never wraps.
+- Every call ends. No index or sum in the package's code goes out of range, apart from a few counters that would need 2^63 steps.
 
-**Checked at run time,** for each tree that a listing returns, so that a bug would panic and not give a wrong tree:
-- The tree connects all the nodes with no cycle.
-- It's no cheaper than the one before.
-- The swap that made it was allowed in its part of the search. The listing's proofs above rely on this check.
+The proofs take Stet's own libraries as correct, and don't cover running out of memory.
 
-**Only tested:** that those checks never fail, that a tree's edges are in ascending order, that `cheapest_tree` and the start of a listing give a cheapest spanning tree, that a listing leaves none out, and that the counts, overflows and edge roles are right. They're compared with a model that tries every set of edges in small graphs. Larger counts are compared with known formulas and a plain determinant. Of the counting, only modular addition and multiplication are proved.
+**Only tested:**
+- **That a count is the number of trees,** and that `TooManyTrees` only comes when it's too large. The modular sums, products and inverses are proved, as are rebuilding a number from its remainders and multiplying the blocks' counts. But it isn't proved that the blocks' choices are independent, that the determinant counts a block's trees, or that the bounds on it hold. Counts are compared with a model that tries every set of edges in graphs of up to 7 nodes, with a plain determinant in graphs of up to 28 nodes (which gives the ties too), and with known formulas in larger ones.
+- That trees of equal cost come in the same order on every run, and that the first is the one that `cheapest_tree` gives.
+- The speed.
+
+**Checked at run time,** as a count is worked out, so that a bug there would panic: that a block has enough links to be connected, that the determinant removes each node before the neighbors that it then has, and that the primes don't run out.
+
+`stet add` proves the package's guards again, which takes about a minute the first time. It still reports a few guards and loops, which are those counters, and loops that the claims show to end.
 
 ## How it works
 | File | Its job |
@@ -80,3 +91,6 @@ A graph that has enough edges to connect more than 2^32 nodes isn't supported, a
 | listing.stet, parts.stet, swaps.stet | Split the remaining trees around each one that's drawn, and find each part's best edge swap |
 | choices.stet, blocks.stet | Break a tree into independent choices, which give the edges' roles and the counts' factors |
 | counting.stet, multigraph.stet, kirchhoff.stet, modular.stet | Bound and count each choice's trees, by a sparse determinant modulo several primes |
+| definitions.stet, proofs/ | What the claims mean, and the lemmas that prove them. None of it is run |
+
+To read the code without its proofs, run `stet doc FILE --code`.
