@@ -60,11 +60,11 @@ Drawing a tree takes time that's close to linear in the graph's size, at worst, 
 A graph that has enough edges to connect more than 2^32 nodes isn't supported, and causes a panic.
 
 ## What's proved, checked and tested
-The claims are on the calls in spantrees.stet and on `next` in listing.stet, and definitions.stet says what their words mean. A *tree* here is a set of edges that connects all the nodes with no cycle, and has every required edge and no banned one.
+The claims are on the calls in spantrees.stet and on `next` in listing.stet, and definitions.stet says what their words mean. A *tree* here is a set of edges that connects all the nodes, is one fewer than the nodes, and has every required edge and no banned one.
 
 **Proved,** for every graph:
 - `Graph.new` accepts exactly the edges that end at the graph's nodes.
-- Each tree that's returned is such a tree. Its edges are in ascending order, and its cost is the sum of theirs.
+- Each tree that's returned is such a tree, and has no cycle. Its edges are in ascending order, and its cost is the sum of theirs.
 - A listing gives every tree exactly once. Each is a cheapest one among those that are left, and the listing only ends when none is left.
 - `cheapest_tree` gives a cheapest tree, and is none only if there's no tree.
 - `edge_roles` gives each edge its true role, and is none only if there's no tree.
