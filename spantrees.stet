@@ -53,6 +53,7 @@ pub type Graph { pub readonly node_count: Size, pub readonly edges: List<Edge> }
 
 // The nodes are numbered from 0 to node_count - 1.
 pub fn Graph.new(node_count: Size, take edges: List<Edge>) -> Graph fails UnknownNode {
+  claim never panics
   claim succeeds == edges.all(edge => 0 <= edge.from < node_count and 0 <= edge.to < node_count)
   claim if succeeds {
     result.node_count == node_count and result.edges == old edges
@@ -68,7 +69,9 @@ pub fn Graph.new(node_count: Size, take edges: List<Edge>) -> Graph fails Unknow
 
 // Returns one of the cheapest trees, or none if the graph has no tree that keeps its edges' rules.
 pub fn Graph.cheapest_tree(self) -> Tree? {
+  // The limit is written out, here and below, so that lowering the code's own breaks the claim.
   claim never panics except [kruskal.too_many_nodes]
+  claim if @node_count <= 1 << 32 { kruskal.too_many_nodes never called }
   claim terminates
   claim if result is some(tree) { @has_tree(tree.edges) and @adds_up(tree) }
   claim if result is some(tree) { @none_is_cheaper(tree.edges) }
@@ -82,6 +85,7 @@ pub fn Graph.cheapest_tree(self) -> Tree? {
 // many, so draw them one at a time, with `for`, `next` or `first_where`.
 pub fn Graph.trees(self) -> Trees {
   claim never panics except [kruskal.too_many_nodes]
+  claim if @node_count <= 1 << 32 { kruskal.too_many_nodes never called }
   claim terminates
   claim result.graph == self and result.drawn().is_empty()
 
@@ -128,6 +132,7 @@ pub fn Graph.big_cheapest_count(self) -> Nat {
 // none if the graph has no trees.
 pub fn Graph.edge_roles(self) -> List<Role>? {
   claim never panics except [kruskal.too_many_nodes]
+  claim if @node_count <= 1 << 32 { kruskal.too_many_nodes never called }
   claim terminates
   claim (result is none) == @has_no_trees()
   claim if result is some(roles) {
