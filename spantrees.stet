@@ -59,6 +59,12 @@ pub fn Graph.new(node_count: Size, take edges: List<Edge>) -> Graph fails Unknow
     result.node_count == node_count and result.edges == old edges
   }
 
+  claim if fails UnknownNode { edge: id, node } {
+    (old edges).get(id) is some(edge)
+      and (node == edge.from or node == edge.to)
+      and not 0 <= node < node_count
+  }
+
   for id, edge in edges {
     if not 0 <= edge.from < node_count { fail UnknownNode { edge: id, node: edge.from } }
     if not 0 <= edge.to < node_count { fail UnknownNode { edge: id, node: edge.to } }
