@@ -2,6 +2,7 @@
 
 ## Open questions about the spec
 - **Which ties are counted?** The spec counts trees "so the user knows how many ties there are", and also says that the count equals the number that the listing yields. Those are two numbers, so the package gives both: all the trees, and those that tie for cheapest. Ties at a dearer cost aren't counted, except by listing them, since just deciding whether some tree has a given cost is NP-hard.
+- **How fast must a count be that doesn't fit in an Int?** The spec only asks that overflow is reported, which takes seconds at a million nodes. The big counts go further, and can take minutes from a few thousand nodes (README.md, Speed). Merging series and parallel edges before the determinant should bring rings and ladders down to seconds, but not dense or random graphs, and it would be more code whose answers are only tested.
 - **What is a cost?** It's taken to be a whole number, which may be negative, so that ties are exact.
 - **Does a graph with no nodes have a tree?** It's taken to have one, with no edges, as a graph with one node does.
 

@@ -47,7 +47,7 @@ Nodes are numbered from 0. An edge has no direction, and is known by its positio
 Every call keeps to the required and banned edges. If that can't be done, or the graph isn't connected, the listing is empty and the counts are 0.
 
 ## Speed
-Drawing a tree takes time that's close to linear in the graph's size, at worst, and the listing grows by a small, fixed amount of memory for each. The big counts need a determinant, which is slow for a large graph with many cycles. `count` and `cheapest_count` see that such a count overflows without working it out. These times are from test/large.stet, on one core:
+Drawing a tree takes time that's close to linear in the graph's size, at worst, and the listing grows by a small, fixed amount of memory for each. These times are from test/large.stet, on one core:
 
 | Job | Time |
 |-|-|
@@ -56,6 +56,18 @@ Drawing a tree takes time that's close to linear in the graph's size, at worst, 
 | Draw 10 trees of a grid of a million nodes | 1 s |
 | Find the edges' roles in that grid, or that its count overflows | under 1 s |
 | Big count of a complete graph of 300 nodes, or of a grid of 60 by 60 | 0.4 s |
+
+**A big count can take minutes,** since it needs a determinant for every 61 bits that the answer might have. That matters if thousands of nodes are on shared cycles, or for `big_cheapest_count`, if their edges also tie. These were timed by hand:
+
+| Big count of | Time |
+|-|-|
+| A grid of 100 by 100 | 7 s |
+| A complete graph of 1,000 nodes | 70 s |
+| A random graph of 5,000 nodes and 10,000 edges | 90 s |
+| A ring of a million nodes with 1,000 more edges across it | 65 s |
+| A ladder of 10,000 rungs, and of 100,000 | 4 s, and 6 minutes |
+
+`count` and `cheapest_count` are quick on those, because a graph with many cycles is seen to overflow without a determinant. With up to about 200 cycles, they may have to work the count out, even if it then overflows. The slowest case that's been found is a ring of a million nodes in which 20 are all joined to each other, which takes 13 s.
 
 A graph that has enough edges to connect more than 2^32 nodes isn't supported, and causes a panic.
 

@@ -30,8 +30,8 @@ pub fn big_count(blocks: [Block]) -> Nat {
   }
 }
 
-// Returns none if the count doesn't fit in an Int. It doesn't work out a count that's far too
-// large.
+// Returns none if the count doesn't fit in an Int. It doesn't work out the count of a block that
+// has many cycles.
 pub fn int_count(blocks: [Block]) -> Int? {
   proved require are_sound(blocks)
   claim if result is some(count) { count == product_of(blocks) }

@@ -98,7 +98,7 @@ pub fn Graph.trees(self) -> Trees {
   Trees.new(self)
 }
 
-// Returns the number of trees that `trees` lists. A huge count fails without being worked out.
+// Returns the number of trees that `trees` lists. It's quick to fail if there are many cycles.
 pub fn Graph.count(self) -> Int fails TooManyTrees {
   claim terminates
   claim if @has_no_trees() { succeeds and result == 0 }
@@ -118,7 +118,7 @@ pub fn Graph.cheapest_count(self) -> Int fails TooManyTrees {
   counting.int_count(choices.of_cheapest_trees(self) else return 0) else fail TooManyTrees {}
 }
 
-// Like `count`, but it never overflows. It can be slow if a large graph has many cycles.
+// Like `count`, but it never overflows. It can take minutes if thousands of nodes share cycles.
 pub fn Graph.big_count(self) -> Nat {
   claim terminates
   claim if @has_no_trees() { result.value() == 0 }
