@@ -75,7 +75,7 @@ A graph that has enough edges to connect more than 2^32 nodes isn't supported, a
 The claims are on the calls in spantrees.stet and on `next` in listing.stet, and definitions.stet says what their words mean. A *tree* here is a set of edges that connects all the nodes, is one fewer than the nodes, and has every required edge and no banned one.
 
 **Proved,** for every graph:
-- `Graph.new` accepts exactly the edges that end at the graph's nodes.
+- `Graph.new` accepts exactly the edges that end at the graph's nodes. If it fails, it names an edge and that edge's missing node.
 - Each tree that's returned is such a tree, and has no cycle. Its edges are in ascending order, and its cost is the sum of theirs.
 - A listing gives every tree exactly once. Each is a cheapest one among those that are left, and the listing only ends when none is left.
 - `cheapest_tree` gives a cheapest tree, and is none only if there's no tree.
@@ -87,7 +87,7 @@ The claims are on the calls in spantrees.stet and on `next` in listing.stet, and
 The proofs take Stet's own libraries as correct, and don't cover running out of memory.
 
 **Only tested:**
-- **That a count is the number of trees,** and that `TooManyTrees` only comes when it's too large. The modular sums, products and inverses are proved, as are rebuilding a number from its remainders and multiplying the blocks' counts. But it isn't proved that the blocks' choices are independent, that the determinant counts a block's trees, or that the bounds on it hold. Counts are compared with a model that tries every set of edges in graphs of up to 7 nodes, with a plain determinant in graphs of up to 28 nodes (which gives the ties too), and with known formulas in larger ones.
+- **That a count is the number of trees,** and that `TooManyTrees` only comes when it's too large. The modular sums, products and inverses are proved, as are rebuilding a number from its remainders and multiplying the blocks' counts. But it isn't proved that the blocks' choices are independent, that the determinant is worked out correctly, that it counts a block's trees, or that the bounds on it hold. So the proofs alone would allow a wrong count, even 0, for any graph that has a tree. Counts are compared with a model that tries every set of edges in graphs of up to 7 nodes, with a plain determinant in graphs of up to 28 nodes (which gives the ties too), with known formulas in larger ones, and with graphs that are built to have a count at the edge of an Int, a modulus or a bound.
 - That trees of equal cost come in the same order on every run, and that the first is the one that `cheapest_tree` gives.
 - The speed.
 
