@@ -145,7 +145,7 @@ fn Trees.split_cheapest(edit self) -> Tree? {
 }
 
 // Returns a part's cheapest tree.
-fn tree_of(graph: Graph, part: Part) -> Tree {
+pub fn tree_of(graph: Graph, part: Part) -> Tree {
   proved require parts.is_sound(graph, part.places)
   claim result.edges == own_tree(part.places)
     and graph.has_tree(result.edges)

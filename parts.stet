@@ -50,6 +50,15 @@ pub fn Part.tree(self) -> List<Int> {
   @entered.filter(id => @places[id].is_in_tree)
 }
 
+// Says whether these places mark the part's cheapest tree too.
+pub fn Part.marks_same_tree(self, others: [Place]) -> Bool {
+  for id, place in @places {
+    if place.is_in_tree != others[id].is_in_tree { return false }
+  }
+
+  true
+}
+
 // Narrows the part to the trees that have this edge of its cheapest tree.
 pub fn Part.keep(edit self, id: Int) {
   require @places[id] == :chosen

@@ -41,6 +41,20 @@ UnknownNode is Shown {
   }
 }
 
+// A limit names an edge that the graph doesn't have.
+pub data UnknownEdge { edge: Int }
+
+UnknownEdge is Shown {
+  fn text(self) -> Text { "edge {@edge} isn't in the graph" }
+}
+
+// A limit allows fewer than none of its edges.
+pub data NegativeMost { most: Int }
+
+NegativeMost is Shown {
+  fn text(self) -> Text { "a limit's most can't be negative, and this one is {@most}" }
+}
+
 // A count is more than an Int can hold.
 pub data TooManyTrees {}
 
@@ -175,4 +189,10 @@ internal fn Graph.tree_of(self, take ids: List<Int>) -> Tree {
   var cost: i128 = 0
   for id in edges { cost += @edges[id].cost }
   Tree { cost, edges }
+}
+
+// Returns a graph whose edges join the same nodes as this one's, but have other rules.
+internal fn Graph.revised(self, rules: [Rule]) -> Graph {
+  edges = List.filled_by(@edges.size, id => Edge { ..@edges[id], rule: rules[id] })
+  Graph { node_count: @node_count, edges }
 }
