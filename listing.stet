@@ -4,23 +4,28 @@
 // has, so the next tree is the second cheapest of some part, which is one swap away. Listing it
 // splits that part in two: the trees that keep the removed edge, whose cheapest is the old tree,
 // and those that lack it, whose cheapest is the new one.
+//
+// A limit can put the next tree many swaps away, so the first one hands the parts over to a search.
 
 import ./kruskal
+import ./limits { Limit }
 import ./parts { Part, Place, Swap, is_other_tree, own_tree }
+import ./pieces
 import ./proofs/paths
 import ./proofs/splitting
-import ./spantrees { Graph, Tree }
+import ./search { Search }
+import ./spantrees { Graph, NegativeMost, Tree, UnknownEdge }
 import ./swaps
 
 part proofs/listing
 
 // A part takes as much memory as the graph, so only the splits that led to it are stored. The
 // number is a position in the list of splits.
-type PartId = whole | keeping(Size) | swapping(Size)
+pub type PartId = whole | keeping(Size) | swapping(Size)
 
 // A part and its best swap. `places` lets the proofs speak of the part as it was when that was
 // found.
-data Split { part: PartId, swap: Swap, places: ProofOnly<List<Place>> }
+pub data Split { part: PartId, swap: Swap, places: ProofOnly<List<Place>> }
 
 // A split that's yet to be made, and the cost of the tree that it will give.
 data Candidate { cost: i128, split: Split }
@@ -36,6 +41,7 @@ pub type Trees {
   history: ProofOnly<List<Tree>> = proof_only([]),
   splits: List<Split> = [],
   candidates: Heap<Candidate> = Heap(),
+  search: Search? = none,  // Once there's a limit, this takes the place of the two fields above.
 }
   claim kruskal.is_ranked(@graph, @ranked)
   claim if @whole is none { @graph.has_no_trees() }
@@ -88,8 +94,37 @@ pub Trees is Iterator {
     claim if result is some(tree) { @graph.cheaper_are_among(before, tree.cost) }
     claim if result is none { @graph.all_are_among(before) }
 
+    if edit @search is some(search) {
+      while search.floor() is not none {
+        if search.step() is some(tree) { return tree }
+      }
+
+      return none
+    }
+
     if @has_started { @split_cheapest() } else { @first_tree() }
   }
+}
+
+// From now on, the listing only gives trees that have at most this many of these edges. An edge
+// that's named twice counts once. If the limit is refused, the listing stays as it was.
+pub fn Trees.add_limit(edit self, edges: [Int], most: Int) fails UnknownEdge | NegativeMost {
+  limit = Limit.new(@graph, edges, most)
+  whole = @whole else return
+  if @search is none {
+    var left = @candidates.unordered().map(candidate => {
+      pieces.of_part(candidate.split.part, candidate.cost, lacks_own: true)
+    })
+
+    if not @has_started {
+      left.push(pieces.of_part(:whole, tree_of(@graph, whole).cost, lacks_own: false))
+    }
+
+    @search = Search.new(@graph, whole, replace(edit @splits, []), left)
+    @candidates = Heap()
+  }
+
+  if edit @search is some(search) { search.add_limit(limit) }
 }
 
 fn Trees.first_tree(edit self) -> Tree? {
@@ -216,7 +251,7 @@ fn increase(graph: Graph, swap: Swap) -> i128 {
 
 // Turns the whole into one of its parts. Each split on the way fixes another edge, so there are no
 // more of them than edges.
-fn narrow(edit part: Part, splits: [Split], target: PartId) {
+pub fn narrow(edit part: Part, splits: [Split], target: PartId) {
   proved require can_replay(part.places, splits)
   proved require is_known(splits, target)
   claim part.places == places_of(old part.places, splits, target)

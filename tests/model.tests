@@ -26,6 +26,20 @@ pub fn is_tree_of(graph: Graph, tree: Tree) -> Bool {
     and tree.cost == cost_of(graph, tree.edges)
 }
 
+// A limit as its user gave it.
+pub data Limit { edges: List<Int>, most: Int }
+
+pub fn keeps_limit(tree: Tree, limit: Limit) -> Bool {
+  tree.edges.count(id => limit.edges.has(id)) <= limit.most
+}
+
+// Returns a limit that often rules out some trees and not others. It may name an edge twice.
+pub fn random_limit(edit rng: random.Rng, graph: Graph) -> Limit {
+  var edges = List<Int>()
+  for _ in 0..rng.below(graph.edges.size + 1) { edges.push(rng.below(graph.edges.size)) }
+  Limit { most: edges.size / 3 + rng.below(2), edges }
+}
+
 // Returns every way to choose this many of the ids, each in its original order.
 fn sets_of(ids: [Int], size: Int) -> List<List<Int>> {
   if size == 0 { return [[]] }

@@ -1,0 +1,126 @@
+import random
+import spantrees { Edge, Graph, NegativeMost, Tree, Trees, UnknownEdge }
+import ./model
+import ./shapes
+
+// No two sets of its edges cost the same.
+pub fn four_towns() -> Graph {
+  ends = [(0, 1), (0, 2), (0, 3), (1, 2), (1, 3), (2, 3)]
+  Graph.new(4, List.filled_by(6, id => Edge { from: ends[id].0, to: ends[id].1, cost: 1 << id }))
+}
+
+fn costs_left(edit trees: Trees) -> List<i128> {
+  var costs = List<i128>()
+  while trees.next() is some(tree) { costs.push(tree.cost) }
+  costs
+}
+
+test "a limit rules trees out of its own listing, and nothing else" {
+  graph = four_towns()
+  var trees = graph.trees(), bookmark = copy trees
+  trees.add_limit([0, 1, 2], 1)
+  expect costs_left(edit trees) == [25, 26, 28, 41, 42, 44, 49, 50, 52]
+  expect graph.count() == 16 and trees.graph.count() == 16
+  expect graph.trees().first()?.cost == 7 and costs_left(edit bookmark).size == 16
+}
+
+test "limits can be added between draws, and after the last" {
+  var trees = four_towns().trees()
+  expect trees.next()?.cost == 7
+  trees.add_limit([0, 1], 1)
+  expect trees.next()?.cost == 13 and trees.next()?.cost == 14 and trees.next()?.cost == 22
+  trees.add_limit([2], 0)
+  expect costs_left(edit trees) == [25, 26, 41, 42, 49, 50]
+  trees.add_limit([3], 0)
+  expect trees.next() is none
+}
+
+test "a first limit after the last tree doesn't start the listing again" {
+  var trees = four_towns().trees()
+  expect costs_left(edit trees).size == 16
+  trees.add_limit([3], 0)
+  expect trees.next() is none
+}
+
+test "an edge that's named twice counts once, and a limit may have no edges" {
+  var trees = four_towns().trees()
+  trees.add_limit([0, 0, 1], 2)
+  trees.add_limit([], 0)
+  trees.add_limit([4, 5], Int.max_value())
+  expect costs_left(edit trees) == [7, 13, 14, 19, 22, 25, 26, 28, 35, 37, 41, 42, 44, 49, 50, 52]
+}
+
+test "a limit that's refused changes nothing" {
+  var trees = four_towns().trees()
+  expect trees.add_limit([0, 6], 0) fails UnknownEdge { edge: 6 }
+  expect trees.add_limit([0, -1], 0) fails UnknownEdge { edge: -1 }
+  expect trees.add_limit([0], -1) fails NegativeMost { most: -1 }
+  expect trees.next()?.cost == 7 and costs_left(edit trees).size == 15
+}
+
+test "a listing with no trees still refuses a bad limit" {
+  var trees = Graph.new(3, [Edge { from: 0, to: 1, cost: 1 }]).trees()
+  expect trees.add_limit([1], 0) fails UnknownEdge { edge: 1 }
+  trees.add_limit([0], 0)
+  expect trees.next() is none
+}
+
+test "a required edge counts toward a limit, and a banned one doesn't" {
+  graph = Graph.new(4, [
+    Edge { from: 0, to: 1, cost: 5, rule: :required },
+    Edge { from: 1, to: 2, cost: 2 },
+    Edge { from: 0, to: 2, cost: 2 },
+    Edge { from: 2, to: 3, cost: 1, rule: :banned },
+    Edge { from: 2, to: 3, cost: 3 },
+    Edge { from: 0, to: 3, cost: 4 },
+  ])
+
+  var trees = graph.trees(), impossible = graph.trees()
+  trees.add_limit([0, 2, 3], 1)
+  expect (take trees).list() == [
+    Tree { cost: 10, edges: [0, 1, 4] },
+    Tree { cost: 11, edges: [0, 1, 5] },
+    Tree { cost: 12, edges: [0, 4, 5] },
+  ]
+
+  impossible.add_limit([0], 0)
+  expect impossible.next() is none
+}
+
+test "an edge from a node to itself counts for nothing" {
+  loop_edge = Edge { from: 0, to: 0, cost: -1 }
+  var trees = Graph.new(1, [loop_edge]).trees()
+  trees.add_limit([0], 0)
+  expect (take trees).list() == [Tree { cost: 0, edges: [] }]
+}
+
+test "a tree that ties with one that was drawn is neither lost nor repeated" {
+  var trees = shapes.bundles([3]).trees()
+  first = trees.next() else panic("there are three trees")
+  others = [0, 1, 2].filter(id => first.edges != [id])
+  ruled_out = each(0, 1)
+  trees.add_limit([others[ruled_out]], 0)
+  expect (take trees).list() == [Tree { cost: 1, edges: [others[1 - ruled_out]] }]
+}
+
+test "whenever limits are added, each tree is a cheapest that the model has left" (seed: u64) {
+  var rng = random.new(seed)
+  for graph in model.small_graphs(seed) {
+    var trees = graph.trees(), left = model.all_trees(graph)
+    odds = 2 + rng.below(12)
+    loop {
+      if rng.below(odds) == 0 {
+        limit = model.random_limit(edit rng, graph)
+        trees.add_limit(limit.edges, limit.most)
+        left.retain(tree => model.keeps_limit(tree, limit))
+        continue
+      }
+
+      drawn = trees.next() else break
+      expect left.has(drawn) and left.all(tree => drawn.cost <= tree.cost)
+      left.retain(tree => tree != drawn)
+    }
+
+    expect left.is_empty()
+  }
+}
