@@ -14,7 +14,7 @@ import ./pieces
 import ./proofs/paths
 import ./proofs/splitting
 import ./search { Search }
-import ./spantrees { Graph, NegativeMost, Tree, UnknownEdge }
+import ./spantrees { Draw, Graph, NegativeMost, Steps, Tree, UnknownEdge }
 import ./swaps
 
 part proofs/listing
@@ -38,6 +38,7 @@ pub type Trees {
   ranked: List<Int>,
   whole: Part?,  // This is none if the graph has no trees.
   has_started: Bool = false,
+  floor: i128 = 0,  // No tree that's still to come costs less.
   history: ProofOnly<List<Tree>> = proof_only([]),
   splits: List<Split> = [],
   candidates: Heap<Candidate> = Heap(),
@@ -69,9 +70,11 @@ internal fn Trees.new(take graph: Graph) -> Trees {
   ranked = kruskal.ranked_edges(graph)
   tree = kruskal.cheapest_tree(graph, ranked) else return Trees { graph, ranked, whole: none }
   spec first = tree
+  var floor: i128 = 0
+  for id in tree { floor += graph.edges[id].cost }
   whole = Part.whole(graph, tree)
   proof splitting.whole_is_sound(graph, ranked, first, whole.places)
-  Trees { graph, ranked, whole }
+  Trees { graph, ranked, whole, floor }
 }
 
 pub Trees is Iterator {
@@ -94,16 +97,26 @@ pub Trees is Iterator {
     claim if result is some(tree) { @graph.cheaper_are_among(before, tree.cost) }
     claim if result is none { @graph.all_are_among(before) }
 
-    if edit @search is some(search) {
-      while search.floor() is not none {
-        if search.step() is some(tree) { return tree }
+    loop {
+      match take @step() {
+        :tree(tree) => return tree
+        :none_left => return none
+        :not_yet(_) => {}
       }
-
-      return none
     }
-
-    if @has_started { @split_cheapest() } else { @first_tree() }
   }
+}
+
+// Like `next`, but it pauses after this many steps, and any later draw carries on from there. A
+// step's time and memory depend on the size of the graph and the limits. With no limits, one is
+// enough.
+pub fn Trees.next_within(edit self, steps: Steps) -> Draw {
+  for _ in 0..steps {
+    draw = @step()
+    if draw is not :not_yet(_) { return draw }
+  }
+
+  :not_yet(@floor)
 }
 
 // From now on, the listing only gives trees that have at most this many of these edges. An edge
@@ -111,20 +124,34 @@ pub Trees is Iterator {
 pub fn Trees.add_limit(edit self, edges: [Int], most: Int) fails UnknownEdge | NegativeMost {
   limit = Limit.new(@graph, edges, most)
   whole = @whole else return
+  if limit.most >= limit.edges.size { return }  // No tree can break it.
+
   if @search is none {
     var left = @candidates.unordered().map(candidate => {
       pieces.of_part(candidate.split.part, candidate.cost, lacks_own: true)
     })
 
-    if not @has_started {
-      left.push(pieces.of_part(:whole, tree_of(@graph, whole).cost, lacks_own: false))
-    }
-
+    if not @has_started { left.push(pieces.of_part(:whole, @floor, lacks_own: false)) }
     @search = Search.new(@graph, whole, replace(edit @splits, []), left)
     @candidates = Heap()
   }
 
   if edit @search is some(search) { search.add_limit(limit) }
+}
+
+fn Trees.step(edit self) -> Draw {
+  if edit @search is some(search) {
+    if search.step() is some(tree) {
+      @floor = tree.cost
+      return :tree(tree)
+    }
+
+    @floor = max(@floor, search.floor() else return :none_left)
+    return :not_yet(@floor)
+  }
+
+  drawn = if @has_started { @split_cheapest() } else { @first_tree() }
+  :tree(drawn else return :none_left)
 }
 
 fn Trees.first_tree(edit self) -> Tree? {
@@ -175,6 +202,7 @@ fn Trees.split_cheapest(edit self) -> Tree? {
   }
 
   proof later_draw(@graph, old @candidates.items(), @candidates.items(), @history, tree)
+  @floor = tree.cost
   @history = proof_only(@history + [tree])
   tree
 }

@@ -29,6 +29,13 @@ pub data Tree { cost: i128, edges: List<Int> }
 // An iterator over a graph's trees. It has its own copy of the graph, so it can be kept for later.
 pub type Trees = listing.Trees
 
+// How much work a draw may do before it pauses.
+pub type Steps = Int where it >= 1
+
+// What a draw that can pause came to. `not_yet` holds a *floor*, which is a cost that no tree still
+// to come is below.
+pub type Draw = tree(Tree) | none_left | not_yet(i128)
+
 // How many of the cheapest trees have an edge. `in_some` means some but not all.
 pub type Role = in_all | in_some | in_none
 

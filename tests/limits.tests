@@ -3,12 +3,6 @@ import spantrees { Edge, Graph, NegativeMost, Tree, Trees, UnknownEdge }
 import ./model
 import ./shapes
 
-// No two sets of its edges cost the same.
-pub fn four_towns() -> Graph {
-  ends = [(0, 1), (0, 2), (0, 3), (1, 2), (1, 3), (2, 3)]
-  Graph.new(4, List.filled_by(6, id => Edge { from: ends[id].0, to: ends[id].1, cost: 1 << id }))
-}
-
 fn costs_left(edit trees: Trees) -> List<i128> {
   var costs = List<i128>()
   while trees.next() is some(tree) { costs.push(tree.cost) }
@@ -16,7 +10,7 @@ fn costs_left(edit trees: Trees) -> List<i128> {
 }
 
 test "a limit rules trees out of its own listing, and nothing else" {
-  graph = four_towns()
+  graph = shapes.four_towns()
   var trees = graph.trees(), bookmark = copy trees
   trees.add_limit([0, 1, 2], 1)
   expect costs_left(edit trees) == [25, 26, 28, 41, 42, 44, 49, 50, 52]
@@ -25,7 +19,7 @@ test "a limit rules trees out of its own listing, and nothing else" {
 }
 
 test "limits can be added between draws, and after the last" {
-  var trees = four_towns().trees()
+  var trees = shapes.four_towns().trees()
   expect trees.next()?.cost == 7
   trees.add_limit([0, 1], 1)
   expect trees.next()?.cost == 13 and trees.next()?.cost == 14 and trees.next()?.cost == 22
@@ -36,14 +30,14 @@ test "limits can be added between draws, and after the last" {
 }
 
 test "a first limit after the last tree doesn't start the listing again" {
-  var trees = four_towns().trees()
+  var trees = shapes.four_towns().trees()
   expect costs_left(edit trees).size == 16
   trees.add_limit([3], 0)
   expect trees.next() is none
 }
 
 test "an edge that's named twice counts once, and a limit may have no edges" {
-  var trees = four_towns().trees()
+  var trees = shapes.four_towns().trees()
   trees.add_limit([0, 0, 1], 2)
   trees.add_limit([], 0)
   trees.add_limit([4, 5], Int.max_value())
@@ -51,7 +45,7 @@ test "an edge that's named twice counts once, and a limit may have no edges" {
 }
 
 test "a limit that's refused changes nothing" {
-  var trees = four_towns().trees()
+  var trees = shapes.four_towns().trees()
   expect trees.add_limit([0, 6], 0) fails UnknownEdge { edge: 6 }
   expect trees.add_limit([0, -1], 0) fails UnknownEdge { edge: -1 }
   expect trees.add_limit([0], -1) fails NegativeMost { most: -1 }

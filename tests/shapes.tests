@@ -1,4 +1,5 @@
-// Families of graphs whose numbers of spanning trees are known. Every edge costs 1.
+// Families of graphs whose numbers of spanning trees are known. Every edge costs 1, except in
+// `four_towns`.
 
 import spantrees { Edge, Graph }
 
@@ -35,4 +36,17 @@ pub fn bundles(sizes: [Size]) -> Graph {
   var ends = List<(Int, Int)>()
   for node, size in sizes { ends.append(List.filled(size, (node, node + 1))) }
   graph_of(sizes.size + 1, ends)
+}
+
+// No two sets of its edges cost the same.
+pub fn four_towns() -> Graph {
+  ends = [(0, 1), (0, 2), (0, 3), (1, 2), (1, 3), (2, 3)]
+  Graph.new(4, List.filled_by(6, id => Edge { from: ends[id].0, to: ends[id].1, cost: 1 << id }))
+}
+
+// The ids of the edges that end at a node.
+pub fn edges_at(graph: Graph, node: Int) -> List<Int> {
+  List
+    .filled_by(graph.edges.size, id => id)
+    .filter(id => graph.edges[id].from == node or graph.edges[id].to == node)
 }
