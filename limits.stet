@@ -3,9 +3,10 @@
 import ./spantrees { Graph, NegativeMost, Tree, UnknownEdge }
 
 // A tree may have at most this many of these edges, which are all different.
-pub data Limit { edges: List<Int>, most: Int }
+pub data Limit { edges: List<Int>, most: Size }
 
-pub fn Limit.new(graph: Graph, ids: [Int], most: Int) -> Limit fails UnknownEdge | NegativeMost {
+// Returns none if the limit allows all of its edges, so that no tree could break it.
+pub fn Limit.of(graph: Graph, ids: [Int], most: Int) -> Limit? fails UnknownEdge | NegativeMost {
   for id in ids {
     if not 0 <= id < graph.edges.size { fail UnknownEdge { edge: id } }
   }
@@ -13,7 +14,7 @@ pub fn Limit.new(graph: Graph, ids: [Int], most: Int) -> Limit fails UnknownEdge
   if most < 0 { fail NegativeMost { most } }
   var edges = ids.sorted()
   edges.dedup()
-  Limit { edges, most }
+  if most < edges.size { Limit { edges, most } } else { none }
 }
 
 // For each limit, how many more of its edges the tree has than it may. That's negative if the tree

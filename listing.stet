@@ -122,10 +122,8 @@ pub fn Trees.next_within(edit self, steps: Steps) -> Draw {
 // From now on, the listing only gives trees that have at most this many of these edges. An edge
 // that's named twice counts once. If the limit is refused, the listing stays as it was.
 pub fn Trees.add_limit(edit self, edges: [Int], most: Int) fails UnknownEdge | NegativeMost {
-  limit = Limit.new(@graph, edges, most)
+  limit = Limit.of(@graph, edges, most) else return
   whole = @whole else return
-  if limit.most >= limit.edges.size { return }  // No tree can break it.
-
   if @search is none {
     var left = @candidates.unordered().map(candidate => {
       pieces.of_part(candidate.split.part, candidate.cost, lacks_own: true)

@@ -8,10 +8,13 @@ import ./spantrees { Tree }
 // Otherwise, it means nothing whether an edge is chosen or spare.
 pub data Region { places: List<Place>, lacks_own: Bool }
 
-// Divides a region into the trees that lack an edge and those that have it.
-pub fn Region.split(self, id: Int) -> (Region, Region) {
-  (@fixing(id, :excluded), @fixing(id, :kept))
+// Says whether this is an edge that the region doesn't fix.
+pub fn Region.is_open(self, id: Int) -> Bool {
+  @places.get(id) is some(place) and not place.is_fixed
 }
+
+// Divides a region into the trees that lack an edge and those that have it.
+pub fn Region.split(self, id: Int) -> List<Region> { [@fixing(id, :excluded), @fixing(id, :kept)] }
 
 fn Region.fixing(self, id: Int, place: Place) -> Region {
   var places = copy @places

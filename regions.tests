@@ -2,11 +2,10 @@ const tree_of_two = Tree { cost: 0, edges: [0, 2] }
 
 test "a split leaves the missing tree on its own side" {
   region = Region { places: [:kept, :chosen, :spare], lacks_own: true }
-  expect region.split(1)
-    == (
-      Region { places: [:kept, :excluded, :spare], lacks_own: false },
-      Region { places: [:kept, :kept, :spare], lacks_own: true },
-    )
+  expect region.split(1) == [
+    Region { places: [:kept, :excluded, :spare], lacks_own: false },
+    Region { places: [:kept, :kept, :spare], lacks_own: true },
+  ]
 }
 
 test "taking out a first tree marks it" {

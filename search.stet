@@ -8,9 +8,11 @@
 // there were at the time. To keep a pause from changing the order, a new limit undoes any steps
 // since the last tree, as if it had been added before them.
 
+import ./bounds { Scale }
 import ./limits { Limit }
 import ./listing { Split }
 import ./parts { Part }
+import ./penalties { Tuning }
 import ./pieces { Piece, Problem }
 import ./spantrees { Graph, Tree }
 
@@ -35,6 +37,9 @@ pub type Search {
   costs: List<i128> = [],
   // The entries that were in the queue after the last tree, and have left it since.
   taken: List<Entry> = [],
+  // The last tuning to be finished, and what that was when the last tree was given.
+  latest: Tuning = Tuning.new(),
+  settled: Tuning = Tuning.new(),
 }
 
 // Takes over from a listing with no limits. The pieces have the trees that it hasn't given.
@@ -44,7 +49,10 @@ pub fn Search.new(
   take splits: List<Split>,
   take left: List<Piece>,
 ) -> Search {
-  var search = Search { problem: Problem { graph, whole, splits, limits: [] } }
+  var search = Search {
+    problem: Problem { graph, scale: Scale.of_graph(graph), whole, splits, limits: [] },
+  }
+
   search.enqueue(left, made_for: 0)
   search
 }
@@ -57,6 +65,7 @@ pub fn Search.add_limit(edit self, take limit: Limit) {
   if not @taken.is_empty() {
     @queue.retain(entry => entry.made_for <= @costs.size, goes_first)
     while @taken.pop() is some(entry) { @queue.push(entry, goes_first) }
+    @latest = @settled
   }
 
   @problem.limits.push(limit)
@@ -73,9 +82,11 @@ pub fn Search.step(edit self) -> Tree? {
     :one(tree) => if limits.are_kept(@problem.graph, @problem.limits, tree) {
       @costs.push(tree.cost)
       @taken.clear()
+      @settled = @latest
       return tree
     }
-    :many(region) => @enqueue(pieces.refine(@problem, entry.piece.floor, region), @costs.size + 1)
+    :many(region) =>
+      @enqueue(pieces.refine(@problem, entry.piece.floor, region, edit @latest), @costs.size + 1)
   }
 
   if entry.made_for <= @costs.size { @taken.push(entry) }

@@ -198,8 +198,8 @@ internal fn Graph.tree_of(self, take ids: List<Int>) -> Tree {
   Tree { cost, edges }
 }
 
-// Returns a graph whose edges join the same nodes as this one's, but have other rules.
-internal fn Graph.revised(self, rules: [Rule]) -> Graph {
-  edges = List.filled_by(@edges.size, id => Edge { ..@edges[id], rule: rules[id] })
+// Returns a graph whose edges join the same nodes as this one's, but have other rules and costs.
+internal fn Graph.revised(self, rules: [Rule], costs: [Int]) -> Graph {
+  edges = List.filled_by(@edges.size, id => Edge { ..@edges[id], rule: rules[id], cost: costs[id] })
   Graph { node_count: @node_count, edges }
 }
