@@ -62,7 +62,8 @@ pub fn Search.add_limit(edit self, take limit: Limit) {
   // Otherwise, a user who repeated a limit at every pause would never get any further.
   if not @known.add(limit) { return }
 
-  if not @taken.is_empty() {
+  // A search that has ended stays that way.
+  if not @taken.is_empty() and not @queue.is_empty() {
     @queue.retain(entry => entry.made_for <= @costs.size, goes_first)
     while @taken.pop() is some(entry) { @queue.push(entry, goes_first) }
     @latest = @settled

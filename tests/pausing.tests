@@ -53,6 +53,14 @@ test "repeating a limit at every pause doesn't hold a draw up" {
   expect draw is :tree(tree) and tree.cost == 25
 }
 
+test "a limit that's added after the end doesn't bring the search back" {
+  var trees = shapes.four_towns().trees()
+  trees.add_limit([0, 1, 2, 3, 4, 5], 2)
+  expect trees.next() is none
+  trees.add_limit([0, 1], 1)
+  expect trees.next_within(1) == :none_left
+}
+
 test "with pauses and limits in any order, the trees and floors suit the model" (seed: u64) {
   var rng = random.new(seed)
   for graph in model.small_graphs(seed) {
@@ -88,6 +96,9 @@ test "with pauses and limits in any order, the trees and floors suit the model" 
     }
 
     expect left.is_empty()
+    last = model.random_limit(edit rng, graph)
+    trees.add_limit(last.edges, last.most)
+    expect trees.next_within(1) == :none_left
   }
 }
 
