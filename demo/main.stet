@@ -1,5 +1,6 @@
 // Plans cables between six islands. No island's exchange can take more than two cables, which is
-// hard to express as a cost, so this draws plans from the cheapest upward until one suits.
+// hard to express as a cost, so this draws plans from the cheapest upward. When one overloads an
+// island, it tells the listing, which then passes over all the plans with that flaw.
 
 import spantrees { Edge, Graph, Tree }
 
@@ -20,14 +21,37 @@ fn possible_cables() -> Graph {
   ])
 }
 
-fn suits(graph: Graph, plan: Tree) -> Bool {
-  var cables_at = List.filled(graph.node_count, 0)
-  for id in plan.edges {
-    cables_at[graph.edges[id].from] += 1
-    cables_at[graph.edges[id].to] += 1
+const max_cables = 2
+
+fn cables_at(graph: Graph, island: Int) -> List<Int> {
+  List
+    .filled_by(graph.edges.size, id => id)
+    .filter(id => graph.edges[id].from == island or graph.edges[id].to == island)
+}
+
+fn overloaded_island(graph: Graph, plan: Tree) -> Int? {
+  for island in 0..graph.node_count {
+    if cables_at(graph, island).count(id => plan.edges.has(id)) > max_cables { return island }
   }
 
-  cables_at.all(cables => cables <= 2)
+  none
+}
+
+// Gives up if no plan is within the budget, which the floor can show long before a plan is found.
+fn cheapest_that_suits(graph: Graph, budget: Int) -> Tree? {
+  var plans = graph.trees()
+  loop {
+    match plans.next_within(100) {
+      :tree(plan) => {
+        if plan.cost > budget { return none }
+        island = overloaded_island(graph, plan) else return plan
+        Console.print("A plan at {plan.cost} overloads {islands[island]}.")
+        plans.add_limit(cables_at(graph, island), max_cables)
+      }
+      :not_yet(floor) => if floor > budget { return none }
+      :none_left => return none
+    }
+  }
 }
 
 fn name_of(cable: Edge) -> Text { "{islands[cable.from]}-{islands[cable.to]}" }
@@ -42,11 +66,11 @@ fn main() {
     }
   }
 
-  match graph.trees().first_where(plan => suits(graph, plan)) {
+  match cheapest_that_suits(graph, budget: 30) {
     some(plan) => {
       cables = plan.edges.map(id => name_of(graph.edges[id])).join(", ")
       Console.print("The cheapest that suits costs {plan.cost}: {cables}")
     }
-    none => Console.print("No plan suits.")
+    none => Console.print("No plan within the budget suits.")
   }
 }
