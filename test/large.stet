@@ -131,6 +131,47 @@ fn windmill_roles(graph: Graph) -> List<Role> {
   }))
 }
 
+fn edges_by_node(graph: Graph) -> List<List<Int>> {
+  var ids = List.filled(graph.node_count, List<Int>())
+  for id, edge in graph.edges {
+    ids[edge.from].push(id)
+    ids[edge.to].push(id)
+  }
+
+  ids
+}
+
+// Draws `before` trees, limits each node's edges, and checks the next `after` trees.
+fn keeps_degrees(graph: Graph, most: Int, before: Int, after: Int) -> Bool {
+  var trees = graph.trees(), last_cost = i128.min_value(), drawn = Set<List<Int>>()
+  for _ in 0..before { last_cost = trees.next()?.cost else return false }
+  for ids in edges_by_node(graph) { trees.add_limit(ids, most) }
+  for _ in 0..after {
+    tree = trees.next() else return false
+    if not is_spanning_tree(graph, tree) or tree.cost < last_cost { return false }
+    if greatest_degree(graph, tree) > most or not drawn.add(tree.edges) { return false }
+    last_cost = tree.cost
+  }
+
+  true
+}
+
+fn greatest_degree(graph: Graph, tree: Tree) -> Int {
+  var degrees = List.filled(graph.node_count, 0)
+  for id in tree.edges {
+    degrees[graph.edges[id].from] += 1
+    degrees[graph.edges[id].to] += 1
+  }
+
+  degrees.max() else 0
+}
+
+fn pauses(graph: Graph, most: Int, steps: Int) -> Bool {
+  var trees = graph.trees()
+  for ids in edges_by_node(graph) { trees.add_limit(ids, most) }
+  trees.next_within(steps) is :not_yet(floor) and floor >= (graph.cheapest_tree()?.cost else 0)
+}
+
 fn overflows(graph: Graph) -> Bool {
   _ = graph.count() catch _ { return true }
   false
@@ -161,6 +202,19 @@ fn main() {
   run("check 20,000 of 100 triangles", () => lists_least_of_windmill(windmill(100, 1000), 20_000))
   run("check 50 of 20,000 triangles", () => lists_least_of_windmill(windmill(20_000, 1 << 40), 50))
   run("check 10 of a grid of a million", () => checked_costs(sparse, 10)?.size == 10)
+
+  run("limit a complete graph of 1,000 to 4 a node", () => keeps_degrees(dense, 4, 0, 1))
+  run("limit a grid of 100 by 100 to 3 a node", () => keeps_degrees(grid(100, 1 << 30), 3, 0, 1))
+  run("limit a complete graph of 50 to a path", () => keeps_degrees(complete(50, 1000), 2, 0, 1))
+  run("limit the same to 3 a node, after 20,000 trees, and list 2,000", () => {
+    keeps_degrees(complete(50, 1000), 3, 20_000, 2000)
+  })
+
+  run("take 20,000 steps toward a path that joins 20 nodes to 22", () => {
+    pauses(bipartite(20, 22, 1), 2, 20_000)
+  })
+
+  run("take 3 steps in a grid of a million, with a limit at each node", () => pauses(sparse, 3, 3))
 
   run("roles in 300,000 triangles", () => {
     graph = windmill(300_000, 3)
