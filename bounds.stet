@@ -57,7 +57,7 @@ pub fn of_region(
   // Costs are whole, so this rounds up.
   floor = size * scale.least_cost - (-total).floor_div(scale.fractions)
   if floor > size * scale.most_cost { return none }
-  Bound { floor, total, tree: graph.tree_of(priced.edges) }
+  Bound { floor, total, tree: Tree { cost: graph.total_cost(priced.edges), edges: priced.edges } }
 }
 
 // Each edge's price, and the most that a tree which keeps the limits could pay in penalties.

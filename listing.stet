@@ -10,7 +10,7 @@
 import ./kruskal
 import ./limits { Limit }
 import ./parts { Part, Place, Swap, is_other_tree, own_tree }
-import ./pieces
+import ./pieces { Problem }
 import ./proofs/paths
 import ./proofs/splitting
 import ./search { Search }
@@ -70,8 +70,7 @@ internal fn Trees.new(take graph: Graph) -> Trees {
   ranked = kruskal.ranked_edges(graph)
   tree = kruskal.cheapest_tree(graph, ranked) else return Trees { graph, ranked, whole: none }
   spec first = tree
-  var floor: i128 = 0
-  for id in tree { floor += graph.edges[id].cost }
+  floor = graph.total_cost(tree)
   whole = Part.whole(graph, tree)
   proof splitting.whole_is_sound(graph, ranked, first, whole.places)
   Trees { graph, ranked, whole, floor }
@@ -123,18 +122,22 @@ pub fn Trees.next_within(edit self, steps: Steps) -> Draw {
 // that's named twice counts once. If the limit is refused, the listing stays as it was.
 pub fn Trees.add_limit(edit self, edges: [Int], most: Int) fails UnknownEdge | NegativeMost {
   limit = Limit.of(@graph, edges, most) else return
-  whole = @whole else return
-  if @search is none {
-    var left = @candidates.unordered().map(candidate => {
-      pieces.of_part(candidate.split.part, candidate.cost, lacks_own: true)
-    })
+  if @search is none { @start_search() }
+  if edit @search is some(search) { search.add_limit(limit) }
+}
 
-    if not @has_started { left.push(pieces.of_part(:whole, @floor, lacks_own: false)) }
-    @search = Search.new(@graph, whole, replace(edit @splits, []), left)
-    @candidates = Heap()
+// Hands the parts over to a search, unless the graph has no trees.
+fn Trees.start_search(edit self) {
+  whole = @whole else return
+  left = if @has_started {
+    @candidates.unordered()
+      .map(each_one => pieces.of_part(each_one.split.part, each_one.cost, lacks_own: true))
+  } else {
+    [pieces.of_part(:whole, @floor, lacks_own: false)]
   }
 
-  if edit @search is some(search) { search.add_limit(limit) }
+  @search = Search.new(Problem.new(@graph, whole, replace(edit @splits, [])), left)
+  @candidates = Heap()
 }
 
 fn Trees.step(edit self) -> Draw {

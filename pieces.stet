@@ -18,6 +18,10 @@ pub data Problem {
   limits: List<Limit>,
 }
 
+pub fn Problem.new(graph: Graph, whole: Part, take splits: List<Split>) -> Problem {
+  Problem { graph, scale: Scale.of_graph(graph), whole, splits, limits: [] }
+}
+
 // Some trees, and a cost that none of them is below if it keeps the limits.
 pub data Piece { floor: i128, trees: Contents }
 

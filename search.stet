@@ -8,53 +8,27 @@
 // there were at the time. To keep a pause from changing the order, a new limit undoes any steps
 // since the last tree, as if it had been added before them.
 
-import ./bounds { Scale }
 import ./limits { Limit }
-import ./listing { Split }
-import ./parts { Part }
 import ./penalties { Tuning }
 import ./pieces { Piece, Problem }
-import ./spantrees { Graph, Tree }
-
-data Entry {
-  piece: Piece,
-  serial: u64,     // This only breaks ties, so it's harmless if it wraps.
-  made_for: Size,  // The number of the draw that made it, counting from 1.
-}
-
-// Among equal floors the newest piece goes first, so that a search through many ties goes down to a
-// tree, and doesn't spread out.
-fn goes_first(a: Entry, b: Entry) -> Bool {
-  a.piece.floor < b.piece.floor or (a.piece.floor == b.piece.floor and a.serial > b.serial)
-}
+import ./queue { Queue }
+import ./spantrees { Tree }
 
 pub type Search {
   problem: Problem,
   known: Set<Limit> = Set(),
-  queue: Heap<Entry> = Heap(),
-  serial: u64 = 0,
-  // The cost of each tree that's been given. Unlike a count of them, this can't overflow.
-  costs: List<i128> = [],
-  // The entries that were in the queue after the last tree, and have left it since.
-  taken: List<Entry> = [],
+  queue: Queue,  // This is committed at each tree.
   // The last tuning to be finished, and what that was when the last tree was given.
   latest: Tuning = Tuning.new(),
   settled: Tuning = Tuning.new(),
 }
 
 // Takes over from a listing with no limits. The pieces have the trees that it hasn't given.
-pub fn Search.new(
-  graph: Graph,
-  whole: Part,
-  take splits: List<Split>,
-  take left: List<Piece>,
-) -> Search {
-  var search = Search {
-    problem: Problem { graph, scale: Scale.of_graph(graph), whole, splits, limits: [] },
-  }
-
-  search.enqueue(left, made_for: 0)
-  search
+pub fn Search.new(take problem: Problem, take left: List<Piece>) -> Search {
+  var queue = Queue.new()
+  queue.push_all(left)
+  queue.commit()
+  Search { problem, queue }
 }
 
 // The pieces needn't change, since a floor holds all the more for fewer trees.
@@ -63,9 +37,8 @@ pub fn Search.add_limit(edit self, take limit: Limit) {
   if not @known.add(limit) { return }
 
   // A search that has ended stays that way.
-  if not @taken.is_empty() and not @queue.is_empty() {
-    @queue.retain(entry => entry.made_for <= @costs.size, goes_first)
-    while @taken.pop() is some(entry) { @queue.push(entry, goes_first) }
+  if @queue.has_changed() and @queue.floor() is not none {
+    @queue.undo()
     @latest = @settled
   }
 
@@ -73,30 +46,20 @@ pub fn Search.add_limit(edit self, take limit: Limit) {
 }
 
 // The least that a tree in the queue might cost, or none if the queue is empty.
-pub fn Search.floor(self) -> i128? { @queue.peek()?.piece.floor }
+pub fn Search.floor(self) -> i128? { @queue.floor() }
 
 // Works on one piece, and returns it if it's the next tree.
 pub fn Search.step(edit self) -> Tree? {
-  entry = try @queue.pop(goes_first)
-  match entry.piece.trees {
+  piece = try @queue.pop()
+  match piece.trees {
     // A limit may have been added since this was found.
     :one(tree) => if limits.are_kept(@problem.graph, @problem.limits, tree) {
-      @costs.push(tree.cost)
-      @taken.clear()
+      @queue.commit()
       @settled = @latest
       return tree
     }
-    :many(region) =>
-      @enqueue(pieces.refine(@problem, entry.piece.floor, region, edit @latest), @costs.size + 1)
+    :many(stored) => @queue.push_all(pieces.refine(@problem, piece.floor, stored, edit @latest))
   }
 
-  if entry.made_for <= @costs.size { @taken.push(entry) }
   none
-}
-
-fn Search.enqueue(edit self, take added: List<Piece>, made_for: Size) {
-  for piece in take added {
-    @serial = @serial +% 1
-    @queue.push(Entry { piece, serial: @serial, made_for }, goes_first)
-  }
 }

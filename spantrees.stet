@@ -193,9 +193,16 @@ internal fn Graph.tree_of(self, take ids: List<Int>) -> Tree {
   proof paths.trees_have_no_cycles(self, ids)
   edges = ids.sorted()
   proof paths.order_is_ignored(self, old ids, edges)
+  Tree { cost: @total_cost(edges), edges }
+}
+
+internal fn Graph.total_cost(self, ids: [Int]) -> i128 {
+  proved require @has_edges(ids)
+  claim result == @cost_of(ids)
+
   var cost: i128 = 0
-  for id in edges { cost += @edges[id].cost }
-  Tree { cost, edges }
+  for id in ids { cost += @edges[id].cost }
+  cost
 }
 
 // Returns a graph whose edges join the same nodes as this one's, but have other rules and costs.
