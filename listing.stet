@@ -130,10 +130,16 @@ pub fn Trees.add_limit(edit self, edges: [Int], most: Int) fails UnknownEdge | N
 fn Trees.start_search(edit self) {
   whole = @whole else return
   left = if @has_started {
-    @candidates.unordered()
-      .map(each_one => pieces.of_part(each_one.split.part, each_one.cost, lacks_own: true))
+    @candidates.unordered().map(
+      each_one => pieces.of_part(
+        each_one.split.part,
+        each_one.split.places,
+        each_one.cost,
+        lacks_own: true,
+      )
+    )
   } else {
-    [pieces.of_part(:whole, @floor, lacks_own: false)]
+    [pieces.of_part(:whole, proof_only(whole.places), @floor, lacks_own: false)]
   }
 
   @search = Search.new(Problem.new(@graph, whole, replace(edit @splits, [])), left)

@@ -3,7 +3,7 @@
 import ./bounds { Scale }
 import ./limits { Limit }
 import ./listing { PartId, Split }
-import ./parts { Part }
+import ./parts { Part, Place }
 import ./penalties { Tuning }
 import ./regions { Packed, Region }
 import ./spantrees { Graph, Tree }
@@ -36,8 +36,13 @@ pub data Stored {
 }
 
 // Returns a part's trees, with or without its cheapest.
-pub fn of_part(part: PartId, floor: i128, lacks_own: Bool) -> Piece {
-  packed = Packed { changes: [], lacks_own }
+pub fn of_part(
+  part: PartId,
+  places: ProofOnly<List<Place>>,
+  floor: i128,
+  lacks_own: Bool,
+) -> Piece {
+  packed = Packed { changes: [], lacks_own, region: proof_only(Region { places, lacks_own }) }
   Piece { floor, trees: :many(Stored { part, packed, tuning: Tuning.new() }) }
 }
 
