@@ -52,6 +52,9 @@ pub fn Part.tree(self) -> List<Int> {
 
 // Says whether these places mark the part's cheapest tree too.
 pub fn Part.marks_same_tree(self, others: [Place]) -> Bool {
+  proved require others.size == @places.size
+  claim result == is_own_tree(others, own_tree(@places))
+
   for id, place in @places {
     if place.is_in_tree != others[id].is_in_tree { return false }
   }

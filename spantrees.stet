@@ -207,6 +207,10 @@ internal fn Graph.total_cost(self, ids: [Int]) -> i128 {
 
 // Returns a graph whose edges join the same nodes as this one's, but have other rules and costs.
 internal fn Graph.revised(self, rules: [Rule], costs: [Int]) -> Graph {
+  proved require rules.size == @edges.size and costs.size == @edges.size
+  claim paths.has_same_ends(self, result)
+  claim every id, edge in result.edges { edge.rule == rules[id] and edge.cost == costs[id] }
+
   edges = List.filled_by(@edges.size, id => Edge { ..@edges[id], rule: rules[id], cost: costs[id] })
   Graph { node_count: @node_count, edges }
 }

@@ -249,3 +249,37 @@ pub proof fn same_groups(graph: Graph, ids: [Int], others: [Int], node: Int) {
   group_is_a_node(graph, others, graph.group_of(ids, node))
   group_is_a_node(graph, ids, graph.group_of(others, node))
 }
+
+// The graphs differ only in their edges' costs and rules.
+pub spec fn has_same_ends(graph: Graph, other: Graph) -> Bool {
+  graph.node_count == other.node_count
+    and graph.edges.size == other.edges.size
+    and every id, edge in graph.edges {
+      edge.from == other.edges[id].from and edge.to == other.edges[id].to
+    }
+}
+
+proof fn only_ends_make_groups(graph: Graph, other: Graph, ids: [Int], node: Int) {
+  require has_same_ends(graph, other)
+  decreases ids.size
+  claim graph.group_of(ids, node) == other.group_of(ids, node)
+
+  if not ids.is_empty() {
+    rest = ids[..ids.size - 1]
+    only_ends_make_groups(graph, other, rest, node)
+    only_ends_make_groups(graph, other, rest, graph.edge(ids[ids.size - 1]).from)
+    only_ends_make_groups(graph, other, rest, graph.edge(ids[ids.size - 1]).to)
+  }
+}
+
+pub proof fn only_ends_make_trees(graph: Graph, other: Graph, ids: [Int]) {
+  require has_same_ends(graph, other)
+  claim graph.is_spanning(ids) == other.is_spanning(ids)
+
+  prove every node in 0..graph.node_count {
+    graph.joins(ids, node, 0) == other.joins(ids, node, 0)
+  } by {
+    only_ends_make_groups(graph, other, ids, node)
+    only_ends_make_groups(graph, other, ids, 0)
+  }
+}
