@@ -6,7 +6,7 @@
 import ./planes { Planes }
 
 // A region is split after this many rounds, or this many in a row that gain nothing.
-const max_rounds = 300
+pub const max_rounds = 300
 const max_stalls = 20
 
 // A tree's price, less the penalties that the limits allow it. Higher totals give higher floors.
@@ -30,12 +30,14 @@ pub type Tuning {
   planned_gain: F64 = 0.0,
 }
   claim every penalty in @penalties { penalty.limit < @limit_count }
+  claim @rounds_left <= max_rounds
 
 pub fn Tuning.new() -> Tuning { Tuning { limit_count: 0, penalties: [] } }
 
 // Starts again from the best weights, for another region or for more limits.
 pub fn Tuning.restarted(self, limit_count: Size) -> Tuning {
-  require limit_count >= @limit_count
+  proved require limit_count >= @limit_count
+  claim result.limit_count == limit_count and result.rounds_left == max_rounds
 
   penalties = @penalties
     .filter(penalty => penalty.best_weight > 0)
@@ -46,7 +48,8 @@ pub fn Tuning.restarted(self, limit_count: Size) -> Tuning {
 // Learns from a round that gave this total, by a tree with these excesses, and picks the weights
 // for the next. `mean_price` is that of the tree's edges, which suggests how far to go at first.
 pub fn Tuning.adjust(edit self, total: Total, excesses: [Int], mean_price: F64) {
-  require excesses.size == @limit_count, @rounds_left > 0
+  proved require excesses.size == @limit_count and @rounds_left > 0
+  claim @limit_count == old @limit_count and @rounds_left < old @rounds_left
 
   if @best_total is none { @stride = mean_price / 32.0 + 1.0 }
   is_better = @best_total is some(best) and total > best
@@ -74,7 +77,7 @@ pub fn Tuning.adjust(edit self, total: Total, excesses: [Int], mean_price: F64) 
 }
 
 fn Tuning.penalize_broken(edit self, excesses: [Int]) {
-  require excesses.size == @limit_count
+  proved require excesses.size == @limit_count
 
   var has_penalty = List.filled(excesses.size, false)
   for penalty in @penalties { has_penalty[penalty.limit] = true }

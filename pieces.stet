@@ -1,12 +1,17 @@
 // The pieces that a search divides the trees into, and how one is refined.
 
 import ./bounds { Scale }
-import ./limits { Limit }
+import ./kruskal
+import ./limits { Limit, all_allow }
 import ./listing { PartId, Split }
 import ./parts { Part, Place }
-import ./penalties { Tuning }
-import ./regions { Packed, Region }
+import ./penalties { Tuning, max_rounds }
+import ./proofs/exchange
+import ./proofs/splitting
+import ./regions { Packed, Region, times_held }
 import ./spantrees { Graph, Tree }
+
+part proofs/pieces
 
 // What's being searched. `whole` and `splits` rebuild the parts that the listing had when it got
 // its first limit.
@@ -19,6 +24,9 @@ pub data Problem {
 }
 
 pub fn Problem.new(graph: Graph, whole: Part, take splits: List<Split>) -> Problem {
+  claim result.graph == graph and result.whole == whole and result.splits == old splits
+  claim result.scale.fits(graph) and result.limits.is_empty()
+
   Problem { graph, scale: Scale.of_graph(graph), whole, splits, limits: [] }
 }
 
@@ -42,6 +50,8 @@ pub fn of_part(
   floor: i128,
   lacks_own: Bool,
 ) -> Piece {
+  proved require places.size <= Size.max_items()
+
   packed = Packed { changes: [], lacks_own, region: proof_only(Region { places, lacks_own }) }
   Piece { floor, trees: :many(Stored { part, packed, tuning: Tuning.new() }) }
 }
@@ -54,14 +64,24 @@ pub fn refine(
   stored: Stored,
   edit latest: Tuning,
 ) -> List<Piece> {
+  spec limit_count = problem.limits.size
+
+  proved require problem.is_valid() and problem.is_sound_region(old_floor, stored)
+  proved require latest.limit_count <= limit_count
+  claim latest.limit_count <= limit_count
+  claim every piece in result { problem.is_sound(piece) }
+  claim total_work(result, limit_count) < stored.work(limit_count)
+  claim every ids: List<Int> {
+    if problem.allows(ids) { holders(result, ids) == Int(stored.packed.region.holds(ids)) }
+  }
+
   Problem { graph, scale, .. } = problem
   var base = copy problem.whole
   listing.narrow(edit base, problem.splits, stored.part)
   region = stored.packed.unpack(base.places)
 
-  limit_count = problem.limits.size
-  is_stale = stored.tuning.limit_count != limit_count
-  var tuning = if is_stale { latest.restarted(limit_count) } else { stored.tuning }
+  is_stale = stored.tuning.limit_count != problem.limits.size
+  var tuning = if is_stale { latest.restarted(problem.limits.size) } else { stored.tuning }
   bound = bounds.of_region(graph, scale, problem.limits, tuning.penalties, region) else return []
   tree = bound.tree
   floor = max(old_floor, bound.floor)
@@ -74,31 +94,91 @@ pub fn refine(
   if not is_cheapest and tuning.rounds_left > 0 {
     // After a new limit, one region keeps its place until it's tuned. Then the others can start
     // from its weights, and most need only one round.
-    shown = if latest.limit_count == limit_count { floor } else { old_floor }
+    shown = if latest.limit_count == tuning.limit_count { floor } else { old_floor }
     return [Piece { floor: shown, trees: :many(Stored { ..stored, tuning, suspect }) }]
   }
 
-  latest = tuning.restarted(limit_count)
-  split_by = if is_cheapest { none } else { edge_to_split(region, tree, suspect) }
-  rest: List<Region> = if is_cheapest {
-    region.without(tree)
-  } else if split_by is some(id) {
-    region.split(id)
-  } else {
-    []
+  latest = tuning.restarted(tuning.limit_count)
+  Division { rest, is_taken } = divide(graph, region, tree, is_cheapest, suspect)
+  var refined = pack_all(problem, Stored { ..stored, tuning: latest }, base.places, rest, floor)
+  if is_taken and is_allowed { refined.push(Piece { floor: tree.cost, trees: :one(tree) }) }
+  refined
+}
+
+// Smaller regions, and whether a tree has been taken out of them.
+data Division { rest: List<Region>, is_taken: Bool }
+
+// Takes the tree out if it's the region's cheapest or its only one, and otherwise splits the
+// region.
+fn divide(graph: Graph, region: Region, tree: Tree, is_cheapest: Bool, suspect: Int?) -> Division {
+  proved require graph.has_tree(tree.edges) and region.holds(tree.edges)
+  proved require region.places.size == graph.edges.size
+  claim result.rest.size <= 2 and every smaller in result.rest { smaller.is_within(region) }
+  claim every ids: List<Int> {
+    if graph.has_tree(ids) {
+      times_held(result.rest, ids) + Int(result.is_taken and ids == tree.edges)
+        == Int(region.holds(ids))
+    }
   }
 
-  var refined = rest.map(smaller => Piece {
-    floor,
-    trees: :many(Stored { part: stored.part, packed: smaller.pack(base.places), tuning: latest }),
-  })
+  proof alike_trees_are_equal(graph, tree.edges)
+  if is_cheapest {
+    return Division { rest: region.without(tree), is_taken: true }
+  }
 
-  if is_allowed and split_by is none { refined.push(Piece { floor: tree.cost, trees: :one(tree) }) }
-  refined
+  if suspect is some(id) and region.is_open(id) {
+    return Division { rest: region.split(id), is_taken: false }
+  }
+
+  if tree.edges.first_where(id => region.is_open(id)) is some(id) {
+    return Division { rest: region.split(id), is_taken: false }
+  }
+
+  proof fixed_tree_is_alone(graph, region, tree.edges)
+  Division { rest: [], is_taken: true }
+}
+
+// Stores regions that are within another, with its part and its tuning.
+fn pack_all(
+  problem: Problem,
+  outer: Stored,
+  base: [Place],
+  rest: [Region],
+  floor: i128,
+) -> List<Piece> {
+  spec limit_count = problem.limits.size
+  spec region = outer.packed.region
+
+  proved require problem.is_sound_region(floor, outer) and base == problem.places_of(outer.part)
+  proved require outer.tuning.limit_count == limit_count
+  proved require every smaller in rest { smaller.is_within(region) }
+  proved require every ids: List<Int> {
+    if problem.allows(ids) { times_held(rest, ids) <= Int(region.holds(ids)) }
+  }
+
+  claim every piece in result { problem.is_sound(piece) }
+  claim total_work(result, limit_count) <= rest.size * most_work(region.depth() - 1)
+  claim every ids: List<Int> { holders(result, ids) == times_held(rest, ids) }
+
+  var packed = List<Piece>()
+  for at, smaller in rest {
+    invariant every piece in packed { problem.is_sound(piece) }
+    invariant total_work(packed, limit_count) <= at * most_work(region.depth() - 1)
+    invariant every ids: List<Int> { holders(packed, ids) == times_held(rest[..at], ids) }
+
+    proof deeper_is_more_work(smaller.depth(), region.depth() - 1)
+    prove problem.has_floor(smaller, floor)
+    stored = Stored { part: outer.part, packed: smaller.pack(base), tuning: outer.tuning }
+    packed.push(Piece { floor, trees: :many(stored) })
+  }
+
+  packed
 }
 
 // Returns the tree's cheapest open edge in the limit that it breaks by the most.
 fn suspect_in(problem: Problem, region: Region, tree: Tree, excesses: [Int]) -> Int? {
+  proved require excesses.size == problem.limits.size and problem.graph.has_edges(tree.edges)
+
   worst = try excesses.find_max_by(excess => excess)
   if excesses[worst] <= 0 { return none }
 
@@ -106,10 +186,4 @@ fn suspect_in(problem: Problem, region: Region, tree: Tree, excesses: [Int]) -> 
   tree.edges
     .filter(id => in_limit.has(id) and region.is_open(id))
     .min_by(id => problem.graph.edges[id].cost)
-}
-
-// Returns none only if the region fixes all of this tree's edges, and so has no other.
-fn edge_to_split(region: Region, tree: Tree, suspect: Int?) -> Int? {
-  if suspect is some(id) and region.is_open(id) { return id }
-  tree.edges.first_where(id => region.is_open(id))
 }

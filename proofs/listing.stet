@@ -2,7 +2,7 @@
 
 part of listing
 
-spec fn is_known(splits: [Split], id: PartId) -> Bool { number_of(id) <= splits.size }
+pub spec fn is_known(splits: [Split], id: PartId) -> Bool { number_of(id) <= splits.size }
 
 // A part's number is more than that of the part that it was split from.
 spec fn number_of(id: PartId) -> Int {
@@ -13,7 +13,7 @@ spec fn parent_of(splits: [Split], id: PartId) -> PartId {
   if id is :keeping(at) | :swapping(at) and at < splits.size { splits[at].part } else { :whole }
 }
 
-spec fn places_of(whole: [Place], splits: [Split], id: PartId) -> [Place] {
+pub spec fn places_of(whole: [Place], splits: [Split], id: PartId) -> [Place] {
   match id {
     :keeping(at) if at < splits.size =>
       parts.after_keeping(splits[at].places, splits[at].swap.removed)
@@ -28,7 +28,7 @@ spec fn is_replayed(whole: [Place], splits: [Split], split: Split) -> Bool {
 }
 
 // Each split can be made again, after the earlier ones that led to it.
-spec fn can_replay(whole: [Place], splits: [Split]) -> Bool {
+pub spec fn can_replay(whole: [Place], splits: [Split]) -> Bool {
   every at, split in splits {
     number_of(split.part) <= at and is_replayed(whole, splits, split) and is_allowed(split)
   }

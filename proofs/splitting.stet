@@ -22,7 +22,7 @@ pub proof fn whole_is_sound(graph: Graph, ranked: [Int], tree: [Int], places: [P
   }
 }
 
-proof fn one_order_ascends(ids: [Int], others: [Int]) {
+pub proof fn one_order_ascends(ids: [Int], others: [Int]) {
   require is_ascending(ids), is_ascending(others), paths.has_same_ids(ids, others)
   claim ids == others
 }
