@@ -8,31 +8,71 @@
 // there were at the time. To keep a pause from changing the order, a new limit undoes any steps
 // since the last tree, as if it had been added before them.
 
-import ./limits { Limit }
+import ./limits { Limit, all_allow }
 import ./penalties { Tuning }
-import ./pieces { Piece, Problem }
+import ./pieces { Piece, Problem, holders }
 import ./queue { Queue }
 import ./spantrees { Tree }
 
 pub type Search {
-  problem: Problem,
+  pub readonly problem: Problem,
   known: Set<Limit> = Set(),
   queue: Queue,  // This is committed at each tree.
   // The last tuning to be finished, and what that was when the last tree was given.
   latest: Tuning = Tuning.new(),
   settled: Tuning = Tuning.new(),
 }
+  claim @problem.is_valid() and @queue.is_sound(@problem)
+  claim every limit in @known { @problem.limits.has(limit) }
+  claim @latest.limit_count <= @problem.limits.size and @settled.limit_count <= @problem.limits.size
+  // An undo neither loses a tree nor brings one back.
+  claim every ids: List<Int> {
+    if @problem.allows(ids) { @queue.waiting(ids) == @queue.committed(ids) }
+  }
+
+// The number of times that the search would give this tree, if the limits allow it.
+pub spec fn Search.waiting(self, ids: [Int]) -> Int { @queue.waiting(ids) }
+
+// A bound on the steps that are left, if no limit is added.
+pub spec fn Search.work(self) -> Int {
+  claim result >= 0
+
+  @queue.work(@problem.limits.size)
+}
+
+pub spec fn Search.is_floor(self, cost: Int) -> Bool {
+  every ids: List<Int> {
+    if @problem.allows(ids) and @waiting(ids) > 0 { cost <= @problem.graph.cost_of(ids) }
+  }
+}
 
 // Takes over from a listing with no limits. The pieces have the trees that it hasn't given.
-pub fn Search.new(take problem: Problem, take left: List<Piece>) -> Search {
-  var queue = Queue.new()
-  queue.push_all(left)
-  queue.commit()
-  Search { problem, queue }
+pub fn Search.new(take problem: Problem, left: [Piece]) -> Search {
+  proved require problem.is_valid() and every piece in left { problem.is_sound(piece) }
+  claim result.problem == old problem
+  claim every ids: List<Int> { result.waiting(ids) == holders(left, ids) }
+
+  var filled = Queue.new()
+  filled.push_all(left)
+  filled.commit()
+  Search { problem, queue: filled }
 }
 
 // The pieces needn't change, since a floor holds all the more for fewer trees.
 pub fn Search.add_limit(edit self, take limit: Limit) {
+  spec before = old self
+
+  proved require limit.fits(@problem.graph)
+  claim @problem.graph == before.problem.graph
+  claim every ids: List<Int> {
+    all_allow(@problem.limits, ids)
+      == (all_allow(before.problem.limits, ids) and (old limit).allows(ids))
+  }
+
+  claim every ids: List<Int> {
+    if before.problem.allows(ids) { @waiting(ids) == before.waiting(ids) }
+  }
+
   // Otherwise, a user who repeated a limit at every pause would never get any further.
   if not @known.add(limit) { return }
 
@@ -43,13 +83,37 @@ pub fn Search.add_limit(edit self, take limit: Limit) {
   }
 
   @problem.limits.push(limit)
+  proof queue.another_limit_is_harmless(@queue, before.problem, @problem)
 }
 
 // The least that a tree in the queue might cost, or none if the queue is empty.
-pub fn Search.floor(self) -> i128? { @queue.floor() }
+pub fn Search.floor(self) -> i128? {
+  claim if result is some(floor) { @is_floor(floor) and @work() > 0 }
+  claim if result is none {
+    every ids: List<Int> { not @problem.allows(ids) or @waiting(ids) == 0 }
+  }
+
+  proof queue.floor_is_true(@queue, @problem)
+  @queue.floor()
+}
 
 // Works on one piece, and returns it if it's the next tree.
 pub fn Search.step(edit self) -> Tree? {
+  spec before = old self
+
+  claim @problem == before.problem
+  claim result is not none or @work() < before.work() or @work() == 0
+  claim if result is some(tree) {
+    @problem.allows(tree.edges) and @problem.graph.adds_up(tree) and before.is_floor(tree.cost)
+  }
+
+  claim every ids: List<Int> {
+    if @problem.allows(ids) {
+      @waiting(ids) + Int(result is some(tree) and ids == tree.edges) == before.waiting(ids)
+    }
+  }
+
+  proof queue.floor_is_true(@queue, @problem)
   piece = try @queue.pop()
   match piece.trees {
     // A limit may have been added since this was found.
