@@ -8,13 +8,13 @@
 // A limit can put the next tree many swaps away, so the first one hands the parts over to a search.
 
 import ./kruskal
-import ./limits { Limit }
+import ./limits { Limit, all_allow }
 import ./parts { Part, Place, Swap, is_other_tree, own_tree }
-import ./pieces { Problem }
+import ./pieces { Piece, Problem, holders }
 import ./proofs/paths
 import ./proofs/splitting
 import ./search { Search }
-import ./spantrees { Draw, Graph, NegativeMost, Steps, Tree, UnknownEdge }
+import ./spantrees { Draw, Graph, NegativeMost, Steps, Tree, UnknownEdge, is_among }
 import ./swaps
 
 part proofs/listing
@@ -57,15 +57,80 @@ pub type Trees {
   }
   claim every candidate in @candidates.items() { is_ready(@graph, candidate) }
   claim is_heap(@candidates.items(), is_cheaper)
-  claim if not @has_started { @candidates.items().is_empty() and @history.is_empty() }
-  claim if @has_started { accounts_for_all(@graph, @candidates.items(), @history) }
-  claim every tree in @history { @graph.cheaper_are_among(@history, tree.cost) }
+  claim if @search is none and not @has_started {
+    @candidates.items().is_empty() and @history.is_empty()
+  }
+  claim if @search is none and @has_started {
+    accounts_for_all(@graph, @candidates.items(), @history)
+  }
+  claim if @search is some(search) {
+    search.problem.graph == @graph and search_accounts_for_all(search, @history)
+  }
+  claim @whole is none or @graph.node_count <= kruskal.max_nodes
+  claim @is_floor(@floor) and @is_past(@floor)
 
-// The trees that `next` has returned so far, in order.
+// The trees that have been drawn so far, in order.
 pub spec fn Trees.drawn(self) -> [Tree] { @history }
 
+// The highest floor or cost that the listing has given, or at first the cheapest tree's cost.
+pub spec fn Trees.last_floor(self) -> Int { @floor }
+
+pub spec fn Trees.has_no_limits(self) -> Bool { @search is none }
+
+// `add_limit` says which trees these are.
+pub spec fn Trees.keeps_limits(self, ids: [Int]) -> Bool {
+  if @search is some(search) { all_allow(search.problem.limits, ids) } else { true }
+}
+
+pub spec fn Trees.is_to_come(self, ids: [Int]) -> Bool {
+  @graph.has_tree(ids) and @keeps_limits(ids) and not is_among(ids, @drawn())
+}
+
+pub spec fn Trees.has_none_to_come(self) -> Bool {
+  every ids: List<Int> { not @is_to_come(ids) }
+}
+
+// No tree that's still to come is below this cost.
+pub spec fn Trees.is_floor(self, cost: Int) -> Bool {
+  every ids: List<Int> {
+    if @is_to_come(ids) { cost <= @graph.cost_of(ids) }
+  }
+}
+
+// This cost isn't below the graph's cheapest tree, or any that's been drawn.
+pub spec fn Trees.is_past(self, cost: Int) -> Bool {
+  (every earlier in @drawn() { earlier.cost <= cost }) and every ids: List<Int> {
+    if @graph.is_cheapest(ids) { @graph.cost_of(ids) <= cost }
+  }
+}
+
+// A bound on the steps that the listing can still pause after, if no limit is added.
+pub spec fn Trees.work(self) -> Int {
+  claim result >= 0
+
+  if @search is some(search) { search.work() } else { 0 }
+}
+
+// What every draw does, whether it gives a tree or not.
+pub spec fn Trees.follows(self, before: Trees, given: Tree?) -> Bool {
+  @graph == before.graph
+    and @drawn() == before.drawn() + (if given is some(tree) { [tree] } else { [] })
+    and @has_no_limits() == before.has_no_limits()
+    and (every ids: List<Int> { @keeps_limits(ids) == before.keeps_limits(ids) })
+    and before.last_floor() <= @last_floor()
+}
+
+// The tree is a cheapest of those that are to come, and isn't below any floor or cost before it.
+pub spec fn Trees.has_next(self, tree: Tree) -> Bool {
+  @is_to_come(tree.edges)
+    and @graph.adds_up(tree)
+    and @is_floor(tree.cost)
+    and @is_past(tree.cost)
+    and @last_floor() <= tree.cost
+}
+
 internal fn Trees.new(take graph: Graph) -> Trees {
-  claim result.graph == old graph and result.drawn().is_empty()
+  claim result.graph == old graph and result.drawn().is_empty() and result.has_no_limits()
 
   ranked = kruskal.ranked_edges(graph)
   tree = kruskal.cheapest_tree(graph, ranked) else return Trees { graph, ranked, whole: none }
@@ -73,11 +138,13 @@ internal fn Trees.new(take graph: Graph) -> Trees {
   floor = graph.total_cost(tree)
   whole = Part.whole(graph, tree)
   proof splitting.whole_is_sound(graph, ranked, first, whole.places)
+  proof first_floor(graph, first, whole.places)
   Trees { graph, ranked, whole, floor }
 }
 
 pub Trees is Iterator {
-  // Returns a cheapest tree among those that it hasn't returned yet, or none if there are no more.
+  // Returns a cheapest tree among those that keep the limits and haven't been drawn yet, or none if
+  // there are no more. With hard limits, that can take very long, so see `next_within`.
   fn next(edit self) -> Tree? {
     spec before = (old self).drawn()
 
@@ -93,10 +160,25 @@ pub Trees is Iterator {
     }
 
     // No cheaper tree is passed over, and the listing doesn't end until it has given them all.
-    claim if result is some(tree) { @graph.cheaper_are_among(before, tree.cost) }
-    claim if result is none { @graph.all_are_among(before) }
+    claim if @has_no_limits() and result is some(tree) {
+      @graph.cheaper_are_among(before, tree.cost)
+    }
+
+    claim if @has_no_limits() and result is none { @graph.all_are_among(before) }
+
+    // With limits, that's so of the trees that keep them, and no other tree comes.
+    claim if result is some(tree) {
+      (old self).has_next(tree)
+    } else {
+      (old self).has_none_to_come()
+    }
+
+    claim @follows(old self, result)
 
     loop {
+      invariant @follows(old self, none)
+      decreases @work()
+
       match take @step() {
         :tree(tree) => return tree
         :none_left => return none
@@ -110,7 +192,25 @@ pub Trees is Iterator {
 // step's time and memory depend on the size of the graph and the limits. With no limits, one is
 // enough.
 pub fn Trees.next_within(edit self, steps: Steps) -> Draw {
-  for _ in 0..steps {
+  spec before = old self
+
+  claim never panics
+  claim terminates
+  claim if before.has_no_limits() { result is not :not_yet(_) }
+  claim match result {
+    :tree(tree) => before.has_next(tree) and @follows(before, tree)
+    :none_left => before.has_none_to_come() and @follows(before, none)
+    :not_yet(floor) =>
+      floor == @last_floor() and @is_floor(floor) and @is_past(floor) and @follows(before, none)
+  }
+
+  // So pauses can't go on for ever, unless limits are added.
+  claim if result is :not_yet(_) { 0 <= @work() <= before.work() - steps }
+
+  for done in 0..steps {
+    invariant @follows(before, none) and @work() <= before.work() - done
+    invariant done == 0 or not before.has_no_limits()
+
     draw = @step()
     if draw is not :not_yet(_) { return draw }
   }
@@ -121,6 +221,25 @@ pub fn Trees.next_within(edit self, steps: Steps) -> Draw {
 // From now on, the listing only gives trees that have at most this many of these edges. An edge
 // that's named twice counts once. If the limit is refused, the listing stays as it was.
 pub fn Trees.add_limit(edit self, edges: [Int], most: Int) fails UnknownEdge | NegativeMost {
+  spec before = old self
+
+  claim never panics
+  claim terminates
+  claim succeeds == (before.graph.has_edges(edges) and most >= 0)
+  claim if fails { identical(self, before) }
+  claim if fails UnknownEdge { edge } { edges.has(edge) and not 0 <= edge < @graph.edges.size }
+  claim if fails NegativeMost { most: given } { given == most and most < 0 }
+  claim @graph == before.graph
+    and @drawn() == before.drawn()
+    and @last_floor() == before.last_floor()
+  claim if succeeds {
+    every ids: List<Int> {
+      if @graph.has_tree(ids) {
+        @keeps_limits(ids) == (before.keeps_limits(ids) and ids.count(id => edges.has(id)) <= most)
+      }
+    }
+  }
+
   limit = Limit.of(@graph, edges, most) else return
   if @search is none { @start_search() }
   if edit @search is some(search) { search.add_limit(limit) }
@@ -128,28 +247,70 @@ pub fn Trees.add_limit(edit self, edges: [Int], most: Int) fails UnknownEdge | N
 
 // Hands the parts over to a search, unless the graph has no trees.
 fn Trees.start_search(edit self) {
+  require @search is none
+  claim @graph == old @graph and @history == old @history and @floor == old @floor
+  claim if @search is some(search) {
+    search.problem.limits.is_empty()
+  } else {
+    @graph.has_no_trees()
+  }
+
   whole = @whole else return
+  problem = Problem.new(@graph, whole, replace(edit @splits, []))
   left = if @has_started {
-    @candidates.unordered().map(
-      each_one => pieces.of_part(
-        each_one.split.part,
-        each_one.split.places,
-        each_one.cost,
-        lacks_own: true,
-      )
-    )
+    pieces_of(proof_only(problem), @candidates.unordered())
   } else {
     [pieces.of_part(:whole, proof_only(whole.places), @floor, lacks_own: false)]
   }
 
-  @search = Search.new(Problem.new(@graph, whole, replace(edit @splits, [])), left)
+  prove every piece in left { problem.is_sound(piece) }
+  prove every ids: List<Int> {
+    if @graph.has_tree(ids) { holders(left, ids) + times_drawn(@history, ids) == 1 }
+  }
+
+  @search = Search.new(problem, left)
   @candidates = Heap()
 }
 
+fn pieces_of(problem: ProofOnly<Problem>, candidates: [Candidate]) -> List<Piece> {
+  proved require every candidate in candidates {
+    is_ready(problem.graph, candidate)
+      and is_replayed(problem.whole.places, problem.splits, candidate.split)
+  }
+
+  claim every piece in result { problem.is_sound(piece) }
+  claim every ids: List<Int> { holders(result, ids) == waiting(candidates, ids) }
+
+  var left = List<Piece>()
+  for at, candidate in candidates {
+    invariant every piece in left { problem.is_sound(piece) }
+    invariant every ids: List<Int> { holders(left, ids) == waiting(candidates[..at], ids) }
+
+    proof candidate_is_a_floor(problem.graph, candidate)
+    left.push(
+      pieces.of_part(candidate.split.part, candidate.split.places, candidate.cost, lacks_own: true)
+    )
+  }
+
+  left
+}
+
 fn Trees.step(edit self) -> Draw {
+  spec before = old self
+
+  claim match result {
+    :tree(tree) => before.has_next(tree) and @follows(before, tree)
+    :none_left => before.has_none_to_come() and @follows(before, none)
+    :not_yet(_) => not before.has_no_limits() and @work() < before.work() and @follows(before, none)
+  }
+
   if edit @search is some(search) {
+    spec searched = search
+    proof waiting_is_to_come(search, @history)
     if search.step() is some(tree) {
+      prove searched.waiting(tree.edges) > 0 and before.is_to_come(tree.edges)
       @floor = tree.cost
+      @history = proof_only(@history + [tree])
       return :tree(tree)
     }
 
@@ -162,7 +323,8 @@ fn Trees.step(edit self) -> Draw {
 }
 
 fn Trees.first_tree(edit self) -> Tree? {
-  require not @has_started
+  require not @has_started, @search is none
+  claim @search is none and old @floor <= @floor and if result is some(tree) { @floor == tree.cost }
   claim @graph == old @graph and is_next_draw(@graph, old @history, result, @history)
 
   whole = try @whole
@@ -170,12 +332,14 @@ fn Trees.first_tree(edit self) -> Tree? {
   enqueue(edit @candidates, candidate_of(@graph, @ranked, :whole, whole, tree.cost))
   proof first_draw(@graph, whole.places, @candidates.items(), tree)
   @has_started = true
+  @floor = tree.cost
   @history = proof_only([tree])
   tree
 }
 
 fn Trees.split_cheapest(edit self) -> Tree? {
-  require @has_started
+  require @has_started, @search is none
+  claim @search is none and old @floor <= @floor and if result is some(tree) { @floor == tree.cost }
   claim @graph == old @graph and is_next_draw(@graph, old @history, result, @history)
 
   whole = try @whole
@@ -208,7 +372,7 @@ fn Trees.split_cheapest(edit self) -> Tree? {
     splitting.is_the_own_tree(@graph, part.places, edges)
   }
 
-  proof later_draw(@graph, old @candidates.items(), @candidates.items(), @history, tree)
+  proof later_draw(@graph, old @candidates.items(), @candidates.items(), @history, old @floor, tree)
   @floor = tree.cost
   @history = proof_only(@history + [tree])
   tree

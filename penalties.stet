@@ -24,13 +24,13 @@ pub type Tuning {
   pub readonly penalties: List<Penalty>,
   pub readonly rounds_left: Size = max_rounds,
   best_total: Total? = none,
-  stalls: Int = 0,
+  stalls: Size = 0,
   planes: Planes = Planes {},
   stride: F64 = 0.0,
   planned_gain: F64 = 0.0,
 }
   claim every penalty in @penalties { penalty.limit < @limit_count }
-  claim @rounds_left <= max_rounds
+  claim @stalls + @rounds_left <= max_rounds
 
 pub fn Tuning.new() -> Tuning { Tuning { limit_count: 0, penalties: [] } }
 
@@ -61,23 +61,23 @@ pub fn Tuning.adjust(edit self, total: Total, excesses: [Int], mean_price: F64) 
 
   moves = @penalties.map(penalty => F64(i128(penalty.weight) - penalty.best_weight))
   @planes.add(@penalties.map(penalty => F64(excesses[penalty.limit])), moves, gain)
-  if is_better or @best_total is none {
+  is_best = is_better or @best_total is none
+  if is_best {
     @best_total = total
-    @stalls = 0
     @planes.move_origin(moves, gain)
     for edit penalty in @penalties { penalty.best_weight = penalty.weight }
     if is_better and gain >= 0.3 * @planned_gain { @stride *= 2.0 }
-  } else {
-    @stalls += 1
   }
 
   has_moved = @pick_weights()
+  @stalls = if is_best { 0 } else { @stalls + 1 }
   is_done = @stalls >= max_stalls or not (has_moved or is_better)
   @rounds_left = if is_done { 0 } else { @rounds_left - 1 }
 }
 
 fn Tuning.penalize_broken(edit self, excesses: [Int]) {
   proved require excesses.size == @limit_count
+  claim identical(self, Tuning { ..old self, penalties: @penalties })
 
   var has_penalty = List.filled(excesses.size, false)
   for penalty in @penalties { has_penalty[penalty.limit] = true }

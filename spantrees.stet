@@ -114,7 +114,7 @@ pub fn Graph.trees(self) -> Trees {
   claim never panics except [kruskal.too_many_nodes]
   claim if @node_count <= 1 << 32 { kruskal.too_many_nodes never called }
   claim terminates
-  claim result.graph == self and result.drawn().is_empty()
+  claim result.graph == self and result.drawn().is_empty() and result.has_no_limits()
 
   Trees.new(self)
 }

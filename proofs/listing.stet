@@ -146,10 +146,11 @@ proof fn later_draw(
   candidates: [Candidate],
   new_candidates: [Candidate],
   before: [Tree],
+  floor: Int,
   tree: Tree,
 ) {
   require accounts_for_all(graph, candidates, before)
-  require every earlier in before { graph.cheaper_are_among(before, earlier.cost) }
+  require graph.cheaper_are_among(before, floor), every earlier in before { earlier.cost <= floor }
   require every candidate in candidates {
     is_ready(graph, candidate) and tree.cost <= candidate.cost
   }
@@ -163,7 +164,7 @@ proof fn later_draw(
 
   spec after = before + [tree]
   claim accounts_for_all(graph, new_candidates, after) and is_next_draw(graph, before, tree, after)
-  claim every earlier in after { graph.cheaper_are_among(after, earlier.cost) }
+  claim floor <= tree.cost and graph.cheaper_are_among(after, tree.cost)
 
   prove every edges: List<Int> {
     if graph.has_tree(edges) and not spantrees.is_among(edges, before) {
@@ -171,5 +172,45 @@ proof fn later_draw(
     }
   } by {
     waiting_trees_cost_more(graph, candidates, tree.cost, edges)
+  }
+}
+
+proof fn first_floor(graph: Graph, tree: [Int], places: [Place]) {
+  require graph.is_spanning(tree), parts.is_sound(graph, places), parts.is_own_tree(places, tree)
+  require graph.node_count <= kruskal.max_nodes
+  claim every ids: List<Int> {
+    if graph.is_cheapest(ids) { graph.cost_of(ids) <= graph.cost_of(tree) }
+  }
+
+  paths.trees_have_no_cycles(graph, tree)
+  paths.order_is_ignored(graph, tree, own_tree(places))
+  own_tree_is_a_tree(graph, places, own_tree(places))
+}
+
+proof fn candidate_is_a_floor(graph: Graph, candidate: Candidate) {
+  require is_ready(graph, candidate)
+
+  spec split = candidate.split
+  claim parts.fixes_rules(graph, split.places)
+  claim every ids: List<Int> {
+    if graph.has_tree(ids) and is_other_tree(split.places, ids) {
+      candidate.cost <= graph.cost_of(ids)
+    }
+  } by {
+    waiting_trees_cost_more(graph, [candidate], candidate.cost, ids)
+  }
+}
+
+// Each tree that the limits allow is waiting in the search, or has been drawn once, but not both.
+spec fn search_accounts_for_all(search: Search, drawn: [Tree]) -> Bool {
+  every edges: List<Int> {
+    if search.problem.allows(edges) { search.waiting(edges) + times_drawn(drawn, edges) == 1 }
+  }
+}
+
+proof fn waiting_is_to_come(search: Search, drawn: [Tree]) {
+  require search_accounts_for_all(search, drawn)
+  claim every edges: List<Int> {
+    if search.problem.allows(edges) { (search.waiting(edges) > 0) == not is_among(edges, drawn) }
   }
 }
