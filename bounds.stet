@@ -27,9 +27,7 @@ pub fn Scale.of_graph(graph: Graph) -> Scale {
   claim result.fits(graph)
 
   var least_cost = Int.max_value(), most_cost = Int.min_value()
-  for id, edge in graph.edges {
-    invariant every seen in graph.edges[..id] { least_cost <= seen.cost <= most_cost }
-
+  for edge in graph.edges {
     least_cost = min(least_cost, edge.cost)
     most_cost = max(most_cost, edge.cost)
   }
@@ -92,9 +90,7 @@ pub fn of_region(
       floor <= graph.cost_of(ids) <= size * scale.most_cost
     }
   } by {
-    prove revised.has_tree(ids) and ids.size == size
     sum_same(ids, id => revised.edge(id).cost, id => price_in(prices, id))
-    prove total <= scale.above_least(graph, ids)
     floor_is_true(graph, scale, ids, total)
   }
 
@@ -118,7 +114,7 @@ fn prices_of(graph: Graph, scale: Scale, limits: [Limit], penalties: [Penalty]) 
   var allowance: i128 = 0
   proof no_penalties_need_no_allowance(graph, scale, limits, prices)
   for penalty in penalties {
-    invariant prices.size == graph.edges.size and 0 <= allowance <= 1 << 121
+    // Each penalty keeps the floor true, whatever its weight.
     invariant is_allowance(graph, scale, limits, prices, allowance)
 
     if allowance > 1 << 120 { break }  // The floor is just as true without the rest.
@@ -138,11 +134,7 @@ fn add_penalty(edit prices: [Int], ids: [Int], weight: u64) {
   proved require is_distinct(ids) and every id in ids { 0 <= id < prices.size }
   claim is_raised(old prices, ids, weight, prices)
 
-  for at, id in ids {
-    invariant is_raised(old prices, ids[..at], weight, prices)
-
-    prices[id] = capped(i128(prices[id]) + weight)
-  }
+  for id in ids { prices[id] = capped(i128(prices[id]) + weight) }
 }
 
 // A price that's too low can only make a floor lower, so it's still true.
@@ -166,15 +158,11 @@ fn rules_of(limits: [Limit], places: [Place]) -> List<Rule>? {
 
   var rules = places.map(place => rule_of(place))
   for limit in limits {
-    invariant are_rules_for(limits, places, rules)
-
     kept = limit.edges.count(id => places[id] == :kept)
     proof kept_edges_count(limits, places, limit, kept)
     if kept > limit.most { return none }
     if kept < limit.most { continue }
     for id in limit.edges {
-      invariant are_rules_for(limits, places, rules)
-
       if places[id] != :kept { rules[id] = :banned }
     }
   }

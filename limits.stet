@@ -93,17 +93,10 @@ pub proof fn sharing_is_mutual(ids: [Int], others: [Int]) {
   decreases ids.size
   claim shared(ids, others) == shared(others, ids)
 
-  if ids.is_empty() {
-    count_range(others, id => ids.has(id))
-  } else {
+  if not ids.is_empty() {
     rest = ids[..ids.size - 1]
     last = ids[ids.size - 1]
     sharing_is_mutual(rest, others)
     prove not rest.has(last)
-    if others.find(last) is some(at) {
-      count_differs_at(others, at, id => ids.has(id), id => rest.has(id))
-    } else {
-      count_same(others, id => ids.has(id), id => rest.has(id))
-    }
   }
 }

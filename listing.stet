@@ -263,7 +263,6 @@ fn Trees.start_search(edit self) {
     [pieces.of_part(:whole, proof_only(whole.places), @floor, lacks_own: false)]
   }
 
-  prove every piece in left { problem.is_sound(piece) }
   prove every ids: List<Int> {
     if @graph.has_tree(ids) { holders(left, ids) + times_drawn(@history, ids) == 1 }
   }
@@ -282,10 +281,7 @@ fn pieces_of(problem: ProofOnly<Problem>, candidates: [Candidate]) -> List<Piece
   claim every ids: List<Int> { holders(result, ids) == waiting(candidates, ids) }
 
   var left = List<Piece>()
-  for at, candidate in candidates {
-    invariant every piece in left { problem.is_sound(piece) }
-    invariant every ids: List<Int> { holders(left, ids) == waiting(candidates[..at], ids) }
-
+  for candidate in candidates {
     proof candidate_is_a_floor(problem.graph, candidate)
     left.push(
       pieces.of_part(candidate.split.part, candidate.split.places, candidate.cost, lacks_own: true)

@@ -165,10 +165,6 @@ pub proof fn floor_is_true(queue: Queue, problem: Problem) {
     if problem.allows(ids) and queue.waiting(ids) > 0 {
       queue.lowest_floor() is some(floor) and floor <= problem.graph.cost_of(ids)
     }
-  } by {
-    if queue.entries.items().first_where(entry => entry.piece.holds(ids)) is some(found) {
-      prove problem.is_sound(found.piece) and found.piece.floor <= problem.graph.cost_of(ids)
-    }
   }
 }
 

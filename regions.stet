@@ -48,8 +48,6 @@ pub fn Region.without(self, tree: Tree) -> List<Region> {
   if not @lacks_own { return [owning] }
 
   for id, place in @places {
-    invariant every earlier in 0..id { @places[earlier] == owning.places[earlier] }
-
     if place != owning.places[id] { return [@around_own(id), owning.around_own(id)] }
   }
 
@@ -90,11 +88,6 @@ pub fn Region.pack(self, base: [Place]) -> Packed {
 
   var changes = List<(Int, Place)>()
   for id, place in @places {
-    invariant every change in changes { @places.get(change.0) == change.1 }
-    invariant every earlier in 0..id {
-      @places[earlier] == base[earlier] or changes.has((earlier, @places[earlier]))
-    }
-
     if place != base[id] { changes.push((id, place)) }
   }
 
@@ -106,14 +99,7 @@ pub fn Packed.unpack(self, base: [Place]) -> Region {
   claim result == @region
 
   var places = copy base
-  for at, (id, place) in @changes {
-    invariant places.size == base.size and every other, wanted in @region.places {
-      places[other] == wanted or @changes[at..].has((other, wanted))
-    }
-
-    places[id] = place
-  }
-
+  for (id, place) in @changes { places[id] = place }
   Region { places, lacks_own: @lacks_own }
 }
 

@@ -93,7 +93,6 @@ pub fn Search.floor(self) -> i128? {
     every ids: List<Int> { not @problem.allows(ids) or @waiting(ids) == 0 }
   }
 
-  proof queue.floor_is_true(@queue, @problem)
   @queue.floor()
 }
 

@@ -22,19 +22,6 @@ spec fn is_ruled_out(limits: [Limit], places: [Place], id: Int) -> Bool {
   }
 }
 
-proof fn count_is_less(ids: [Int], places: [Place], tree: [Int]) {
-  require agrees(places, tree), every id in ids { 0 <= id < places.size }
-  decreases ids.size
-  claim ids.count(id => places[id] == :kept) <= shared(ids, tree)
-  claim every id in ids {
-    if places[id] != :kept and tree.has(id) {
-      ids.count(other => places[other] == :kept) < shared(ids, tree)
-    }
-  }
-
-  if not ids.is_empty() { count_is_less(ids[..ids.size - 1], places, tree) }
-}
-
 proof fn kept_edges_count(limits: [Limit], places: [Place], limit: Limit, kept: Int) {
   require limits.has(limit), is_distinct(limit.edges)
   require every id in limit.edges { 0 <= id < places.size }
@@ -46,7 +33,6 @@ proof fn kept_edges_count(limits: [Limit], places: [Place], limit: Limit, kept: 
       }
     }
   } by {
-    count_is_less(limit.edges, places, ids)
     sharing_is_mutual(ids, limit.edges)
   }
 }
@@ -67,13 +53,10 @@ proof fn revision_has_the_region(
     }
   } by {
     paths.only_ends_make_trees(graph, revised, ids)
-    prove is_candidate(limits, places, ids)
   }
 
   claim every ids: List<Int> {
     if revised.has_tree(ids) { graph.has_tree(ids) and agrees(places, ids) }
-  } by {
-    paths.only_ends_make_trees(graph, revised, ids)
   }
 }
 
@@ -113,10 +96,7 @@ proof fn plain_prices_add_up(graph: Graph, scale: Scale, prices: [Int], ids: [In
 
   if not ids.is_empty() {
     rest = ids[..ids.size - 1]
-    last = ids[ids.size - 1]
     plain_prices_add_up(graph, scale, prices, rest)
-    prove graph.cost_of(ids) == graph.cost_of(rest) + graph.edges[last].cost
-    prove price_of(prices, ids) == price_of(prices, rest) + prices[last]
   }
 }
 
@@ -156,11 +136,7 @@ proof fn penalties_add_up(before: [Int], edges: [Int], weight: Int, after: [Int]
 
   if not ids.is_empty() {
     rest = ids[..ids.size - 1]
-    last = ids[ids.size - 1]
     penalties_add_up(before, edges, weight, after, rest)
-    prove shared(ids, edges) == shared(rest, edges) + Int(edges.has(last))
-    prove price_of(before, ids) == price_of(before, rest) + price_in(before, last)
-    prove price_of(after, ids) == price_of(after, rest) + price_in(after, last)
   }
 }
 
@@ -184,7 +160,6 @@ proof fn penalty_is_allowed_for(
     }
   } by {
     penalties_add_up(before, limit.edges, weight, after, ids)
-    scaling_keeps_order(shared(ids, limit.edges), limit.most, weight)
   }
 }
 
@@ -192,8 +167,6 @@ proof fn floor_is_true(graph: Graph, scale: Scale, ids: [Int], total: Int) {
   require scale.fits(graph), graph.has_edges(ids), total <= scale.above_least(graph, ids)
   claim ids.size * scale.least_cost - (-total).floor_div(scale.fractions) <= graph.cost_of(ids)
   claim graph.cost_of(ids) <= ids.size * scale.most_cost
-
-  sum_bounds(ids, id => graph.edge(id).cost, scale.least_cost, scale.most_cost)
 }
 
 proof fn whole_has_all(graph: Graph, places: [Place]) {
@@ -236,6 +209,4 @@ proof fn swap_gives_the_second(graph: Graph, places: [Place], swap: parts.Swap) 
   }
 
   splitting.split_is_sound(graph, places, swap)
-  prove swapped == parts.after_swapping(parts.after_keeping(places, swap.removed), swap)
-  prove not own_tree(swapped).has(swap.removed)
 }

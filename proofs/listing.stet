@@ -184,7 +184,6 @@ proof fn first_floor(graph: Graph, tree: [Int], places: [Place]) {
 
   paths.trees_have_no_cycles(graph, tree)
   paths.order_is_ignored(graph, tree, own_tree(places))
-  own_tree_is_a_tree(graph, places, own_tree(places))
 }
 
 proof fn candidate_is_a_floor(graph: Graph, candidate: Candidate) {

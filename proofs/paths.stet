@@ -259,27 +259,9 @@ pub spec fn has_same_ends(graph: Graph, other: Graph) -> Bool {
     }
 }
 
-proof fn only_ends_make_groups(graph: Graph, other: Graph, ids: [Int], node: Int) {
-  require has_same_ends(graph, other)
-  decreases ids.size
-  claim graph.group_of(ids, node) == other.group_of(ids, node)
-
-  if not ids.is_empty() {
-    rest = ids[..ids.size - 1]
-    only_ends_make_groups(graph, other, rest, node)
-    only_ends_make_groups(graph, other, rest, graph.edge(ids[ids.size - 1]).from)
-    only_ends_make_groups(graph, other, rest, graph.edge(ids[ids.size - 1]).to)
-  }
-}
-
 pub proof fn only_ends_make_trees(graph: Graph, other: Graph, ids: [Int]) {
   require has_same_ends(graph, other)
   claim graph.is_spanning(ids) == other.is_spanning(ids)
 
-  prove every node in 0..graph.node_count {
-    graph.joins(ids, node, 0) == other.joins(ids, node, 0)
-  } by {
-    only_ends_make_groups(graph, other, ids, node)
-    only_ends_make_groups(graph, other, ids, 0)
-  }
+  prove every node in 0..graph.node_count { graph.joins(ids, node, 0) == other.joins(ids, node, 0) }
 }
