@@ -130,3 +130,19 @@ test "ties come in the same order, even if limits are added during pauses" (seed
     }
   }
 }
+
+// These limits take long enough that a pause often comes after some penalties have been tuned.
+test "what was learned before a pause doesn't change the order after a new limit" (seed: u64) {
+  var rng = random.new(seed), edges = copy shapes.complete(8).edges
+  for edit edge in edges { edge.cost = min(edge.from, 3) + rng.below(2) }
+  graph = Graph.new(8, edges)
+  var straight = graph.trees(), paused = graph.trees()
+  for node in 0..8 {
+    straight.add_limit(shapes.edges_at(graph, node), 2)
+    pause_after(edit paused, rng.below(40))
+    paused.add_limit(shapes.edges_at(graph, node), 2)
+    if rng.below(3) == 0 { expect paused.next() == straight.next() }
+  }
+
+  for _ in 0..5 { expect paused.next() == straight.next() }
+}
