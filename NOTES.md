@@ -20,8 +20,3 @@
 - Trees of equal cost come in an order that's unspecified, but is the same on every run.
 - Ties are counted only at the cheapest cost.
 - A graph with no nodes has one tree, with no edges.
-- A limit may be added at any time, and belongs to its listing alone. Limits that can't be met just end the listing.
-- In a limit, an edge that's named twice counts once, a required edge counts, and a banned edge or one from a node to itself counts for nothing.
-- A limit with an unknown edge or a negative most is refused, and changes nothing.
-- A floor never falls, and is never below the graph's cheapest tree or the last tree drawn.
-- A step's time and memory depend on the size of the graph and the limits, and not on how hard they are. With no limits, one step is enough for a draw.

@@ -1,5 +1,5 @@
 # spantrees
-Lists a graph's spanning trees from the cheapest upward, counts them exactly, and says which edges are in all, some or none of the cheapest. Use it when the cheapest way to connect everything may fail a test that's hard to express as a cost: draw trees until one suits.
+Lists a graph's spanning trees from the cheapest upward, counts them exactly, and says which edges are in all, some or none of the cheapest. Use it when the cheapest way to connect everything may fail a test that's hard to express as a cost: draw trees until one suits. If you know why one failed, add a limit, and the listing passes over all the trees with that flaw.
 
 Add it to a Stet program with `stet add PATH/TO/THIS/FOLDER local/spantrees`.
 
@@ -29,7 +29,51 @@ fn main() {
 10: [0, 2, 4]
 11: [0, 1, 5]
 ```
+
+## Limits and pauses
+A *limit* is a set of edges, and the most of them that a tree may have. This adds one whenever a tree has more than two cables at a town, and gives up if nothing is within the budget:
+
+```stet
+import local/spantrees { Edge, Graph }
+
+fn main() {
+  graph = Graph.new(4, [
+    Edge { from: 0, to: 1, cost: 1 },
+    Edge { from: 0, to: 2, cost: 2 },
+    Edge { from: 0, to: 3, cost: 4 },
+    Edge { from: 1, to: 2, cost: 8 },
+    Edge { from: 1, to: 3, cost: 16 },
+    Edge { from: 2, to: 3, cost: 32 },
+  ])
+
+  cables_by_town: List<List<Int>> = [[0, 1, 2], [0, 3, 4], [1, 3, 5], [2, 4, 5]]
+  budget = 20
+  var trees = graph.trees()
+  loop {
+    match trees.next_within(100) {
+      :tree(tree) => {
+        if tree.cost > budget { break }
+        Console.print("{tree.cost}: {tree.edges}")
+        crowded = cables_by_town.first_where(ids => ids.count(id => tree.edges.has(id)) > 2)
+        trees.add_limit(crowded else break, 2)
+      }
+      :not_yet(floor) => if floor > budget { break }  // Or check the clock, or ask the user.
+      :none_left => break
+    }
+  }
+}
+```
+```text
+7: [0, 1, 2]
+13: [0, 2, 3]
+```
 demo/main.stet is a longer example, which plans cables between islands.
+
+- Add limits at any time. They all hold together, and may overlap. The listing goes on with the trees that keep them and that it hasn't given, or just ends if there are none.
+- An edge that's named twice counts once. A required edge counts. A banned edge, or one from a node to itself, counts for nothing.
+- A limit belongs to its listing. The graph's other calls and listings ignore it.
+- **With hard limits, `next` and `for` can run for longer than you'd ever wait.** `next_within` pauses instead, with a *floor*: a cost that no tree still to come is below. The floor never falls, and is never below the graph's cheapest tree or the last one drawn.
+- A pause doesn't change which trees come, or their order. To keep that so, a new limit that's added during a pause takes the search back to the last tree, though the floor stays. Repeating a limit changes nothing.
 
 ## The calls
 Nodes are numbered from 0. An edge has no direction, and is known by its position in your list, so parallel edges are different choices. A cost is any Int, so scale fractions up to whole numbers. A tree's cost is an i128, which no sum overflows.
@@ -38,8 +82,10 @@ Nodes are numbered from 0. An edge has no direction, and is known by its positio
 |-|-|
 | `Graph.new(node_count, edges)` | A graph. It fails with `UnknownNode` if an edge ends outside it. |
 | `graph.trees()` | An iterator over the trees, cheapest first, for `for`, `next()` or `first_where(test)`. Each has its `cost`, and its `edges` in ascending order. |
-| `graph.cheapest_tree()` | The first of those, or none. |
-| `graph.count()` | How many trees the listing has. It fails with `TooManyTrees` if that overflows an Int. |
+| `trees.add_limit(edges, most)` | From now on, only trees that have at most `most` of these edges. It fails with `UnknownEdge` or `NegativeMost`, and then changes nothing. |
+| `trees.next_within(steps)` | `:tree(tree)`, `:none_left` or `:not_yet(floor)`, after at most that many steps, which must be 1 or more. With no limits, one is always enough. You can mix it with `next()`. |
+| `graph.cheapest_tree()` | The first tree of a listing with no limits, or none. |
+| `graph.count()` | How many trees a listing with no limits has. It fails with `TooManyTrees` if that overflows an Int. |
 | `graph.cheapest_count()` | How many tie for cheapest. It fails in the same way. |
 | `graph.big_count()`, `graph.big_cheapest_count()` | The same counts as a `big.Nat`, which never overflows. |
 | `graph.edge_roles()` | For each edge, whether it's `:in_all`, `:in_some` or `:in_none` of the cheapest trees. It's none if there are no trees. |
@@ -47,7 +93,7 @@ Nodes are numbered from 0. An edge has no direction, and is known by its positio
 Every call keeps to the required and banned edges. If that can't be done, or the graph isn't connected, the listing is empty and the counts are 0.
 
 ## Speed
-Drawing a tree takes time that's close to linear in the graph's size, at worst, and the listing grows by a small, fixed amount of memory for each. These times are from test/large.stet, on one core:
+With no limits, drawing a tree takes time that's close to linear in the graph's size, at worst, and the listing grows by a small, fixed amount of memory for each. These times are from test/large.stet, on one core:
 
 | Job | Time |
 |-|-|
@@ -56,6 +102,22 @@ Drawing a tree takes time that's close to linear in the graph's size, at worst, 
 | Draw 10 trees of a grid of a million nodes | 1 s |
 | Find the edges' roles in that grid, or that its count overflows | under 1 s |
 | Big count of a complete graph of 300 nodes, or of a grid of 60 by 60 | 0.4 s |
+
+**With limits,** a step finds one cheapest tree at adjusted costs, so its time and memory are close to linear in the size of the graph and the limits, apart from now and then growing or freeing the listing's lists. It takes 0.2 ms for 1,000 towns with 5,326 edges, and 0.3 s for a grid of a million nodes. How many steps a tree takes depends on the limits. These were timed by hand:
+
+| Job | Steps | Time |
+|-|-|-|
+| At most 2 edges at the cheap hub of a complete graph of 30 | 14 | under 1 ms |
+| At most 3 edges at each of the 1,000 towns | 22 | 5 ms |
+| The same, adding one town's limit each time that a tree fails | 151 | 35 ms |
+| The first 10,000 trees with those limits | 40,000 | 9 s |
+| At most 2 edges at each of 150 towns, all joined | 2,400 | 1 s |
+
+**These limits can be slow,** since finding a tree that keeps limits is NP-hard:
+- **Tight ones that overlap all over the graph.** At most 2 edges at every node asks for a path through them all. For the 1,000 towns, that wasn't found in 200 s, by when the search held 235 MB.
+- **Ones that can't be met, for a reason that takes many of them to see,** such as a path through 20 nodes that are joined only to 22 others. The listing may not end in any time that you'd wait, and if all the costs tie, the floor won't rise either. So limit the steps too.
+- **Thousands that all bite at once,** or hundreds among many tied costs. At most 3 edges at each node takes 110 s in a grid of 300 by 300, 14 s in a grid of 100 by 100 with just three costs, and 6 s in a complete graph of 300 with just one.
+- **Ones that come late.** A new limit can cost a step or two for each tree that was drawn before it. Limiting the 1,000 towns after 200,000 draws takes 70 s, so add a limit as soon as you know it.
 
 **A big count can take minutes,** since it needs a determinant for every 61 bits that the answer might have. That matters if thousands of nodes are on shared cycles, or for `big_cheapest_count`, if their edges also tie. These were timed by hand:
 
@@ -72,12 +134,15 @@ Drawing a tree takes time that's close to linear in the graph's size, at worst, 
 A graph that has enough edges to connect more than 2^32 nodes isn't supported, and causes a panic.
 
 ## What's proved, checked and tested
-The claims are on the calls in spantrees.stet and on `next` in listing.stet, and definitions.stet says what their words mean. A *tree* here is a set of edges that connects all the nodes, is one fewer than the nodes, and has every required edge and no banned one.
+The claims are on the calls in spantrees.stet, and on `next`, `next_within` and `add_limit` in listing.stet. definitions.stet and the top of listing.stet say what their words mean. A *tree* here is a set of edges that connects all the nodes, is one fewer than the nodes, and has every required edge and no banned one.
 
 **Proved,** for every graph:
 - `Graph.new` accepts exactly the edges that end at the graph's nodes. If it fails, it names an edge and that edge's missing node.
 - Each tree that's returned is such a tree, and has no cycle. Its edges are in ascending order, and its cost is the sum of theirs.
-- A listing gives every tree exactly once. Each is a cheapest one among those that are left, and the listing only ends when none is left.
+- A listing never gives a tree twice, or one that breaks a limit that's been added. Each is a cheapest one among those that are left and keep the limits, and the listing only ends when none is left. That holds whenever you add limits or pause, and with no limits it gives every tree.
+- `add_limit` accepts exactly the limits whose edges are the graph's and whose most isn't negative, and rules out exactly the trees that have more than that many of those edges. If it fails, it names the edge or the most, and changes nothing.
+- No tree that's drawn is below an earlier floor. A floor never falls, and is never below the graph's cheapest tree or one that's been drawn.
+- With no limits, a draw never pauses. With them, draws of one step reach a tree or the end, unless new limits keep being added.
 - `cheapest_tree` gives a cheapest tree, and is none only if there's no tree.
 - `edge_roles` gives each edge its true role, and is none only if there's no tree.
 - Those calls and the listing never panic, unless the graph is over the limit of 2^32 nodes. None of these proofs rests on a check at run time.
@@ -88,8 +153,8 @@ The proofs take Stet's own libraries as correct, and don't cover running out of 
 
 **Only tested:**
 - **That a count is the number of trees,** and that `TooManyTrees` only comes when it's too large. The modular sums, products and inverses are proved, as are rebuilding a number from its remainders and multiplying the blocks' counts. But it isn't proved that the blocks' choices are independent, that the determinant is worked out correctly, that it counts a block's trees, or that the bounds on it hold. So the proofs alone would allow a wrong count, even 0, for any graph that has a tree. Counts are compared with a model that tries every set of edges in graphs of up to 7 nodes, with a plain determinant in graphs of up to 28 nodes (which gives the ties too), with known formulas in larger ones, and with graphs that are built to have a count at the edge of an Int, a modulus or a bound.
-- That trees of equal cost come in the same order on every run, and that the first is the one that `cheapest_tree` gives.
-- The speed.
+- That trees of equal cost come in the same order on every run, paused or not, and that the first is the one that `cheapest_tree` gives.
+- The speed, what a step costs, and how soon a floor rises. The proofs would allow a search that went through the ruled-out trees one at a time.
 
 **Checked at run time,** as a count is worked out, so that a bug there would panic: that a block has enough links to be connected, that the determinant removes each node before the neighbors that it then has, and that the primes don't run out.
 
@@ -101,6 +166,8 @@ The proofs take Stet's own libraries as correct, and don't cover running out of 
 | spantrees.stet | The public calls |
 | kruskal.stet | Finds the first tree |
 | listing.stet, parts.stet, swaps.stet | Split the remaining trees around each one that's drawn, and find each part's best edge swap |
+| limits.stet, search.stet, queue.stet, pieces.stet, regions.stet | Once there's a limit, search the remaining trees by branch and bound |
+| bounds.stet, penalties.stet, planes.stet | Find a floor under some trees, by putting a penalty on each limit's edges, and tune the penalties |
 | choices.stet, blocks.stet | Break a tree into independent choices, which give the edges' roles and the counts' factors |
 | counting.stet, multigraph.stet, kirchhoff.stet, modular.stet | Bound and count each choice's trees, by a sparse determinant modulo several primes |
 | definitions.stet, proofs/ | What the claims mean, and the lemmas that prove them. None of it is run |

@@ -27,6 +27,7 @@ pub data Edge { from: Int, to: Int, cost: Int, rule: Rule = :optional }
 pub data Tree { cost: i128, edges: List<Int> }
 
 // An iterator over a graph's trees. It has its own copy of the graph, so it can be kept for later.
+// It also has `add_limit`, and `next_within`, which can pause.
 pub type Trees = listing.Trees
 
 // How much work a draw may do before it pauses.
@@ -119,7 +120,8 @@ pub fn Graph.trees(self) -> Trees {
   Trees.new(self)
 }
 
-// Returns the number of trees that `trees` lists. It's quick to fail if there are many cycles.
+// Returns the number of trees that `trees` lists with no limits. It's quick to fail if there are
+// many cycles.
 pub fn Graph.count(self) -> Int fails TooManyTrees {
   claim terminates
   claim if @has_no_trees() { succeeds and result == 0 }
