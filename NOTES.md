@@ -1,7 +1,7 @@
 # Notes
 
 ## Open questions about the spec
-- **What are "the same limits", for the order of ties?** They're taken to be the same limits, added in the same order and between the same trees. Whether one was added during a pause makes no difference. The price is that adding a new limit during a pause gives up the steps since the last tree, though not the floor.
+- **What if a limit is added after a look has shown a tree?** If the tree breaks the limit, rule 7 outranks "the next draw gives that same tree", and the tree is dropped. If it keeps the limit, it's still the next one. Either way, ties may then come in another order than if there had been no look.
 
 ## Rules that must always hold
 1. Every tree that I draw connects all my nodes with no cycle, and its cost is what its edges add up to.
@@ -13,10 +13,13 @@
 7. Once I add a limit, I never draw a tree that breaks it.
 8. Whenever I add limits or pause, no tree comes twice or after a dearer one, and none that keeps my limits is passed over.
 9. No tree that I draw is cheaper than a floor that I was given.
+10. Looking ahead never uses up a tree, and never makes one come twice.
 
 ## Other rules
 - An edge from a node to itself is accepted, and is in no tree.
 - Rules that can't be met, such as required edges that form a cycle, aren't an error. The graph just has no trees.
-- Trees of equal cost come in an order that's unspecified, but is the same on every run.
+- Trees of equal cost come in an order that's unspecified, but is the same on every run. For that order, "the same limits" are those added in the same order and between the same trees, during a pause or not.
+- A tree that a look has shown is the one that the next look or draw gives, in one step, unless a new limit rules it out.
+- A look that pauses is like a draw that pauses, and the next look or draw carries on from there.
 - Ties are counted only at the cheapest cost.
 - A graph with no nodes has one tree, with no edges.
