@@ -71,6 +71,16 @@ pub fn are_kept(graph: Graph, limits: [Limit], tree: Tree) -> Bool {
   excesses(graph, limits, tree).all(excess => excess <= 0)
 }
 
+// Unlike `are_kept`, this doesn't go through the whole graph, so it suits many small limits in
+// turn.
+pub fn Limit.is_kept_by(self, tree: Tree) -> Bool {
+  @edges.count(id => has_edge(tree, id)) <= @most
+}
+
+fn has_edge(tree: Tree, id: Int) -> Bool {
+  tree.edges.get(tree.edges.partition_point(other => other < id)) == id
+}
+
 pub spec fn Limit.fits(self, graph: Graph) -> Bool {
   graph.has_edges(@edges) and is_distinct(@edges)
 }

@@ -43,6 +43,8 @@ pub type Trees {
   splits: List<Split> = [],
   candidates: Heap<Candidate> = Heap(),
   search: Search? = none,  // Once there's a limit, this takes the place of the two fields above.
+  // The next tree, if a look has already taken it from the parts or the search.
+  shown: Tree? = none,
 }
   claim kruskal.is_ranked(@graph, @ranked)
   claim if @whole is none { @graph.has_no_trees() }
@@ -218,6 +220,20 @@ pub fn Trees.next_within(edit self, steps: Steps) -> Draw {
   :not_yet(@floor)
 }
 
+// Like `next_within`, but the tree isn't drawn. The next look or draw gives it again, in one step,
+// unless it breaks a limit that's added first.
+pub fn Trees.peek_within(edit self, steps: Steps) -> Draw {
+  spec before = old self
+
+  draw = @next_within(steps)
+  if draw is :tree(tree) {
+    @shown = tree
+    @history = proof_only(before.history)
+  }
+
+  draw
+}
+
 // From now on, the listing only gives trees that have at most this many of these edges. An edge
 // that's named twice counts once. If the limit is refused, the listing stays as it was.
 pub fn Trees.add_limit(edit self, edges: [Int], most: Int) fails UnknownEdge | NegativeMost {
@@ -242,6 +258,7 @@ pub fn Trees.add_limit(edit self, edges: [Int], most: Int) fails UnknownEdge | N
 
   limit = Limit.of(@graph, edges, most) else return
   if @search is none { @start_search() }
+  if @shown is some(tree) and not limit.is_kept_by(tree) { @shown = none }
   if edit @search is some(search) { search.add_limit(limit) }
 }
 
@@ -298,6 +315,11 @@ fn Trees.step(edit self) -> Draw {
     :tree(tree) => before.has_next(tree) and @follows(before, tree)
     :none_left => before.has_none_to_come() and @follows(before, none)
     :not_yet(_) => not before.has_no_limits() and @work() < before.work() and @follows(before, none)
+  }
+
+  if @shown.take() is some(tree) {
+    @history = proof_only(@history + [tree])
+    return :tree(tree)
   }
 
   if edit @search is some(search) {

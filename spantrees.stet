@@ -27,14 +27,14 @@ pub data Edge { from: Int, to: Int, cost: Int, rule: Rule = :optional }
 pub data Tree { cost: i128, edges: List<Int> }
 
 // An iterator over a graph's trees. It has its own copy of the graph, so it can be kept for later.
-// It also has `add_limit`, and `next_within`, which can pause.
+// It also has `add_limit`, `next_within`, which can pause, and `peek_within`, which looks ahead.
 pub type Trees = listing.Trees
 
-// How much work a draw may do before it pauses.
+// How much work a look or a draw may do before it pauses.
 pub type Steps = Int where it >= 1
 
-// What a draw that can pause came to. `not_yet` holds a *floor*, which is a cost that no tree still
-// to come is below.
+// What a look, or a draw that can pause, came to. `not_yet` holds a *floor*, which is a cost that
+// no tree still to come is below.
 pub type Draw = tree(Tree) | none_left | not_yet(i128)
 
 // How many of the cheapest trees have an edge. `in_some` means some but not all.
