@@ -172,6 +172,26 @@ fn pauses(graph: Graph, most: Int, steps: Int) -> Bool {
   trees.next_within(steps) is :not_yet(floor) and floor >= (graph.cheapest_tree()?.cost else 0)
 }
 
+// Looks twice before each draw.
+fn draws_what_is_shown(graph: Graph, count: Int) -> Bool {
+  var trees = graph.trees()
+  for _ in 0..count {
+    :tree(tree) = trees.peek_within(1) else return false
+    if trees.peek_within(1) != :tree(tree) or trees.next() != tree { return false }
+  }
+
+  true
+}
+
+// Each limit is checked against the shown tree, and would be broken by one more of its edges.
+fn shown_outlasts_limits(graph: Graph) -> Bool {
+  var trees = graph.trees()
+  :tree(tree) = trees.peek_within(1) else return false
+  in_tree = Set.of(tree.edges)
+  for ids in edges_by_node(graph) { trees.add_limit(ids, ids.count(id => in_tree.has(id))) }
+  trees.next_within(1) == :tree(tree)
+}
+
 fn overflows(graph: Graph) -> Bool {
   _ = graph.count() catch _ { return true }
   false
@@ -215,6 +235,12 @@ fn main() {
   })
 
   run("take 3 steps in a grid of a million, with a limit at each node", () => pauses(sparse, 3, 3))
+
+  run(
+    "look at 100,000 of a complete graph of 50",
+    () => draws_what_is_shown(complete(50, 1000), 100_000),
+  )
+  run("look in a grid of a million, and then limit each node", () => shown_outlasts_limits(sparse))
 
   run("roles in 300,000 triangles", () => {
     graph = windmill(300_000, 3)
