@@ -71,13 +71,19 @@ pub fn are_kept(graph: Graph, limits: [Limit], tree: Tree) -> Bool {
   excesses(graph, limits, tree).all(excess => excess <= 0)
 }
 
-// Unlike `are_kept`, this doesn't go through the whole graph, so it suits many small limits in
-// turn.
+// Unlike `are_kept`, this doesn't go through the whole graph, so it's quick for a small limit.
 pub fn Limit.is_kept_by(self, tree: Tree) -> Bool {
+  proved require is_distinct(@edges) and spantrees.is_ascending(tree.edges)
+  claim result == @allows(tree.edges)
+
+  proof count_same(@edges, id => has_edge(tree, id), id => tree.edges.has(id))
+  proof sharing_is_mutual(tree.edges, @edges)
   @edges.count(id => has_edge(tree, id)) <= @most
 }
 
 fn has_edge(tree: Tree, id: Int) -> Bool {
+  claim if spantrees.is_ascending(tree.edges) { result == tree.edges.has(id) }
+
   tree.edges.get(tree.edges.partition_point(other => other < id)) == id
 }
 

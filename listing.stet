@@ -60,19 +60,30 @@ pub type Trees {
   claim every candidate in @candidates.items() { is_ready(@graph, candidate) }
   claim is_heap(@candidates.items(), is_cheaper)
   claim if @search is none and not @has_started {
-    @candidates.items().is_empty() and @history.is_empty()
+    @candidates.items().is_empty() and @history.is_empty() and @shown is none
   }
   claim if @search is none and @has_started {
-    accounts_for_all(@graph, @candidates.items(), @history)
+    accounts_for_all(@graph, @candidates.items(), @found())
   }
   claim if @search is some(search) {
-    search.problem.graph == @graph and search_accounts_for_all(search, @history)
+    search.problem.graph == @graph and search_accounts_for_all(search, @found())
   }
   claim @whole is none or @graph.node_count <= kruskal.max_nodes
   claim @is_floor(@floor) and @is_past(@floor)
+  claim if @shown is some(tree) {
+    @is_to_come(tree.edges) and @graph.adds_up(tree) and tree.cost == @floor
+  }
 
 // The trees that have been drawn so far, in order.
 pub spec fn Trees.drawn(self) -> [Tree] { @history }
+
+// The tree that a look has shown, until it's drawn or a limit rules it out.
+pub spec fn Trees.shown_tree(self) -> Tree? { @shown }
+
+// The trees that have left the parts or the search, apart from those that a limit ruled out.
+spec fn Trees.found(self) -> [Tree] {
+  if @shown is some(tree) { @history + [tree] } else { @history }
+}
 
 // The highest floor or cost that the listing has given, or at first the cheapest tree's cost.
 pub spec fn Trees.last_floor(self) -> Int { @floor }
@@ -113,7 +124,7 @@ pub spec fn Trees.work(self) -> Int {
   if @search is some(search) { search.work() } else { 0 }
 }
 
-// What every draw does, whether it gives a tree or not.
+// What every draw does, whether it gives a tree or not. A look is like a draw that gives none.
 pub spec fn Trees.follows(self, before: Trees, given: Tree?) -> Bool {
   @graph == before.graph
     and @drawn() == before.drawn() + (if given is some(tree) { [tree] } else { [] })
@@ -133,6 +144,7 @@ pub spec fn Trees.has_next(self, tree: Tree) -> Bool {
 
 internal fn Trees.new(take graph: Graph) -> Trees {
   claim result.graph == old graph and result.drawn().is_empty() and result.has_no_limits()
+  claim result.shown_tree() is none
 
   ranked = kruskal.ranked_edges(graph)
   tree = kruskal.cheapest_tree(graph, ranked) else return Trees { graph, ranked, whole: none }
@@ -177,8 +189,12 @@ pub Trees is Iterator {
 
     claim @follows(old self, result)
 
+    // A tree that a look has shown is the one that's drawn.
+    claim if (old self).shown_tree() is some(tree) { result == tree }
+    claim @shown_tree() is none
+
     loop {
-      invariant @follows(old self, none)
+      invariant @follows(old self, none) and @shown == old @shown
       decreases @work()
 
       match take @step() {
@@ -200,7 +216,7 @@ pub fn Trees.next_within(edit self, steps: Steps) -> Draw {
   claim terminates
   claim if before.has_no_limits() { result is not :not_yet(_) }
   claim match result {
-    :tree(tree) => before.has_next(tree) and @follows(before, tree)
+    :tree(tree) => before.has_next(tree) and @follows(before, tree) and @last_floor() == tree.cost
     :none_left => before.has_none_to_come() and @follows(before, none)
     :not_yet(floor) =>
       floor == @last_floor() and @is_floor(floor) and @is_past(floor) and @follows(before, none)
@@ -209,9 +225,14 @@ pub fn Trees.next_within(edit self, steps: Steps) -> Draw {
   // So pauses can't go on for ever, unless limits are added.
   claim if result is :not_yet(_) { 0 <= @work() <= before.work() - steps }
 
+  // A tree that a look has shown is the one that's drawn, however few the steps.
+  claim if before.shown_tree() is some(tree) { result == :tree(tree) }
+  claim @shown_tree() is none
+
   for done in 0..steps {
     invariant @follows(before, none) and @work() <= before.work() - done
-    invariant done == 0 or not before.has_no_limits()
+    invariant done == 0 or (not before.has_no_limits() and before.shown is none)
+    invariant @shown == before.shown
 
     draw = @step()
     if draw is not :not_yet(_) { return draw }
@@ -224,6 +245,23 @@ pub fn Trees.next_within(edit self, steps: Steps) -> Draw {
 // unless it breaks a limit that's added first.
 pub fn Trees.peek_within(edit self, steps: Steps) -> Draw {
   spec before = old self
+
+  claim never panics
+  claim terminates
+  claim if before.has_no_limits() { result is not :not_yet(_) }
+  claim @follows(before, none)
+  claim match result {
+    :tree(tree) => before.has_next(tree) and @shown_tree() == tree and @last_floor() == tree.cost
+    :none_left => before.has_none_to_come() and @shown_tree() is none
+    :not_yet(floor) =>
+      floor == @last_floor() and @is_floor(floor) and @is_past(floor) and @shown_tree() is none
+  }
+
+  claim if result is :not_yet(_) { 0 <= @work() <= before.work() - steps }
+  claim if before.shown_tree() is some(tree) { result == :tree(tree) }
+
+  // No tree is used up, and none that's been drawn comes back.
+  claim every ids: List<Int> { @is_to_come(ids) == before.is_to_come(ids) }
 
   draw = @next_within(steps)
   if draw is :tree(tree) {
@@ -256,6 +294,14 @@ pub fn Trees.add_limit(edit self, edges: [Int], most: Int) fails UnknownEdge | N
     }
   }
 
+  // A tree that a look has shown stays the next one, unless it's ruled out.
+  claim @shown_tree()
+    == if before.shown_tree() is some(tree) and @keeps_limits(tree.edges) {
+      before.shown_tree()
+    } else {
+      none
+    }
+
   limit = Limit.of(@graph, edges, most) else return
   if @search is none { @start_search() }
   if @shown is some(tree) and not limit.is_kept_by(tree) { @shown = none }
@@ -266,6 +312,7 @@ pub fn Trees.add_limit(edit self, edges: [Int], most: Int) fails UnknownEdge | N
 fn Trees.start_search(edit self) {
   require @search is none
   claim @graph == old @graph and @history == old @history and @floor == old @floor
+  claim @shown == old @shown
   claim if @search is some(search) {
     search.problem.limits.is_empty()
   } else {
@@ -281,7 +328,7 @@ fn Trees.start_search(edit self) {
   }
 
   prove every ids: List<Int> {
-    if @graph.has_tree(ids) { holders(left, ids) + times_drawn(@history, ids) == 1 }
+    if @graph.has_tree(ids) { holders(left, ids) + times_drawn(@found(), ids) == 1 }
   }
 
   @search = Search.new(problem, left)
@@ -312,10 +359,13 @@ fn Trees.step(edit self) -> Draw {
   spec before = old self
 
   claim match result {
-    :tree(tree) => before.has_next(tree) and @follows(before, tree)
+    :tree(tree) => before.has_next(tree) and @follows(before, tree) and @last_floor() == tree.cost
     :none_left => before.has_none_to_come() and @follows(before, none)
     :not_yet(_) => not before.has_no_limits() and @work() < before.work() and @follows(before, none)
   }
+
+  claim if before.shown is some(tree) { result == :tree(tree) }
+  claim @shown is none
 
   if @shown.take() is some(tree) {
     @history = proof_only(@history + [tree])
@@ -341,7 +391,8 @@ fn Trees.step(edit self) -> Draw {
 }
 
 fn Trees.first_tree(edit self) -> Tree? {
-  require not @has_started, @search is none
+  require not @has_started, @search is none, @shown is none
+  claim @shown is none
   claim @search is none and old @floor <= @floor and if result is some(tree) { @floor == tree.cost }
   claim @graph == old @graph and is_next_draw(@graph, old @history, result, @history)
 
@@ -356,7 +407,8 @@ fn Trees.first_tree(edit self) -> Tree? {
 }
 
 fn Trees.split_cheapest(edit self) -> Tree? {
-  require @has_started, @search is none
+  require @has_started, @search is none, @shown is none
+  claim @shown is none
   claim @search is none and old @floor <= @floor and if result is some(tree) { @floor == tree.cost }
   claim @graph == old @graph and is_next_draw(@graph, old @history, result, @history)
 

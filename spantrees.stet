@@ -116,6 +116,7 @@ pub fn Graph.trees(self) -> Trees {
   claim if @node_count <= 1 << 32 { kruskal.too_many_nodes never called }
   claim terminates
   claim result.graph == self and result.drawn().is_empty() and result.has_no_limits()
+  claim result.shown_tree() is none
 
   Trees.new(self)
 }
