@@ -76,7 +76,6 @@ pub fn Limit.is_kept_by(self, tree: Tree) -> Bool {
   proved require is_distinct(@edges) and spantrees.is_ascending(tree.edges)
   claim result == @allows(tree.edges)
 
-  proof count_same(@edges, id => has_edge(tree, id), id => tree.edges.has(id))
   proof sharing_is_mutual(tree.edges, @edges)
   @edges.count(id => has_edge(tree, id)) <= @most
 }
