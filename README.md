@@ -73,7 +73,43 @@ demo/main.stet is a longer example, which plans cables between islands.
 - An edge that's named twice counts once. A required edge counts. A banned edge, or one from a node to itself, counts for nothing.
 - A limit belongs to its listing. The graph's other calls and listings ignore it.
 - **With hard limits, `next` and `for` can run for longer than you'd ever wait.** `next_within` pauses instead, with a *floor*: a cost that no tree still to come is below. The floor never falls, and is never below the graph's cheapest tree or the last one drawn.
-- A pause doesn't change which trees come, or their order. To keep that so, a new limit that's added during a pause takes the search back to the last tree, though the floor stays. Repeating a limit changes nothing.
+- A pause doesn't change which trees come, or their order. To keep that so, a new limit that's added during a pause takes the search back to the last tree that was drawn or shown, though the floor stays. Repeating a limit changes nothing.
+
+## Looking ahead
+`peek_within` answers as `next_within` does, but only shows the tree, and doesn't draw it. Here the first tree that's over the budget is still there when the budget is raised:
+
+```stet
+import local/spantrees { Edge, Graph }
+
+fn main() {
+  graph = Graph.new(3, [
+    Edge { from: 0, to: 1, cost: 1 },
+    Edge { from: 0, to: 2, cost: 2 },
+    Edge { from: 1, to: 2, cost: 4 },
+  ])
+
+  var trees = graph.trees()
+  for budget in [4, 6] {
+    Console.print("With a budget of {budget}:")
+    // With no limits, one step is always enough. With them, handle `:not_yet` too.
+    while trees.peek_within(1) is :tree(tree) and tree.cost <= budget {
+      _ = trees.next()  // This draws the tree that was shown.
+      Console.print("{tree.cost}: {tree.edges}")
+    }
+  }
+}
+```
+```text
+With a budget of 4:
+3: [0, 1]
+With a budget of 6:
+5: [0, 2]
+6: [1, 2]
+```
+
+- Once a tree has been shown, the next look, draw or loop gives that same tree, in one step and with no more searching. After a look that pauses, the next look or draw carries on from there.
+- **A new limit applies to the shown tree too.** If the tree breaks it, the listing goes on without that tree. If not, it's still the next one.
+- Looking doesn't change the order of the trees, except that ties may come in another order if you add a limit between seeing a tree and drawing it.
 
 ## The calls
 Nodes are numbered from 0. An edge has no direction, and is known by its position in your list, so parallel edges are different choices. A cost is any Int, so scale fractions up to whole numbers. A tree's cost is an i128, which no sum overflows.
@@ -84,6 +120,7 @@ Nodes are numbered from 0. An edge has no direction, and is known by its positio
 | `graph.trees()` | An iterator over the trees, cheapest first, for `for`, `next()` or `first_where(test)`. Each has its `cost`, and its `edges` in ascending order. |
 | `trees.add_limit(edges, most)` | From now on, only trees that have at most `most` of these edges. It fails with `UnknownEdge` or `NegativeMost`, and then changes nothing. |
 | `trees.next_within(steps)` | `:tree(tree)`, `:none_left` or `:not_yet(floor)`, after at most that many steps, which must be 1 or more. With no limits, one is always enough. You can mix it with `next()`. |
+| `trees.peek_within(steps)` | The same answers, but the tree isn't drawn, so the next look or draw gives it again. |
 | `graph.cheapest_tree()` | The first tree of a listing with no limits, or none. |
 | `graph.count()` | How many trees a listing with no limits has. It fails with `TooManyTrees` if that overflows an Int. |
 | `graph.cheapest_count()` | How many tie for cheapest. It fails in the same way. |
@@ -134,15 +171,16 @@ With no limits, drawing a tree takes time that's close to linear in the graph's 
 A graph that has enough edges to connect more than 2^32 nodes isn't supported, and causes a panic.
 
 ## What's proved, checked and tested
-The claims are on the calls in spantrees.stet, and on `next`, `next_within` and `add_limit` in listing.stet. definitions.stet and the top of listing.stet say what their words mean. A *tree* here is a set of edges that connects all the nodes, is one fewer than the nodes, and has every required edge and no banned one.
+The claims are on the calls in spantrees.stet, and on `next`, `next_within`, `peek_within` and `add_limit` in listing.stet. definitions.stet and the top of listing.stet say what their words mean. A *tree* here is a set of edges that connects all the nodes, is one fewer than the nodes, and has every required edge and no banned one.
 
 **Proved,** for every graph:
 - `Graph.new` accepts exactly the edges that end at the graph's nodes. If it fails, it names an edge and that edge's missing node.
 - Each tree that's returned is such a tree, and has no cycle. Its edges are in ascending order, and its cost is the sum of theirs.
-- A listing never gives a tree twice, or one that breaks a limit that's been added. Each is a cheapest one among those that are left and keep the limits, and the listing only ends when none is left. That holds whenever you add limits or pause, and with no limits it gives every tree.
+- A listing never lets you draw a tree twice, or one that breaks a limit that's been added. Each is a cheapest one among those that are left and keep the limits, and the listing only ends when none is left. That holds whenever you add limits, pause or look ahead, and with no limits it gives every tree.
 - `add_limit` accepts exactly the limits whose edges are the graph's and whose most isn't negative, and rules out exactly the trees that have more than that many of those edges. If it fails, it names the edge or the most, and changes nothing.
 - No tree that's drawn is below an earlier floor. A floor never falls, and is never below the graph's cheapest tree or one that's been drawn.
-- With no limits, a draw never pauses. With them, draws of one step reach a tree or the end, unless new limits keep being added.
+- A look leaves the trees that are still to come just as they were. It shows a cheapest of them, and only says that none is left if that's so. Every look or draw then gives that tree, even with one step, until it's drawn or a new limit rules it out.
+- With no limits, a look or a draw never pauses. With them, looks or draws of one step reach a tree or the end, unless new limits keep being added.
 - `cheapest_tree` gives a cheapest tree, and is none only if there's no tree.
 - `edge_roles` gives each edge its true role, and is none only if there's no tree.
 - Those calls and the listing never panic, unless the graph is over the limit of 2^32 nodes. None of these proofs rests on a check at run time.
@@ -154,6 +192,7 @@ The proofs take Stet's own libraries as correct, and don't cover running out of 
 **Only tested:**
 - **That a count is the number of trees,** and that `TooManyTrees` only comes when it's too large. The modular sums, products and inverses are proved, as are rebuilding a number from its remainders and multiplying the blocks' counts. But it isn't proved that the blocks' choices are independent, that the determinant is worked out correctly, that it counts a block's trees, or that the bounds on it hold. So the proofs alone would allow a wrong count, even 0, for any graph that has a tree. Counts are compared with a model that tries every set of edges in graphs of up to 7 nodes, with a plain determinant in graphs of up to 28 nodes (which gives the ties too), with known formulas in larger ones, and with graphs that are built to have a count at the edge of an Int, a modulus or a bound.
 - That trees of equal cost come in the same order on every run, paused or not, and that the first is the one that `cheapest_tree` gives.
+- That looking doesn't change the order of ties, or add to the steps that a search takes.
 - The speed, what a step costs, and how soon a floor rises. The proofs would allow a search that went through the ruled-out trees one at a time.
 
 **Checked at run time,** as a count is worked out, so that a bug there would panic: that a block has enough links to be connected, that the determinant removes each node before the neighbors that it then has, and that the primes don't run out.
