@@ -174,28 +174,30 @@ A graph that has enough edges to connect more than 2^32 nodes isn't supported, a
 The claims are on the calls in spantrees.stet, and on `next`, `next_within`, `peek_within` and `add_limit` in listing.stet. definitions.stet and the top of listing.stet say what their words mean. A *tree* here is a set of edges that connects all the nodes, is one fewer than the nodes, and has every required edge and no banned one.
 
 **Proved,** for every graph:
-- `Graph.new` accepts exactly the edges that end at the graph's nodes. If it fails, it names an edge and that edge's missing node.
+- `Graph.new` succeeds exactly when every edge ends at the graph's nodes. If it fails, it names an edge and that edge's missing node.
 - Each tree that's returned is such a tree, and has no cycle. Its edges are in ascending order, and its cost is the sum of theirs.
-- A listing never lets you draw a tree twice, or one that breaks a limit that's been added. Each is a cheapest one among those that are left and keep the limits, and the listing only ends when none is left. That holds whenever you add limits, pause or look ahead, and with no limits it gives every tree.
-- `add_limit` accepts exactly the limits whose edges are the graph's and whose most isn't negative, and rules out exactly the trees that have more than that many of those edges. If it fails, it names the edge or the most, and changes nothing.
+- You never draw a tree twice, or one that breaks a limit that you've added. Each draw is a cheapest of the trees that are left and keep the limits, and the listing only ends when there are none. So with no limits, it gives every tree. All this holds whenever you add limits, pause or look ahead.
+- `add_limit` succeeds exactly when the edges are the graph's and `most` isn't negative. It then rules out just the trees that have more than `most` of those edges. If it fails, it names the bad edge or number, and changes nothing.
 - No tree that's drawn is below an earlier floor. A floor never falls, and is never below the graph's cheapest tree or one that's been drawn.
-- A look leaves the trees that are still to come just as they were. It shows a cheapest of them, and only says that none is left if that's so. Every look or draw then gives that tree, even with one step, until it's drawn or a new limit rules it out.
-- With no limits, a look or a draw never pauses. With them, looks or draws of one step reach a tree or the end, unless new limits keep being added.
-- `cheapest_tree` gives a cheapest tree, and is none only if there's no tree.
-- `edge_roles` gives each edge its true role, and is none only if there's no tree.
-- Those calls and the listing never panic, unless the graph is over the limit of 2^32 nodes. None of these proofs rests on a check at run time.
-- All four counts are 0 if there's no tree. If `count` or `cheapest_count` returns a number, it's the same as the big count, so it never wraps.
+- A look uses up no tree. It shows a cheapest of those that are still to come, and only says that none is left if that's so. Every look or draw then gives that tree, even with one step, until it's drawn or a new limit rules it out.
+- With no limits, a look or a draw never pauses. With them, it can't keep pausing for ever, so long as you don't call `add_limit` in between.
+- `cheapest_tree` gives a cheapest tree, and `edge_roles` gives each edge its true role. Each is none only if there's no tree.
+- All four counts are 0 if there's no tree. If `count` or `cheapest_count` returns a number, it's the same as the big count, so it never wraps. That the number is right is only tested.
+- Apart from the counts, no call panics, unless the graph has more than 2^32 nodes. But your own code panics at the call if it passes fewer than 1 step, or a negative number of nodes.
 - Every call ends. No index or sum in the package's code goes out of range, apart from a few counters that would need 2^63 steps.
 
-The proofs take Stet's own libraries as correct, and don't cover running out of memory.
+**The proofs don't say how soon anything ends.** They'd allow a search that went through the ruled-out trees one at a time, which could take longer than you'd ever wait. They also take Stet's own libraries as correct, and don't cover running out of memory.
 
 **Only tested:**
-- **That a count is the number of trees,** and that `TooManyTrees` only comes when it's too large. The modular sums, products and inverses are proved, as are rebuilding a number from its remainders and multiplying the blocks' counts. But it isn't proved that the blocks' choices are independent, that the determinant is worked out correctly, that it counts a block's trees, or that the bounds on it hold. So the proofs alone would allow a wrong count, even 0, for any graph that has a tree. Counts are compared with a model that tries every set of edges in graphs of up to 7 nodes, with a plain determinant in graphs of up to 28 nodes (which gives the ties too), with known formulas in larger ones, and with graphs that are built to have a count at the edge of an Int, a modulus or a bound.
-- That trees of equal cost come in the same order on every run, paused or not, and that the first is the one that `cheapest_tree` gives.
-- That looking doesn't change the order of ties, or add to the steps that a search takes.
-- The speed, what a step costs, and how soon a floor rises. The proofs would allow a search that went through the ruled-out trees one at a time.
+- **That a count is the number of trees,** and that `TooManyTrees` only comes when it's too large. Some of the arithmetic is proved, but the determinant and the bounds on it aren't, nor that a graph's count is the product of its blocks'. So the proofs alone would allow a wrong count, even 0, for any graph that has a tree. The tests compare counts with:
+  - a model that tries every set of edges, for up to 7 nodes
+  - a plain determinant, which gives the ties too, for up to 28 nodes
+  - known formulas for larger graphs, and graphs that are built to have a count at the edge of an Int, a modulus or a bound.
+- **That a look or a draw pauses once its steps are used up.** What a step costs, how soon a floor rises and all other speeds are only tested too.
+- That repeating a limit during a pause doesn't set the search back, and that looking adds no steps to it.
+- That trees of equal cost come in the same order on every run, with or without pauses and looks, and that the first is the one that `cheapest_tree` gives. "Looking ahead" has the one exception.
 
-**Checked at run time,** as a count is worked out, so that a bug there would panic: that a block has enough links to be connected, that the determinant removes each node before the neighbors that it then has, and that the primes don't run out.
+**Checked at run time,** as a count is worked out, so that a bug there would panic: that a block has enough links to be connected, that the determinant removes each node before the neighbors that it then has, and that the primes don't run out. Only the counts rely on such checks.
 
 `stet add` proves the package's guards again, which takes about a minute the first time. It still reports a few guards and loops, which are those counters, and loops that the claims show to end.
 
