@@ -36,3 +36,40 @@ Below, *the grid of w* has nodes 0 to w² − 1. Its edges are first (v − 1, v
 - **Do a few limits with no edges in common count among the accepted slow ones?** Take the grid of 20 at cost 1, and six limits, on the edges whose ids are 0 to 5 mod 6, of at most 66, 66, 66, 66, 67 and 67. They allow 398 edges, and a tree needs 399. The listing hadn't ended after 180 s, and its floor stayed at 399. That may be "a reason that takes many of them to see", so I haven't called it a bug, but a user with a quota for each supplier could meet it.
 - **Should a look or a draw of 0 steps panic?** It does, in the caller, as does a negative number of nodes. The types rule them out, but a user who passes the steps that are left of a budget could get there.
 - **The slow cases that README.md names are real.** The paths through 20 and 22 nodes and through the 1,000 towns had no answer after 30 s, and limiting the towns after 50,000 draws took 11 s. Slow limits are already accepted. The big count of a complete graph of 1,000 took 32 s, and a count can't be paused.
+
+## 2027-01-09, second review, of commit 4012647
+I found no wrong tree, count or order. I found three more bugs of speed with limits. They need no outlying cost, and the first two need only a small graph. The code hasn't changed since the review above, so its three bugs are still open.
+
+**What I tried,** through an optimized caller that isn't committed:
+- 60,000 random searches of up to 225 nodes and 24 limits, for their speed: quotas, overlapping sets, limits at a node and pairs of edges, with costs in several units. All but one gave 30 trees or ended within 2 s. That one is in bug 1.
+- 5,000 of those with the limits added after 2,000 draws, against the steps on a new listing. Also README.md's way of adding a limit when a tree fails, on grids and complete graphs.
+- 4,000 of those replayed with looks, pauses and repeated limits whose edges were shuffled. The trees and their order were the same.
+- All four counts against formulas, on graphs of up to a million nodes: a wheel, a hypercube, complete graphs around the edge of an Int, and ones with parallel, required or subdivided edges.
+- `for` and `first_where` on a listing that's used again. The compiler refuses both without `take` or `copy`, so no tree comes twice by accident.
+
+### Bugs, worst first
+Each search was drawn with `next_within(1)` until it answered.
+
+**1. Giving the same costs in a smaller unit, such as cents for dollars, stalls an easy search with three limits.**
+- Input: a complete graph of 40 nodes. The 39 edges at node 0 cost 100, and the rest cost 200. Add three limits to a new listing, one for each r of 0, 1 and 2: at most 7 of the edges (0, v) where v mod 3 isn't r.
+- Right answer: 6,800, at once. Each cheap edge is in two of the limits, so a tree can have 10 of them and no more. With costs of 1 and 2, the trees are in the same order, and the program gives 68 in 51 steps, under 1 ms.
+- What it did: no tree after 170 s and 12 million steps, at 1.5 GB, with the floor stuck at 6,750. Costs of 2 and 4 do the same, with a floor of 135.
+- It also came up by chance, in a grid of 225 nodes with four random limits. That took 21 steps at costs of 1 and 2, and 958,487 steps and 15 s at 100 and 200.
+- Round prices are ordinary input, and README.md tells users to scale their costs up. None of its slow limits is like this one.
+
+**2. Small conflicts that have nothing to do with each other multiply the time, so 61 nodes take minutes and gigabytes.**
+- Input: a path of 3k + 1 nodes, where edges 2v and 2v + 1 both join v to v + 1, at costs 1 and 2. For each g below k, add three limits of at most 1, on the edges [6g, 6g + 2], [6g + 2, 6g + 4] and [6g, 6g + 4]. So in each run of three links, no two may both be cheap.
+- Right answer: 5k, at once, since each run costs 1 + 2 + 2 whatever the others do. With one limit of at most 1 on each run's three cheap edges, the same trees are allowed, and k = 20 gives 100 in 67 steps.
+- What it did: k = 5 takes 548 steps, k = 10 takes 131,232, and k = 12 takes 1,181,029, so each run triples the work. With k = 20 there was no tree after 170 s, at 5.5 GB, with a floor of 97.
+- These are 60 limits of two edges each, and none overlaps one outside its run, so they aren't the "tight ones that overlap all over the graph". A user gets them by adding "not both of these" each time that a tree fails. Random pairs in a grid were quick, even 900 of them.
+
+**3. A late limit can cost 17 or more steps for each tree that was drawn, where README.md says "a step or two".**
+- Input: a complete graph of 50, with edges (a, b) for each a < b, ordered by b and then a, where edge i costs 1 + (i² mod 997). Draw 200,000 trees, which takes 0.9 s. Then allow at most 48 of the 1,225 edges.
+- Right answer: `:none_left`, since a tree needs 49. That takes 18 steps on a new listing, and by README.md should take about 400,000 here at most.
+- What it did: ended after 3,400,000 steps and 123 s. The 1,000 towns of tests/hard_limits.tests, limited to 998 of their edges after 50,000 draws, hadn't ended after 180 s, against 3 ms on a new listing.
+- It's worst when the limits can't be met, at up to 34 steps a tree in the random searches. But limits that can be met do it too. In that complete graph, at most 2 edges at each node takes 215 steps on a new listing, and 116,441 after 10,000 draws. Late limits are accepted as slow, but a user who sizes a budget of steps by README.md's figure gives up too soon.
+
+### For the owner to decide
+- **May a limit that rules nothing out slow a dense graph's listing 700 times?** In a complete graph of 1,000 with random costs, 1,000 trees take 0.1 s. After a limit of 0 on just the dearest edge, the same costs come in 82 s. That follows from what README.md says a step costs, so I haven't called it a bug, but it isn't in the list of slow limits.
+- **Should `first_where` be able to carry on?** README.md offers it beside `next()`, but it uses the listing up. A user who wants the next tree that suits, or to add a limit afterward, has to write a loop of `next()`.
+- **The slow big counts that README.md names include simple shapes.** A wheel of 100,000 spokes took 88 s, and a ring of 100,000 with each edge doubled took 31 s.
