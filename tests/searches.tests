@@ -1,6 +1,7 @@
 // Graphs with limits, and a way to count the steps that they take. Counting steps makes a slow
 // search fail, however fast the machine is.
 
+import random
 import spantrees { Edge, Graph, Rule, Tree, Trees }
 import ./model { Limit }
 import ./shapes
@@ -49,3 +50,44 @@ pub fn Job.costing(self, cost_of: fn(Int, Edge) -> Int) -> Job {
 pub fn ids_below(count: Size) -> List<Int> { List.filled_by(count, id => id) }
 
 pub fn complete(node_count: Size) -> Job { Job { graph: shapes.complete(node_count) } }
+
+// The edges that run across come first.
+pub fn grid(side: Size) -> Job {
+  nodes = ids_below(side * side)
+  across = nodes.filter(node => node % side > 0).map(node => (node - 1, node))
+  down = nodes.filter(node => node >= side).map(node => (node - side, node))
+  Job { graph: shapes.graph_of(side * side, across + down) }
+}
+
+// Returns a grid or a complete graph with costs below 1,000. Its limits are quotas, overlapping
+// sets, nodes' edges or pairs, and most of them rule out its cheapest tree.
+pub fn random_job(seed: u64) -> Job {
+  var rng = random.new(seed)
+  spread = [2, 3, 10, 1000][rng.below(4)]
+  shape = if rng.below(2) == 0 { grid(4 + rng.below(6)) } else { complete(8 + rng.below(12)) }
+  var job = shape.costing((_, _) => rng.below(spread))
+  ids = ids_below(job.graph.edges.size)
+  cheapest = job.graph.cheapest_tree()?.edges else panic("the graph is connected")
+  kind = rng.below(4)
+  count = 1 + rng.below(if kind < 2 { 4 } else { 12 })
+  for at in 0..count {
+    edges: List<Int> = match kind {
+      0 => ids.filter(id => id % (count + 1) == at)
+      1 => ids.filter(_ => rng.below(3) == 0)
+      2 => shapes.edges_at(job.graph, rng.below(job.graph.node_count))
+      else => [cheapest[rng.below(cheapest.size)], cheapest[rng.below(cheapest.size)]]
+    }
+
+    share = edges.count(id => cheapest.has(id)) * (50 + rng.below(50)) / 100
+    job = job.limited(edges, [share, share, 2, 1][kind])
+  }
+
+  job
+}
+
+// The fewest of these edges that a tree can have.
+pub fn Job.fewest_of(self, edges: [Int]) -> Int {
+  counted = Set.of(edges)
+  tree = @costing((id, _) => Int(counted.has(id))).graph.cheapest_tree()
+  Int(tree?.cost else panic("the graph has a tree"))
+}
