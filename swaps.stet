@@ -6,12 +6,18 @@
 // linear time.
 
 import ./kruskal
-import ./parts { Part, Place, Swap, can_swap, increase_by, own_tree }
+import ./parts { Part, Place, Swap, can_swap, own_tree }
+import ./proofs/exchange { rise, value_in }
 import ./proofs/leaves { degree, ends_at, far_end, is_word, xor, xor_at }
 import ./proofs/paths { less }
 import ./spantrees { Graph }
 
 part proofs/rooting, proofs/covering
+
+// No price is further from 0, so a tree's total fits in an i128.
+pub const max_price: i128 = 1 << 90
+
+pub type Price = i128 where -max_price <= it <= max_price
 
 // A node of a tree that's been given a root.
 type Node {
@@ -29,23 +35,51 @@ pub fn best_swap(graph: Graph, ranked: [Int], part: Part) -> Swap? {
   claim if result is some(found) { parts.is_best_swap(graph, part.places, found) }
   claim if result is none { parts.has_no_swaps(graph, part.places) }
 
+  best_swap_at(graph, ranked, part, :costs)
+}
+
+// What a swap is judged by. Prices needn't fit in an Int, but the costs have to be in their order.
+pub type Pricing = costs | prices([Price])
+
+inline fn Pricing.price_of(self, graph: Graph, id: Int) -> Price {
+  proved require 0 <= id < graph.edges.size and @listed(graph).size == graph.edges.size
+  claim result == @listed(graph)[id]
+
+  match self {
+    :costs => graph.edges[id].cost
+    :prices(prices) => prices[id]
+  }
+}
+
+pub fn best_swap_at(graph: Graph, ranked: [Int], part: Part, pricing: Pricing) -> Swap? {
+  spec prices = pricing.listed(graph)
+
+  proved require kruskal.is_ranked(graph, ranked) and parts.is_sound(graph, part.places)
+  proved require are_in_order(graph, prices)
+  claim if result is some(found) {
+    can_swap(graph, part.places, found.removed, found.added)
+      and swaps_add_at(graph, prices, part.places, rise(prices, found.removed, found.added))
+  }
+
+  claim if result is none { parts.has_no_swaps(graph, part.places) }
+
   tree = part.tree()
   proof paths.order_is_ignored(graph, own_tree(part.places), tree)
   var nodes = rooted(graph, tree)
-  spec var cover = Cover { graph, tree: own_tree(part.places), open: [] }
+  spec var cover = Cover { graph, prices, tree: own_tree(part.places), open: [] }
   spec first_nodes = nodes
   prove is_rooted(graph, cover.tree, first_nodes)
 
-  var uncovered = 0, dearest_chosen = Int.min_value()
+  var uncovered = 0, dearest_chosen: Price = -max_price
   for edit node in nodes {
-    invariant identical(cover.graph, graph) and cover.tree == own_tree(part.places)
+    invariant cover.is_of(graph, prices, part.places)
 
     if node.turn == tree.size { continue }  // The root has no edge to a parent.
     if part.places[node.edge_to_parent].is_fixed {
       node.shortcut = node.parent
     } else {
       uncovered += 1
-      dearest_chosen = max(dearest_chosen, graph.edges[node.edge_to_parent].cost)
+      dearest_chosen = max(dearest_chosen, pricing.price_of(graph, node.edge_to_parent))
       spec cover.open = cover.open + [node.edge_to_parent]
     }
   }
@@ -53,18 +87,19 @@ pub fn best_swap(graph: Graph, ranked: [Int], part: Part) -> Swap? {
   var best: Swap? = none, least_increase = i128.max_value()
   proof search_starts(part.places, cover, first_nodes, nodes, dearest_chosen, least_increase)
   for at, added in ranked {
-    invariant identical(cover.graph, graph) and cover.tree == own_tree(part.places)
+    invariant cover.is_of(graph, prices, part.places)
     invariant has_shortcuts(cover, nodes)
     invariant cover.open.size <= uncovered and are_chosen(cover, part.places, dearest_chosen)
-    invariant is_found(graph, part.places, best, least_increase)
+    invariant is_found(cover, part.places, best, least_increase)
     invariant is_searched(cover, part.places, ranked[..at], least_increase)
 
     if part.places[added] != :spare { continue }
 
     edge = graph.edges[added]
+    price = pricing.price_of(graph, added)
 
     // No swap saves anything, since the tree is the part's cheapest.
-    least_possible = max(i128(edge.cost) - dearest_chosen, 0)
+    least_possible = max(price - dearest_chosen, 0)
     if uncovered == 0 or least_possible >= least_increase {
       proof rest_are_no_better(cover, part.places, ranked, at, dearest_chosen, least_increase)
       return best
@@ -74,11 +109,11 @@ pub fn best_swap(graph: Graph, ranked: [Int], part: Part) -> Swap? {
     var upper = skip_covered(edit nodes, edge.to, proof_only(cover))
     proof path_starts(cover, added, lower, upper)
     while lower != upper {
-      invariant identical(cover.graph, graph) and cover.tree == own_tree(part.places)
+      invariant cover.is_of(graph, prices, part.places)
       invariant has_shortcuts(cover, nodes) and is_top(nodes, lower) and is_top(nodes, upper)
       invariant is_rest_of_path(cover, added, lower, upper)
       invariant cover.open.size <= uncovered and are_chosen(cover, part.places, dearest_chosen)
-      invariant is_found(graph, part.places, best, least_increase)
+      invariant is_found(cover, part.places, best, least_increase)
       decreases cover.open.size
 
       // The node with the earlier turn isn't the other's ancestor, so the path goes up from it.
@@ -86,7 +121,7 @@ pub fn best_swap(graph: Graph, ranked: [Int], part: Part) -> Swap? {
       removed = nodes[lower].edge_to_parent
       proof path_goes_up(cover, nodes, added, lower, upper)
       spec least_before = least_increase
-      increase = i128(edge.cost) - graph.edges[removed].cost
+      increase = price - pricing.price_of(graph, removed)
       if increase < least_increase {
         best = Swap { removed, added }
         least_increase = increase

@@ -140,23 +140,89 @@ pub spec fn swaps_add(graph: Graph, tree: [Int], other: [Int], least: Int) -> Bo
   }
 }
 
-// This is why looking at single swaps is enough. The other tree can be brought back to this one by
-// exchanges, and each of those saves what one of this tree's swaps would add.
+// This is why looking at single swaps is enough.
 pub proof fn single_swaps_decide(graph: Graph, tree: [Int], other: [Int], least: Int) {
   require graph.is_spanning(tree), graph.is_spanning(other)
   require least >= 0, swaps_add(graph, tree, other, least)
-  decreases tree.count(id => not other.has(id))
   claim graph.cost_of(other) >= graph.cost_of(tree)
   claim paths.has_same_ids(tree, other) or graph.cost_of(other) >= graph.cost_of(tree) + least
 
+  costs = graph.edges.map(edge => i128(edge.cost))
+  single_swaps_decide_at(graph, costs, tree, other, least)
+  sum_same(tree, id => graph.edge(id).cost, id => value_in(costs, id))
+  sum_same(other, id => graph.edge(id).cost, id => value_in(costs, id))
+}
+
+pub spec fn value_in(values: [i128], id: Int) -> Int { values.get(id) else 0 }
+
+pub spec fn sum_of(values: [i128], ids: [Int]) -> Int { ids.sum(id => value_in(values, id)) }
+
+pub spec fn rise(prices: [i128], removed: Int, added: Int) -> Int {
+  value_in(prices, added) - value_in(prices, removed)
+}
+
+// That's so at any prices. The other tree can be brought back to this one by exchanges, and each of
+// those saves what one of this tree's swaps would add.
+pub proof fn single_swaps_decide_at(
+  graph: Graph,
+  prices: [i128],
+  tree: [Int],
+  other: [Int],
+  least: Int,
+) {
+  require graph.is_spanning(tree), graph.is_spanning(other), least >= 0
+  require every removed in tree {
+    every added in other {
+      if not other.has(removed)
+          and not tree.has(added)
+          and can_replace(graph, tree, removed, added) {
+        rise(prices, removed, added) >= least
+      }
+    }
+  }
+
+  decreases tree.count(id => not other.has(id))
+  claim sum_of(prices, other) >= sum_of(prices, tree)
+  claim paths.has_same_ids(tree, other) or sum_of(prices, other) >= sum_of(prices, tree) + least
+
+  paths.trees_have_no_cycles(graph, tree)
+  paths.trees_have_no_cycles(graph, other)
   if tree.find_where(id => not other.has(id)) is some(at) {
     added = partner(graph, tree, other, tree[at])
     nearer = less(other, added) + [tree[at]]
     swap_gives_a_tree(graph, other, added, tree[at])
-    paths.trees_have_no_cycles(graph, tree)
+    one_less_value(prices, other, added)
     count_differs_at(tree, at, id => not other.has(id), id => not nearer.has(id))
-    single_swaps_decide(graph, tree, nearer, least)
+    single_swaps_decide_at(graph, prices, tree, nearer, least)
   } else {
     no_tree_is_inside_another(graph, tree, other)
+    same_sum(prices, tree, other)
+  }
+}
+
+pub proof fn one_less_value(values: [i128], ids: [Int], id: Int) {
+  require paths.is_distinct(ids)
+  decreases ids.size
+  claim paths.is_distinct(less(ids, id))
+  claim sum_of(values, less(ids, id))
+    == sum_of(values, ids) - if ids.has(id) { value_in(values, id) } else { 0 }
+
+  if not ids.is_empty() {
+    rest = ids[..ids.size - 1]
+    one_less_value(values, rest, id)
+    unfold less(ids, id)
+    unfold less(rest, id)
+  }
+}
+
+pub proof fn same_sum(values: [i128], ids: [Int], others: [Int]) {
+  require paths.is_distinct(ids), paths.is_distinct(others), paths.has_same_ids(ids, others)
+  decreases ids.size
+  claim sum_of(values, ids) == sum_of(values, others)
+
+  if not ids.is_empty() {
+    one_less_value(values, ids, ids[0])
+    one_less_value(values, others, ids[0])
+    same_sum(values, less(ids, ids[0]), less(others, ids[0]))
   }
 }
