@@ -14,6 +14,7 @@
 8. Whenever I add limits or pause, no tree comes twice or after a dearer one, and none that keeps my limits is passed over.
 9. No tree that I draw is cheaper than a floor that I was given.
 10. Looking ahead never uses up a tree, and never makes one come twice.
+11. However far apart my costs are, I get every tree that keeps my limits, once, cheapest first, and none below a floor that I was given.
 
 ## Other rules
 - An edge from a node to itself is accepted, and is in no tree.
@@ -21,5 +22,6 @@
 - Trees of equal cost come in an order that's unspecified, but is the same on every run. For that order, "the same limits" are those added in the same order and between the same trees, during a pause or not.
 - A tree that a look has shown is the one that the next look or draw gives, in one step, unless a new limit rules it out.
 - A look that pauses is like a draw that pauses, and the next look or draw carries on from there.
+- A single limit that no tree keeps ends the listing promptly, whatever the costs.
 - Ties are counted only at the cheapest cost.
 - A graph with no nodes has one tree, with no edges.

@@ -3,145 +3,168 @@
 // This is a Lagrangian bound. An edge's *price* is its cost, plus a penalty for each limit that
 // it's in. A tree that keeps a limit pays that penalty no more than `most` times, so the region's
 // least price, less that allowance, is a floor under the cost of any tree that keeps them all.
+// Prices are i128s, so that costs at both ends of an Int's range still leave room for penalties.
 
 import ./kruskal
 import ./limits { Limit, all_allow, all_fit, shared, sharing_is_mutual }
-import ./listing
 import ./parts { Part, Place, own_tree }
-import ./penalties { Penalty, Total }
-import ./proofs/paths { is_distinct }
+import ./penalties { Penalty, Total, Weight, are_for, fractions }
+import ./proofs/exchange { sum_of, value_in }
+import ./proofs/paths { is_distinct, less }
 import ./proofs/splitting
 import ./regions { Region, agrees }
 import ./spantrees { Graph, Rule, Tree }
-import ./swaps
+import ./swaps { Price, max_price }
 
 part proofs/bounds
 
-pub type Fractions = Int where 1 <= it <= 1 << 16
-
-// How costs are turned into prices. A price is in fractions of a cost, since the best penalties may
-// not be whole, and starts from the lowest Int, to leave them all the room that there is.
-pub data Scale { least_cost: Int, most_cost: Int, fractions: Fractions }
-
-pub fn Scale.of_graph(graph: Graph) -> Scale {
-  claim result.fits(graph)
-
-  var least_cost = Int.max_value(), most_cost = Int.min_value()
-  for edge in graph.edges {
-    least_cost = min(least_cost, edge.cost)
-    most_cost = max(most_cost, edge.cost)
-  }
-
-  spread = max(i128(most_cost) - least_cost, 1)
-  Scale { least_cost, most_cost, fractions: Int(((i128(1) << 56) / spread).clamp(1, 1 << 16)) }
-}
-
-pub spec fn Scale.fits(self, graph: Graph) -> Bool {
-  every edge in graph.edges { @least_cost <= edge.cost <= @most_cost }
-}
-
-// Roughly what one of the tree's edges adds to the lowest price.
-pub fn Scale.mean_price(self, tree: Tree) -> F64 {
-  mean_cost = F64(tree.cost) / F64(max(tree.edges.size, 1))
-  max(mean_cost - F64(@least_cost), 1.0) * F64(@fractions)
-}
+// What an edge adds to a sum. Usually that's its cost.
+pub type Level = i128 where -(1 << 64) <= it <= 1 << 64
 
 // A floor, and the total and the tree that it came from. That tree may well break a limit.
 pub data Bound { floor: i128, total: Total, tree: Tree }
 
 // Returns none if it's plain that no tree of the region keeps the limits.
-pub fn of_region(
-  graph: Graph,
-  scale: Scale,
-  limits: [Limit],
-  penalties: [Penalty],
-  region: Region,
-) -> Bound? {
-  proved require graph.node_count <= kruskal.max_nodes and scale.fits(graph)
-  proved require all_fit(graph, limits)
-    and every penalty in penalties { penalty.limit < limits.size }
-  proved require parts.fixes_rules(graph, region.places)
-  claim if result is some(bound) {
-    graph.has_tree(bound.tree.edges)
-      and graph.adds_up(bound.tree)
-      and region.holds(bound.tree.edges)
-  }
-
+pub fn of_region(graph: Graph, limits: [Limit], penalties: [Penalty], region: Region) -> Bound? {
+  proved require is_posed(graph, limits, region) and are_for(penalties, limits.size)
+  claim if result is some(bound) { region.has(graph, bound.tree) }
   claim every ids: List<Int> {
-    if graph.has_tree(ids) and all_allow(limits, ids) and region.holds(ids) {
+    if is_sought(graph, limits, region, ids) {
       result is some(bound) and bound.floor <= graph.cost_of(ids)
     }
   }
 
-  rules = try rules_of(limits, region.places)
-  Prices { prices, allowance } = prices_of(graph, scale, limits, penalties)
-  revised = graph.revised(rules, prices)
-  proof revision_has_the_region(graph, revised, limits, region.places, rules)
-  priced = try cheapest_in(revised, region)
-
-  proof paths.cost_fits(revised, priced.edges)
-  size = i128(priced.edges.size)
-  total = priced.cost - size * Int.min_value() - allowance
-
-  // Costs are whole, so this rounds up.
-  floor = size * scale.least_cost - (-total).floor_div(scale.fractions)
-  prove every ids: List<Int> {
-    if graph.has_tree(ids) and all_allow(limits, ids) and region.holds(ids) {
-      floor <= graph.cost_of(ids) <= size * scale.most_cost
-    }
-  } by {
-    sum_same(ids, id => revised.edge(id).cost, id => price_in(prices, id))
-    floor_is_true(graph, scale, ids, total)
+  levels: List<Level> = graph.edges.map(edge => i128(edge.cost))
+  prove every ids: List<Int> { sum_of(levels, ids) == graph.cost_of(ids) } by {
+    sum_same(ids, id => graph.edge(id).cost, id => value_in(levels, id))
   }
 
-  if floor > size * scale.most_cost { return none }
-  Bound { floor, total, tree: Tree { cost: graph.total_cost(priced.edges), edges: priced.edges } }
+  least_sum(graph, levels, limits, penalties, region)
+}
+
+// Says whether the penalties show that no tree of the region keeps the limits, since each would pay
+// more than the allowance. The costs play no part in that, so it doesn't matter how large they are.
+pub fn rules_out(graph: Graph, limits: [Limit], penalties: [Penalty], region: Region) -> Bool {
+  proved require is_posed(graph, limits, region) and are_for(penalties, limits.size)
+  claim if result {
+    every ids: List<Int> { not is_sought(graph, limits, region, ids) }
+  }
+
+  levels: List<Level> = List.filled(graph.edges.size, 0)
+  least = least_sum(graph, levels, limits, penalties, region) else return true
+  prove every ids: List<Int> { sum_of(levels, ids) <= 0 } by {
+    sum_bounds(ids, id => value_in(levels, id), 0, 0)
+  }
+
+  least.floor > 0
+}
+
+// Like `of_region`, but the floor is under the sum of a tree's levels.
+fn least_sum(
+  graph: Graph,
+  levels: [Level],
+  limits: [Limit],
+  penalties: [Penalty],
+  region: Region,
+) -> Bound? {
+  proved require is_posed(graph, limits, region) and are_for(penalties, limits.size)
+  proved require levels.size == graph.edges.size
+  claim if result is some(bound) { region.has(graph, bound.tree) }
+  claim every ids: List<Int> {
+    if is_sought(graph, limits, region, ids) {
+      result is some(bound) and bound.floor <= sum_of(levels, ids)
+    }
+  }
+
+  Prices { prices, allowance } = prices_of(graph, levels, limits, penalties)
+  tree = try least_priced(graph, prices, limits, region)
+  total = price_of(prices, tree.edges) - allowance
+
+  // Levels are whole, so this rounds up.
+  Bound { floor: -(-total).floor_div(fractions), total, tree }
 }
 
 // Each edge's price, and the most that a tree which keeps the limits could pay in penalties.
-data Prices { prices: List<Int>, allowance: i128 }
+data Prices { prices: List<Price>, allowance: i128 }
 
-fn prices_of(graph: Graph, scale: Scale, limits: [Limit], penalties: [Penalty]) -> Prices {
-  proved require scale.fits(graph) and all_fit(graph, limits)
-  proved require every penalty in penalties { penalty.limit < limits.size }
-  claim result.prices.size == graph.edges.size and 0 <= result.allowance <= 1 << 121
-  claim is_allowance(graph, scale, limits, result.prices, result.allowance)
+fn prices_of(graph: Graph, levels: [Level], limits: [Limit], penalties: [Penalty]) -> Prices {
+  proved require levels.size == graph.edges.size and all_fit(graph, limits)
+  proved require are_for(penalties, limits.size)
+  claim result.prices.size == graph.edges.size and 0 <= result.allowance <= 1 << 123
+  claim is_allowance(levels, limits, result.prices, result.allowance)
 
-  var prices = graph.edges.map(edge => {
-    capped(Int.min_value() + (i128(edge.cost) - scale.least_cost) * scale.fractions)
-  })
-
+  var prices: List<Price> = levels.map(level => level * fractions)
   var allowance: i128 = 0
-  proof no_penalties_need_no_allowance(graph, scale, limits, prices)
+  proof no_penalties_need_no_allowance(levels, limits, prices)
   for penalty in penalties {
     // Each penalty keeps the floor true, whatever its weight.
-    invariant is_allowance(graph, scale, limits, prices, allowance)
+    invariant is_allowance(levels, limits, prices, allowance)
 
-    if allowance > 1 << 120 { break }  // The floor is just as true without the rest.
+    // The floor is just as true without one that would overflow.
     limit = limits[penalty.limit]
+    if allowance > 1 << 122 or limit.most > kruskal.max_nodes { continue }
     spec before = prices
     add_penalty(edit prices, limit.edges, penalty.weight)
-    proof penalty_is_allowed_for(
-      graph, scale, limits, before, allowance, limit, penalty.weight, prices,
-    )
-    allowance += i128(penalty.weight) * limit.most
+    proof penalty_is_allowed_for(levels, limits, before, allowance, limit, penalty.weight, prices)
+    allowance += penalty.weight * limit.most
   }
 
   Prices { prices, allowance }
 }
 
-fn add_penalty(edit prices: [Int], ids: [Int], weight: u64) {
+fn add_penalty(edit prices: [Price], ids: [Int], weight: Weight) {
   proved require is_distinct(ids) and every id in ids { 0 <= id < prices.size }
   claim is_raised(old prices, ids, weight, prices)
 
-  for id in ids { prices[id] = capped(i128(prices[id]) + weight) }
+  // A price that's too low can only make a floor lower, so it's still true.
+  for id in ids { prices[id] = min(prices[id] + weight, max_price) }
 }
 
-// A price that's too low can only make a floor lower, so it's still true.
-fn capped(price: i128) -> Int {
-  require price >= Int.min_value()
+fn price_of(prices: [Price], tree: [Int]) -> i128 {
+  proved require tree.size <= kruskal.max_nodes and every id in tree { 0 <= id < prices.size }
+  claim result == sum_of(prices, tree) and -(1 << 122) <= result <= 1 << 122
 
-  Int(min(price, Int.max_value()))
+  var price: i128 = 0
+  for at, id in tree {
+    invariant price == sum_of(prices, tree[..at]) and -at * max_price <= price <= at * max_price
+
+    price += prices[id]
+  }
+
+  price
+}
+
+// Returns a tree of the region whose price is no more than that of any that keeps the limits.
+fn least_priced(graph: Graph, prices: [Price], limits: [Limit], region: Region) -> Tree? {
+  proved require is_posed(graph, limits, region) and prices.size == graph.edges.size
+  claim if result is some(tree) { region.has(graph, tree) }
+  claim every ids: List<Int> {
+    if is_sought(graph, limits, region, ids) {
+      result is some(tree) and sum_of(prices, tree.edges) <= sum_of(prices, ids)
+    }
+  }
+
+  rules = try rules_of(limits, region.places)
+  revised = graph.revised(rules, keys_of(prices))
+  proof revision_has_the_region(graph, revised, limits, region.places, rules)
+  edges = try cheapest_in(revised, prices, region)
+  Tree { cost: graph.total_cost(edges), edges }
+}
+
+// Returns Ints that are in the same order as the prices, and tie where they do.
+fn keys_of(prices: [Price]) -> List<Int> {
+  claim result.size == prices.size and every id, key in result {
+    every other in 0..prices.size {
+      if key <= result[other] { prices[id] <= prices[other] }
+    }
+  }
+
+  if prices.all(price => Int.min_value() <= price <= Int.max_value()) {
+    return prices.map(price => Int(price))
+  }
+
+  sorted = prices.sorted()
+  prices.map(price => sorted.partition_point(other => other < price))
 }
 
 // Requires and bans the edges that the places fix, and bans the rest of any limit that the required
@@ -151,7 +174,10 @@ fn rules_of(limits: [Limit], places: [Place]) -> List<Rule>? {
     is_distinct(limit.edges) and every id in limit.edges { 0 <= id < places.size }
   }
 
-  claim if result is some(rules) { are_rules_for(limits, places, rules) }
+  claim if result is some(rules) {
+    rules.size == places.size and are_rules_for(limits, places, rules)
+  }
+
   claim if result is none {
     every ids: List<Int> { not is_candidate(limits, places, ids) }
   }
@@ -176,16 +202,14 @@ table rule_of(place: Place) -> Rule {
   :excluded         => :banned
 }
 
-// Returns the graph's cheapest tree, or the next if the region lacks that one.
-fn cheapest_in(graph: Graph, region: Region) -> Tree? {
+// Returns the graph's tree with the least price, or the next if the region lacks that one.
+fn cheapest_in(graph: Graph, prices: [Price], region: Region) -> List<Int>? {
   proved require graph.node_count <= kruskal.max_nodes and region.places.size == graph.edges.size
-  claim if result is some(tree) {
-    graph.has_tree(tree.edges) and graph.adds_up(tree) and not region.lacks(tree.edges)
-  }
-
+  proved require swaps.are_in_order(graph, prices)
+  claim if result is some(tree) { graph.has_tree(tree) and not region.lacks(tree) }
   claim every ids: List<Int> {
     if graph.has_tree(ids) and not region.lacks(ids) {
-      result is some(tree) and tree.cost <= graph.cost_of(ids)
+      result is some(tree) and sum_of(prices, tree) <= sum_of(prices, ids)
     }
   }
 
@@ -194,17 +218,21 @@ fn cheapest_in(graph: Graph, region: Region) -> Tree? {
   spec first_ids = first
   var part = Part.whole(graph, first)
   proof splitting.whole_is_sound(graph, ranked, first_ids, part.places)
-  proof whole_has_all(graph, part.places)
+  proof others_add(graph, prices, part.places, 0)
   if region.lacks_own and part.marks_same_tree(region.places) {
     prove every ids: List<Int> { region.lacks(ids) == parts.is_own_tree(part.places, ids) }
-    swap = swaps.best_swap(graph, ranked, part) else {
+    swap = swaps.best_swap_at(graph, ranked, part, :prices(prices)) else {
       proof whole_has_no_others(graph, part.places)
       return none
     }
 
-    proof swap_gives_the_second(graph, part.places, swap)
+    proof swap_gives_the_second(graph, prices, part.places, swap)
     part.make_swap(swap)
   }
 
-  listing.tree_of(graph, part)
+  ids = part.tree()
+  proof paths.order_is_ignored(graph, own_tree(part.places), ids)
+  edges = graph.tree_of(ids).edges
+  proof splitting.one_order_ascends(edges, own_tree(part.places))
+  edges
 }

@@ -10,8 +10,10 @@ fn triangle() -> Graph {
   ])
 }
 
+const levels: List<Level> = [1, 2, 4, 8]
+
 fn floor_of(limits: [Limit], places: List<Place>, lacks_own: Bool = false) -> i128? {
-  of_region(triangle(), Scale.of_graph(triangle()), limits, [], Region { places, lacks_own })?.floor
+  least_sum(triangle(), levels, limits, [], Region { places, lacks_own })?.floor
 }
 
 test "a region's floor is the cost of its cheapest tree" {
@@ -29,21 +31,25 @@ test "a limit that a region fills bans its other edges, and one that it overfill
 }
 
 // The cheapest tree with at most one of edges 0 and 1 costs 5.
-fn penalized_floor(weight: u64) -> i128? {
+fn penalized_floor(weight: Weight) -> i128? {
   limits = [Limit { edges: [0, 1], most: 1 }]
   region = Region { places: List.filled(4, :spare), lacks_own: false }
-  scale = Scale { least_cost: 1, most_cost: 8, fractions: 4 }
-  of_region(triangle(), scale, limits, [Penalty { limit: 0, weight }], region)?.floor
+  least_sum(triangle(), levels, limits, [Penalty { limit: 0, weight }], region)?.floor
 }
 
 test "a penalty raises the floor, which is rounded up, but never past a tree that's allowed" {
-  expect [0, 1, 4, 5, 8].map(weight => penalized_floor(u64(weight))) == [3, 4, 4, 5, 5]
-  expect penalized_floor(each(12, 100, u64.max_value())) is some(floor) and floor <= 5
+  expect [0, 1, 4, 5, 8].map(quarters => penalized_floor(quarters * fractions / 4))
+    == [3, 4, 4, 5, 5]
+  expect penalized_floor(each(3 * fractions, 25 * fractions, 1 << 88)) is some(floor) and floor <= 5
 }
 
-test "a floor that's above every tree shows that none is allowed" {
-  limits = [Limit { edges: [0, 1, 2, 3], most: 1 }]
+test "a penalty that every tree pays too often shows that none is allowed, whatever its weight" {
   region = Region { places: List.filled(4, :spare), lacks_own: false }
-  penalties = [Penalty { limit: 0, weight: 1 << 30 }]
-  expect of_region(triangle(), Scale.of_graph(triangle()), limits, penalties, region) is none
+  penalties = [Penalty { limit: 0, weight: each(1, 1 << 30, 1 << 88) }]
+  expect rules_out(triangle(), [Limit { edges: [0, 1, 2, 3], most: 1 }], penalties, region)
+  expect not rules_out(triangle(), [Limit { edges: [0, 1, 2, 3], most: 2 }], penalties, region)
+}
+
+test "prices that don't fit in an Int keep their order and their ties" {
+  expect keys_of([1 << 70, -(1 << 70), 5, 1 << 70, (1 << 70) + 1]) == [2, 0, 1, 2, 4]
 }

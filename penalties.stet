@@ -9,14 +9,32 @@ import ./planes { Planes }
 pub const max_rounds = 300
 const max_stalls = 20
 
+// This was chosen by timing many kinds of limits.
+const doublings_to_soar = 3
+
+// Weights and prices are in this many fractions of a unit, since the best ones may not be whole.
+pub const fractions = 1 << 16
+
+// This is far more than the gap between any two costs.
+const max_weight: i128 = 1 << 88
+
+pub type Weight = i128 where 0 <= it <= max_weight
+
 // A tree's price, less the penalties that the limits allow it. Higher totals give higher floors.
 pub type Total = i128 where -(1 << 124) <= it <= 1 << 124
 
 // A weight that's added to the price of each of a limit's edges.
 pub data Penalty {
   limit: Size,
-  weight: u64 = 0,       // What's to be tried in the next round.
-  best_weight: u64 = 0,  // What gave the best total so far.
+  weight: Weight = 0,       // What's to be tried in the next round.
+  best_weight: Weight = 0,  // What gave the best total so far.
+}
+
+// Returns the nearest weight to this. Any weight gives a true floor.
+fn weight_near(wanted: i128) -> Weight { wanted.clamp(0, max_weight) }
+
+pub spec fn are_for(penalties: [Penalty], limit_count: Int) -> Bool {
+  every penalty in penalties { penalty.limit < limit_count }
 }
 
 pub type Tuning {
@@ -28,8 +46,10 @@ pub type Tuning {
   planes: Planes = Planes {},
   stride: F64 = 0.0,
   planned_gain: F64 = 0.0,
+  // How many times the stride has doubled since `is_soaring` last said so.
+  doublings: u8 = 0,
 }
-  claim every penalty in @penalties { penalty.limit < @limit_count }
+  claim are_for(@penalties, @limit_count)
   claim @stalls + @rounds_left <= max_rounds
 
 pub fn Tuning.new() -> Tuning { Tuning { limit_count: 0, penalties: [] } }
@@ -39,11 +59,20 @@ pub fn Tuning.restarted(self, limit_count: Size) -> Tuning {
   proved require limit_count >= @limit_count
   claim result.limit_count == limit_count and result.rounds_left == max_rounds
 
-  penalties = @penalties
+  Tuning { limit_count, penalties: @best_penalties() }
+}
+
+// The penalties that gave the best total, apart from those that weigh nothing.
+pub fn Tuning.best_penalties(self) -> List<Penalty> {
+  claim are_for(result, @limit_count)
+
+  @penalties
     .filter(penalty => penalty.best_weight > 0)
     .map(penalty => Penalty { ..penalty, weight: penalty.best_weight })
-  Tuning { limit_count, penalties }
 }
+
+// Says whether the total keeps rising, as it would for ever if no tree kept the limits.
+pub fn Tuning.is_soaring(self) -> Bool { @doublings == doublings_to_soar }
 
 // Learns from a round that gave this total, by a tree with these excesses, and picks the weights
 // for the next. `mean_price` is that of the tree's edges, which suggests how far to go at first.
@@ -52,6 +81,7 @@ pub fn Tuning.adjust(edit self, total: Total, excesses: [Int], mean_price: F64) 
   claim @limit_count == old @limit_count and @rounds_left < old @rounds_left
 
   if @best_total is none { @stride = mean_price / 32.0 + 1.0 }
+  if @doublings >= doublings_to_soar { @doublings = 0 }
   is_better = @best_total is some(best) and total > best
   gain = F64(total - (@best_total else total))
 
@@ -59,14 +89,17 @@ pub fn Tuning.adjust(edit self, total: Total, excesses: [Int], mean_price: F64) 
   // with a real gain, and be slow to wear off, so they wait until the gains stop.
   if not is_better { @penalize_broken(excesses) }
 
-  moves = @penalties.map(penalty => F64(i128(penalty.weight) - penalty.best_weight))
+  moves = @penalties.map(penalty => F64(penalty.weight - penalty.best_weight))
   @planes.add(@penalties.map(penalty => F64(excesses[penalty.limit])), moves, gain)
   is_best = is_better or @best_total is none
   if is_best {
     @best_total = total
     @planes.move_origin(moves, gain)
     for edit penalty in @penalties { penalty.best_weight = penalty.weight }
-    if is_better and gain >= 0.3 * @planned_gain { @stride *= 2.0 }
+    if is_better and gain >= 0.3 * @planned_gain {
+      @stride *= 2.0
+      @doublings += 1
+    }
   }
 
   has_moved = @pick_weights()
@@ -92,11 +125,19 @@ fn Tuning.pick_weights(edit self) -> Bool {
   @planned_gain = plan.gain
   var has_moved = false
   for at, edit penalty in @penalties {
-    move = plan.moves[at].round().to_int_clamped(Int.min_value(), Int.max_value())
-    weight = u64((i128(penalty.best_weight) + move).clamp(0, u64.max_value()))
+    weight = weight_near(penalty.best_weight + rounded(plan.moves[at]))
     if weight != penalty.weight { has_moved = true }
     penalty.weight = weight
   }
 
   has_moved
+}
+
+// A float only converts to an Int, so this takes one that may be larger in two parts.
+fn rounded(move: F64) -> i128 {
+  claim -(1 << 96) <= result <= 1 << 96
+
+  high = (move / F64(1 << 32)).to_int_clamped(Int.min_value(), Int.max_value())
+  low = (move - F64(high) * F64(1 << 32)).round().to_int_clamped(Int.min_value(), Int.max_value())
+  i128(high) * (1 << 32) + low
 }

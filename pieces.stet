@@ -1,11 +1,11 @@
 // The pieces that a search divides the trees into, and how one is refined.
 
-import ./bounds { Scale }
+import ./bounds
 import ./kruskal
 import ./limits { Limit, all_allow }
 import ./listing { PartId, Split }
 import ./parts { Part, Place }
-import ./penalties { Tuning, max_rounds }
+import ./penalties { Tuning, fractions, max_rounds }
 import ./proofs/exchange
 import ./proofs/splitting
 import ./regions { Packed, Region, times_held }
@@ -17,7 +17,7 @@ part proofs/pieces
 // its first limit.
 pub data Problem {
   graph: Graph,
-  scale: Scale,
+  least_cost: Int,
   whole: Part,
   splits: List<Split>,
   limits: List<Limit>,
@@ -25,9 +25,16 @@ pub data Problem {
 
 pub fn Problem.new(graph: Graph, whole: Part, take splits: List<Split>) -> Problem {
   claim result.graph == graph and result.whole == whole and result.splits == old splits
-  claim result.scale.fits(graph) and result.limits.is_empty()
+  claim result.limits.is_empty()
 
-  Problem { graph, scale: Scale.of_graph(graph), whole, splits, limits: [] }
+  least_cost = graph.edges.map(edge => edge.cost).min() else 0
+  Problem { graph, least_cost, whole, splits, limits: [] }
+}
+
+// Roughly what one of the tree's edges adds to the lowest price.
+fn Problem.mean_price(self, tree: Tree) -> F64 {
+  above = tree.cost - i128(tree.edges.size) * @least_cost
+  max(F64(above) / F64(max(tree.edges.size, 1)), 1.0) * F64(fractions)
 }
 
 // Some trees, and a cost that none of them is below if it keeps the limits.
@@ -75,21 +82,26 @@ pub fn refine(
     if problem.allows(ids) { holders(result, ids) == Int(stored.packed.region.holds(ids)) }
   }
 
-  Problem { graph, scale, .. } = problem
+  graph = problem.graph
   var base = copy problem.whole
   listing.narrow(edit base, problem.splits, stored.part)
   region = stored.packed.unpack(base.places)
 
   is_stale = stored.tuning.limit_count != problem.limits.size
   var tuning = if is_stale { latest.restarted(problem.limits.size) } else { stored.tuning }
-  bound = bounds.of_region(graph, scale, problem.limits, tuning.penalties, region) else return []
+  bound = bounds.of_region(graph, problem.limits, tuning.penalties, region) else return []
   tree = bound.tree
   floor = max(old_floor, bound.floor)
 
   excesses = limits.excesses(graph, problem.limits, tree)
   is_allowed = excesses.all(excess => excess <= 0)
   is_cheapest = is_allowed and tree.cost <= floor
-  tuning.adjust(bound.total, excesses, scale.mean_price(tree))
+  tuning.adjust(bound.total, excesses, problem.mean_price(tree))
+  if tuning.is_soaring()
+      and bounds.rules_out(graph, problem.limits, tuning.best_penalties(), region) {
+    return []
+  }
+
   suspect = suspect_in(problem, region, tree, excesses) else stored.suspect
   if not is_cheapest and tuning.rounds_left > 0 {
     // After a new limit, one region keeps its place until it's tuned. Then the others can start

@@ -2,7 +2,7 @@
 // that has been taken out of it. Unlike a part, it doesn't know its cheapest tree.
 
 import ./parts { Place, is_own_tree }
-import ./spantrees { Tree }
+import ./spantrees { Graph, Tree }
 
 // The places fix edges as a part's do. If `lacks_own`, the tree that they mark has been taken out.
 // Otherwise, it means nothing whether an edge is chosen or spare.
@@ -111,6 +111,11 @@ pub spec fn Packed.is_from(self, base: [Place]) -> Bool {
 }
 
 pub spec fn Region.holds(self, ids: [Int]) -> Bool { agrees(@places, ids) and not @lacks(ids) }
+
+// The tree is one of the region's, and has its true cost.
+pub spec fn Region.has(self, graph: Graph, tree: Tree) -> Bool {
+  graph.has_tree(tree.edges) and graph.adds_up(tree) and @holds(tree.edges)
+}
 
 pub spec fn Region.lacks(self, ids: [Int]) -> Bool { @lacks_own and is_own_tree(@places, ids) }
 

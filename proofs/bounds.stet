@@ -2,6 +2,18 @@
 
 part of bounds
 
+// The limits and the region are the graph's.
+pub spec fn is_posed(graph: Graph, limits: [Limit], region: Region) -> Bool {
+  graph.node_count <= kruskal.max_nodes
+    and all_fit(graph, limits)
+    and parts.fixes_rules(graph, region.places)
+}
+
+// The ids are a tree of the region that keeps the limits.
+pub spec fn is_sought(graph: Graph, limits: [Limit], region: Region, ids: [Int]) -> Bool {
+  graph.has_tree(ids) and all_allow(limits, ids) and region.holds(ids)
+}
+
 // The ids might be a tree that the places hold and the limits allow.
 spec fn is_candidate(limits: [Limit], places: [Place], ids: [Int]) -> Bool {
   is_distinct(ids) and agrees(places, ids) and all_allow(limits, ids)
@@ -60,79 +72,43 @@ proof fn revision_has_the_region(
   }
 }
 
-spec fn price_in(prices: [Int], id: Int) -> Int { prices.get(id) else 0 }
-
-spec fn price_of(prices: [Int], ids: [Int]) -> Int { ids.sum(id => price_in(prices, id)) }
-
-// In fractions, how much more the edges cost than as many of the cheapest would.
-spec fn Scale.above_least(self, graph: Graph, ids: [Int]) -> Int {
-  (graph.cost_of(ids) - ids.size * @least_cost) * @fractions
-}
-
 // No tree that keeps the limits pays more than this in penalties.
-spec fn is_allowance(
-  graph: Graph,
-  scale: Scale,
-  limits: [Limit],
-  prices: [Int],
-  allowance: Int,
-) -> Bool {
+spec fn is_allowance(levels: [i128], limits: [Limit], prices: [i128], allowance: Int) -> Bool {
   every ids: List<Int> {
-    if graph.has_edges(ids) and all_allow(limits, ids) {
-      price_of(prices, ids) - ids.size * Int.min_value() - allowance
-        <= scale.above_least(graph, ids)
+    if all_allow(limits, ids) {
+      sum_of(prices, ids) - allowance <= sum_of(levels, ids) * fractions
     }
   }
 }
 
-proof fn plain_prices_add_up(graph: Graph, scale: Scale, prices: [Int], ids: [Int]) {
-  require graph.has_edges(ids), prices.size == graph.edges.size
-  require every id, edge in graph.edges {
-    prices[id] <= Int.min_value() + (edge.cost - scale.least_cost) * scale.fractions
-  }
-
+proof fn plain_prices_add_up(levels: [i128], prices: [i128], ids: [Int]) {
+  require prices.size == levels.size, every id, level in levels { prices[id] == level * fractions }
   decreases ids.size
-  claim price_of(prices, ids) - ids.size * Int.min_value() <= scale.above_least(graph, ids)
+  claim sum_of(prices, ids) == sum_of(levels, ids) * fractions
 
-  if not ids.is_empty() {
-    rest = ids[..ids.size - 1]
-    plain_prices_add_up(graph, scale, prices, rest)
-  }
+  if not ids.is_empty() { plain_prices_add_up(levels, prices, ids[..ids.size - 1]) }
 }
 
-proof fn no_penalties_need_no_allowance(
-  graph: Graph,
-  scale: Scale,
-  limits: [Limit],
-  prices: [Int],
-) {
-  require prices.size == graph.edges.size
-  require every id, edge in graph.edges {
-    prices[id] <= Int.min_value() + (edge.cost - scale.least_cost) * scale.fractions
-  }
+proof fn no_penalties_need_no_allowance(levels: [i128], limits: [Limit], prices: [i128]) {
+  require prices.size == levels.size, every id, level in levels { prices[id] == level * fractions }
+  claim is_allowance(levels, limits, prices, 0)
 
-  claim is_allowance(graph, scale, limits, prices, 0)
-
-  prove every ids: List<Int> {
-    if graph.has_edges(ids) {
-      price_of(prices, ids) - ids.size * Int.min_value() <= scale.above_least(graph, ids)
-    }
-  } by {
-    plain_prices_add_up(graph, scale, prices, ids)
+  prove every ids: List<Int> { sum_of(prices, ids) == sum_of(levels, ids) * fractions } by {
+    plain_prices_add_up(levels, prices, ids)
   }
 }
 
 // The prices of these ids have gone up by no more than the weight, and no other has gone up.
-spec fn is_raised(before: [Int], ids: [Int], weight: Int, after: [Int]) -> Bool {
+spec fn is_raised(before: [i128], ids: [Int], weight: Int, after: [i128]) -> Bool {
   after.size == before.size and every id, price in after {
     price <= before[id] + if ids.has(id) { weight } else { 0 }
   }
 }
 
-proof fn penalties_add_up(before: [Int], edges: [Int], weight: Int, after: [Int], ids: [Int]) {
+proof fn penalties_add_up(before: [i128], edges: [Int], weight: Int, after: [i128], ids: [Int]) {
   require is_raised(before, edges, weight, after), weight >= 0
   decreases ids.size
-  claim price_of(after, ids) <= price_of(before, ids) + weight * shared(ids, edges)
+  claim sum_of(after, ids) <= sum_of(before, ids) + weight * shared(ids, edges)
 
   if not ids.is_empty() {
     rest = ids[..ids.size - 1]
@@ -141,41 +117,38 @@ proof fn penalties_add_up(before: [Int], edges: [Int], weight: Int, after: [Int]
 }
 
 proof fn penalty_is_allowed_for(
-  graph: Graph,
-  scale: Scale,
+  levels: [i128],
   limits: [Limit],
-  before: [Int],
+  before: [i128],
   allowance: Int,
   limit: Limit,
   weight: Int,
-  after: [Int],
+  after: [i128],
 ) {
-  require is_allowance(graph, scale, limits, before, allowance), limits.has(limit)
+  require is_allowance(levels, limits, before, allowance), limits.has(limit)
   require is_raised(before, limit.edges, weight, after), weight >= 0
-  claim is_allowance(graph, scale, limits, after, allowance + weight * limit.most)
+  claim is_allowance(levels, limits, after, allowance + weight * limit.most)
 
   prove every ids: List<Int> {
     if all_allow(limits, ids) {
-      price_of(after, ids) <= price_of(before, ids) + weight * limit.most
+      sum_of(after, ids) <= sum_of(before, ids) + weight * limit.most
     }
   } by {
     penalties_add_up(before, limit.edges, weight, after, ids)
   }
 }
 
-proof fn floor_is_true(graph: Graph, scale: Scale, ids: [Int], total: Int) {
-  require scale.fits(graph), graph.has_edges(ids), total <= scale.above_least(graph, ids)
-  claim ids.size * scale.least_cost - (-total).floor_div(scale.fractions) <= graph.cost_of(ids)
-  claim graph.cost_of(ids) <= ids.size * scale.most_cost
-}
-
-proof fn whole_has_all(graph: Graph, places: [Place]) {
+// If every swap adds this much to the price, so does every other tree.
+proof fn others_add(graph: Graph, prices: [i128], places: [Place], least: Int) {
   require parts.is_whole(graph, places), parts.is_sound(graph, places)
+  require least >= 0, swaps.swaps_add_at(graph, prices, places, least)
   claim every ids: List<Int> {
-    if graph.has_tree(ids) { graph.cost_of(own_tree(places)) <= graph.cost_of(ids) }
+    if graph.has_tree(ids) {
+      sum_of(prices, own_tree(places)) + (if parts.is_own_tree(places, ids) { 0 } else { least })
+        <= sum_of(prices, ids)
+    }
   } by {
-    splitting.is_the_own_tree(graph, places, ids)
-    if ids != own_tree(places) { splitting.others_cost_more(graph, places, 0, ids) }
+    exchange.single_swaps_decide_at(graph, prices, own_tree(places), ids, least)
   }
 }
 
@@ -189,24 +162,29 @@ proof fn whole_has_no_others(graph: Graph, places: [Place]) {
   }
 }
 
-proof fn swap_gives_the_second(graph: Graph, places: [Place], swap: parts.Swap) {
-  require parts.is_whole(graph, places), parts.is_sound(graph, places)
-  require parts.is_best_swap(graph, places, swap)
-
+proof fn swap_gives_the_second(graph: Graph, prices: [i128], places: [Place], swap: parts.Swap) {
+  spec least = exchange.rise(prices, swap.removed, swap.added)
   spec swapped = parts.after_swapping(places, swap)
-  claim parts.is_sound(graph, swapped) and not parts.is_own_tree(places, own_tree(swapped))
+
+  require parts.is_whole(graph, places), parts.is_sound(graph, places)
+  require parts.can_swap(graph, places, swap.removed, swap.added)
+  require swaps.are_in_order(graph, prices), swaps.swaps_add_at(graph, prices, places, least)
+
+  claim parts.fixes_rules(graph, swapped) and graph.is_spanning(own_tree(swapped))
+  claim not parts.is_own_tree(places, own_tree(swapped))
   claim every ids: List<Int> {
     if graph.has_tree(ids) and not parts.is_own_tree(places, ids) {
-      graph.cost_of(own_tree(swapped)) <= graph.cost_of(ids)
+      sum_of(prices, own_tree(swapped)) <= sum_of(prices, ids)
     }
-  } by {
-    splitting.others_cost_more(
-      graph,
-      places,
-      parts.increase_by(graph, swap.removed, swap.added),
-      ids,
-    )
   }
 
-  splitting.split_is_sound(graph, places, swap)
+  tree = less(own_tree(places), swap.removed) + [swap.added]
+  exchange.swap_gives_a_tree(graph, own_tree(places), swap.removed, swap.added)
+  paths.trees_have_no_cycles(graph, tree)
+  prove every id in own_tree(swapped) { id == swap.added or own_tree(places).has(id) }
+  prove every id in own_tree(swapped) { id != swap.removed }
+  paths.order_is_ignored(graph, tree, own_tree(swapped))
+  exchange.one_less_value(prices, own_tree(places), swap.removed)
+  exchange.same_sum(prices, tree, own_tree(swapped))
+  others_add(graph, prices, places, least)
 }

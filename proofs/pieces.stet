@@ -4,7 +4,6 @@ part of pieces
 
 pub spec fn Problem.is_valid(self) -> Bool {
   @graph.node_count <= kruskal.max_nodes
-    and @scale.fits(@graph)
     and limits.all_fit(@graph, @limits)
     and listing.can_replay(@whole.places, @splits)
 }
