@@ -59,6 +59,17 @@ pub fn grid(side: Size) -> Job {
   Job { graph: shapes.graph_of(side * side, across + down) }
 }
 
+// Each cheap edge is in two of the three limits, so penalties alone would allow 10.5 of them.
+pub fn hub(near: Int, far: Int) -> Job {
+  var job = complete(40).costing((_, edge) => if edge.from == 0 { near } else { far })
+  spokes = shapes.edges_at(job.graph, 0)
+  for skipped in 0..3 {
+    job = job.limited(spokes.filter(id => job.graph.edges[id].to % 3 != skipped), 7)
+  }
+
+  job
+}
+
 // Returns a grid or a complete graph with costs below 1,000. Its limits are quotas, overlapping
 // sets, nodes' edges or pairs, and most of them rule out its cheapest tree.
 pub fn random_job(seed: u64) -> Job {
