@@ -1,5 +1,6 @@
 // The unit of the costs, and where they start from, mustn't change how long a search takes.
 
+import random
 import ./searches { Job, hub }
 import ./shapes
 
@@ -28,4 +29,19 @@ test "in hundreds, the trees and the floors are still in the user's unit" {
   }
 
   expect costs == [2500, 2600, 2800, 4100, 4200, 4400, 4900, 5000, 5200]
+}
+
+test "in any unit, and beside any banned edge, the same steps give the same trees" (seed: u64) {
+  var rng = random.new(seed)
+  unit = 1 + rng.below(1 << rng.below(52))
+  origin = rng.below(1 << 62) - (1 << 61)
+  banned_cost = [Int.min_value(), Int.max_value(), origin + 1][rng.below(3)]
+  job = searches.random_job(seed)
+  changed =
+    job.costing((_, edge) => origin + edge.cost * unit).with_edge(0, 1, banned_cost, :banned)
+
+  plain = job.run(3, 300)
+  run = changed.run(3, 300)
+  expect run.steps == plain.steps and run.has_ended == plain.has_ended
+  expect run.trees.map(tree => tree.edges) == plain.trees.map(tree => tree.edges)
 }
