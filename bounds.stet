@@ -13,33 +13,43 @@ import ./proofs/exchange { sum_of, value_in }
 import ./proofs/paths { is_distinct, less }
 import ./proofs/splitting
 import ./regions { Region, agrees }
+import ./scale { Scale }
 import ./spantrees { Graph, Rule, Tree }
 import ./swaps { Price, max_price }
 
 part proofs/bounds
 
-// What an edge adds to a sum. Usually that's its cost.
+// What an edge adds to a sum. Usually that's its cost, in a scale's units.
 pub type Level = i128 where -(1 << 64) <= it <= 1 << 64
 
 // A floor, and the total and the tree that it came from. That tree may well break a limit.
 pub data Bound { floor: i128, total: Total, tree: Tree }
 
 // Returns none if it's plain that no tree of the region keeps the limits.
-pub fn of_region(graph: Graph, limits: [Limit], penalties: [Penalty], region: Region) -> Bound? {
+pub fn of_region(
+  graph: Graph,
+  scale: Scale,
+  limits: [Limit],
+  penalties: [Penalty],
+  region: Region,
+) -> Bound? {
   proved require is_posed(graph, limits, region) and are_for(penalties, limits.size)
+  proved require scale.levels.size == graph.edges.size
   claim if result is some(bound) { region.has(graph, bound.tree) }
   claim every ids: List<Int> {
     if is_sought(graph, limits, region, ids) {
-      result is some(bound) and bound.floor <= graph.cost_of(ids)
+      result is some(bound) and if scale.is_under(graph, ids) { bound.floor <= graph.cost_of(ids) }
     }
   }
 
-  levels: List<Level> = graph.edges.map(edge => i128(edge.cost))
-  prove every ids: List<Int> { sum_of(levels, ids) == graph.cost_of(ids) } by {
-    sum_same(ids, id => graph.edge(id).cost, id => value_in(levels, id))
+  least = try least_sum(graph, scale.levels, limits, penalties, region)
+  prove every ids: List<Int> {
+    if graph.has_tree(ids) { i128.min_value() <= graph.cost_of(ids) }
+  } by {
+    paths.cost_fits(graph, ids)
   }
 
-  least_sum(graph, levels, limits, penalties, region)
+  Bound { floor: scale.floor_at(least.floor), total: least.total, tree: least.tree }
 }
 
 // Says whether the penalties show that no tree of the region keeps the limits, since each would pay
@@ -60,7 +70,7 @@ pub fn rules_out(graph: Graph, limits: [Limit], penalties: [Penalty], region: Re
 }
 
 // Like `of_region`, but the floor is under the sum of a tree's levels.
-fn least_sum(
+pub fn least_sum(
   graph: Graph,
   levels: [Level],
   limits: [Limit],

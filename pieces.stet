@@ -9,6 +9,7 @@ import ./penalties { Tuning, fractions, max_rounds }
 import ./proofs/exchange
 import ./proofs/splitting
 import ./regions { Packed, Region, times_held }
+import ./scale { Grain, Scale, open_costs }
 import ./spantrees { Graph, Tree }
 
 part proofs/pieces
@@ -17,6 +18,7 @@ part proofs/pieces
 // its first limit.
 pub data Problem {
   graph: Graph,
+  scale: Scale,
   least_cost: Int,
   whole: Part,
   splits: List<Split>,
@@ -24,16 +26,19 @@ pub data Problem {
 }
 
 pub fn Problem.new(graph: Graph, whole: Part, take splits: List<Split>) -> Problem {
+  proved require graph.node_count <= kruskal.max_nodes and parts.is_whole(graph, whole.places)
   claim result.graph == graph and result.whole == whole and result.splits == old splits
-  claim result.limits.is_empty()
+  claim result.has_true_scale() and result.limits.is_empty()
 
-  least_cost = graph.edges.map(edge => edge.cost).min() else 0
-  Problem { graph, least_cost, whole, splits, limits: [] }
+  costs = open_costs(graph)
+  grain = Grain.of(costs) else Grain { origin: costs.first() else 0, unit: 1 }
+  scale = Scale.new(graph, grain, [], [], Region { places: whole.places, lacks_own: false })
+  Problem { graph, scale, least_cost: costs.min() else 0, whole, splits, limits: [] }
 }
 
 // Roughly what one of the tree's edges adds to the lowest price.
 fn Problem.mean_price(self, tree: Tree) -> F64 {
-  above = tree.cost - i128(tree.edges.size) * @least_cost
+  above = (tree.cost - i128(tree.edges.size) * @least_cost) / @scale.unit
   max(F64(above) / F64(max(tree.edges.size, 1)), 1.0) * F64(fractions)
 }
 
@@ -82,14 +87,14 @@ pub fn refine(
     if problem.allows(ids) { holders(result, ids) == Int(stored.packed.region.holds(ids)) }
   }
 
-  graph = problem.graph
+  Problem { graph, scale, .. } = problem
   var base = copy problem.whole
   listing.narrow(edit base, problem.splits, stored.part)
   region = stored.packed.unpack(base.places)
 
   is_stale = stored.tuning.limit_count != problem.limits.size
   var tuning = if is_stale { latest.restarted(problem.limits.size) } else { stored.tuning }
-  bound = bounds.of_region(graph, problem.limits, tuning.penalties, region) else return []
+  bound = bounds.of_region(graph, scale, problem.limits, tuning.penalties, region) else return []
   tree = bound.tree
   floor = max(old_floor, bound.floor)
 

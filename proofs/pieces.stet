@@ -4,8 +4,16 @@ part of pieces
 
 pub spec fn Problem.is_valid(self) -> Bool {
   @graph.node_count <= kruskal.max_nodes
+    and parts.is_whole(@graph, @whole.places)
+    and @has_true_scale()
     and limits.all_fit(@graph, @limits)
     and listing.can_replay(@whole.places, @splits)
+}
+
+pub spec fn Problem.has_true_scale(self) -> Bool {
+  @scale.levels.size == @graph.edges.size and every ids: List<Int> {
+    if @graph.has_tree(ids) { @scale.is_under(@graph, ids) }
+  }
 }
 
 // The ids are one of the graph's trees, and keep all the limits.
