@@ -34,6 +34,12 @@ pub fn Job.limited(self, edges: List<Int>, most: Int) -> Job {
   Job { ..self, limits: @limits + [Limit { edges, most }] }
 }
 
+pub fn Job.limited_at_each_node(self, most: Int) -> Job {
+  nodes = ids_below(@graph.node_count)
+  added = nodes.map(node => Limit { edges: shapes.edges_at(@graph, node), most })
+  Job { ..self, limits: @limits + added }
+}
+
 // The edge comes last, and is in no limit. It may end at a new node.
 pub fn Job.with_edge(self, from: Int, to: Int, cost: Int, rule: Rule = :optional) -> Job {
   node_count = max(@graph.node_count, max(from, to) + 1)
@@ -58,6 +64,8 @@ pub fn grid(side: Size) -> Job {
   down = nodes.filter(node => node >= side).map(node => (node - side, node))
   Job { graph: shapes.graph_of(side * side, across + down) }
 }
+
+pub fn Job.varied(self) -> Job { @costing((id, _) => 1 + id * id % 997) }
 
 // Each cheap edge is in two of the three limits, so penalties alone would allow 10.5 of them.
 pub fn hub(near: Int, far: Int) -> Job {
