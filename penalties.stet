@@ -9,8 +9,9 @@ import ./planes { Planes }
 pub const max_rounds = 300
 const max_stalls = 20
 
-// This was chosen by timing many kinds of limits.
+// These were chosen by timing many kinds of limits.
 const doublings_to_soar = 3
+const max_replans = 16
 
 // Weights and prices are in this many fractions of a unit, since the best ones may not be whole.
 pub const fractions = 1 << 16
@@ -75,12 +76,12 @@ pub fn Tuning.best_penalties(self) -> List<Penalty> {
 pub fn Tuning.is_soaring(self) -> Bool { @doublings == doublings_to_soar }
 
 // Learns from a round that gave this total, by a tree with these excesses, and picks the weights
-// for the next. `mean_price` is that of the tree's edges, which suggests how far to go at first.
-pub fn Tuning.adjust(edit self, total: Total, excesses: [Int], mean_price: F64) {
+// for the next. `usual_span` suggests how far to go at first.
+pub fn Tuning.adjust(edit self, total: Total, excesses: [Int], usual_span: i128) {
   proved require excesses.size == @limit_count and @rounds_left > 0
   claim @limit_count == old @limit_count and @rounds_left < old @rounds_left
 
-  if @best_total is none { @stride = mean_price / 32.0 + 1.0 }
+  if @best_total is none { @stride = @first_stride(usual_span) }
   if @doublings >= doublings_to_soar { @doublings = 0 }
   is_better = @best_total is some(best) and total > best
   gain = F64(total - (@best_total else total))
@@ -108,6 +109,13 @@ pub fn Tuning.adjust(edit self, total: Total, excesses: [Int], mean_price: F64) 
   @rounds_left = if is_done { 0 } else { @rounds_left - 1 }
 }
 
+// A stride that's too short soon grows, but one that's far too long can waste every round.
+fn Tuning.first_stride(self, usual_span: i128) -> F64 {
+  usual = F64(usual_span) * F64(fractions) / 6.0 + 1.0
+  heaviest = @penalties.map(penalty => penalty.weight).max() else return usual
+  min(usual, F64(heaviest))
+}
+
 fn Tuning.penalize_broken(edit self, excesses: [Int]) {
   proved require excesses.size == @limit_count
   claim identical(self, Tuning { ..old self, penalties: @penalties })
@@ -121,7 +129,16 @@ fn Tuning.penalize_broken(edit self, excesses: [Int]) {
 
 // Returns false if they're the same as in the last round.
 fn Tuning.pick_weights(edit self) -> Bool {
-  plan = @planes.plan(@penalties.map(penalty => F64(penalty.best_weight)), @stride)
+  weights = @penalties.map(penalty => F64(penalty.best_weight))
+  var plan = @planes.plan(weights, @stride)
+
+  // With too long a stride, planning runs out of shifts before it finds a way up.
+  for _ in 0..max_replans {
+    if plan.least_gain >= 0.1 * plan.gain { break }
+    @stride /= 4.0
+    plan = @planes.plan(weights, @stride)
+  }
+
   @planned_gain = plan.gain
   var has_moved = false
   for at, edit penalty in @penalties {

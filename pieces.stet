@@ -5,12 +5,13 @@ import ./kruskal
 import ./limits { Limit, all_allow }
 import ./listing { PartId, Split }
 import ./parts { Part, Place }
-import ./penalties { Tuning, fractions, max_rounds }
+import ./penalties { Tuning, max_rounds }
 import ./proofs/exchange
 import ./proofs/splitting
 import ./regions { Packed, Region, times_held }
 import ./scale { Grain, Scale, open_costs }
 import ./spantrees { Graph, Tree }
+import ./spread { Spread }
 
 part proofs/pieces
 
@@ -19,7 +20,7 @@ part proofs/pieces
 pub data Problem {
   graph: Graph,
   scale: Scale,
-  least_cost: Int,
+  spread: Spread,
   whole: Part,
   splits: List<Split>,
   limits: List<Limit>,
@@ -33,13 +34,8 @@ pub fn Problem.new(graph: Graph, whole: Part, take splits: List<Split>) -> Probl
   costs = open_costs(graph)
   grain = Grain.of(costs) else Grain { origin: costs.first() else 0, unit: 1 }
   scale = Scale.new(graph, grain, [], [], Region { places: whole.places, lacks_own: false })
-  Problem { graph, scale, least_cost: costs.min() else 0, whole, splits, limits: [] }
-}
-
-// Roughly what one of the tree's edges adds to the lowest price.
-fn Problem.mean_price(self, tree: Tree) -> F64 {
-  above = (tree.cost - i128(tree.edges.size) * @least_cost) / @scale.unit
-  max(F64(above) / F64(max(tree.edges.size, 1)), 1.0) * F64(fractions)
+  spread = Spread.of(graph, scale.unit, whole.tree())
+  Problem { graph, scale, spread, whole, splits, limits: [] }
 }
 
 // Some trees, and a cost that none of them is below if it keeps the limits.
@@ -101,7 +97,7 @@ pub fn refine(
   excesses = limits.excesses(graph, problem.limits, tree)
   is_allowed = excesses.all(excess => excess <= 0)
   is_cheapest = is_allowed and tree.cost <= floor
-  tuning.adjust(bound.total, excesses, problem.mean_price(tree))
+  tuning.adjust(bound.total, excesses, problem.spread.usual_span)
   if tuning.is_soaring()
       and bounds.rules_out(graph, problem.limits, tuning.best_penalties(), region) {
     return []

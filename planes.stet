@@ -31,8 +31,14 @@ pub data Planes { seen: List<Plane> = [] }
 pub fn Planes.add(edit self, take slopes: List<F64>, moves: [F64], gain: F64) {
   if @seen.size >= max_planes { @merge_least_used() }
   var plane = Plane { height: 0.0, slopes, share: if @seen.is_empty() { 1.0 } else { 0.0 } }
-  plane.height = max(gain - plane.height_after(moves), 0.0)
+  plane.height = height_from(gain, plane.height_after(moves))
   @seen.push(plane)
+}
+
+// A plane that was seen from far away has lost digits. Raising it by more than that keeps it above
+// the region's total, so it can't hide the best weights, and nearer planes take its place.
+fn height_from(above: F64, below: F64) -> F64 {
+  max(above - below, 0.0) + (above.abs() + below.abs()) * 1e-13
 }
 
 // A blend of two planes is still above the region's total, so this only blurs the picture.
@@ -53,11 +59,12 @@ fn Planes.merge_least_used(edit self) {
 
 // Measures from new best weights, which were moved this far and gained this much.
 pub fn Planes.move_origin(edit self, moves: [F64], gain: F64) {
-  for edit plane in @seen { plane.height = max(plane.height_after(moves) - gain, 0.0) }
+  for edit plane in @seen { plane.height = height_from(plane.height_after(moves), gain) }
 }
 
-// How far to move each weight, and how much that should add to the total.
-pub data Plan { moves: List<F64>, gain: F64 }
+// How far to move each weight, and how much that should add to the total, by the blend and by the
+// lowest plane. Those two agree once the blend is right.
+pub data Plan { moves: List<F64>, gain: F64 = 0.0, least_gain: F64 = 0.0 }
 
 // Goes `stride` times the blend's slope, but takes no weight below 0. The best blend is the one
 // whose planes all end up lowest there, so this shifts shares from the highest to the lowest.
@@ -70,12 +77,13 @@ pub fn Planes.plan(edit self, weights: [F64], stride: F64) -> Plan {
     slope
   })
 
-  var plan = Plan { moves: List.filled(weights.size, 0.0), gain: 0.0 }
+  var plan = Plan { moves: List.filled(weights.size, 0.0) }
   for _ in 0..max_shifts {
     for at, edit move in plan.moves { move = max(stride * blend[at], -weights[at]) }
     heights = @seen.map(plane => plane.height_after(plan.moves))
     low = heights.find_min_by(height => height) else break
     var high = low
+    plan.least_gain = heights[low]
     plan.gain = 0.0
     for at, plane in @seen {
       plan.gain += plane.share * heights[at]
