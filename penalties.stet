@@ -72,6 +72,14 @@ pub fn Tuning.best_penalties(self) -> List<Penalty> {
     .map(penalty => Penalty { ..penalty, weight: penalty.best_weight })
 }
 
+// Ends the tuning at the last round's weights, since they've found what was wanted.
+pub fn Tuning.accept(edit self) {
+  claim @limit_count == old @limit_count and @rounds_left == 0
+
+  for edit penalty in @penalties { penalty.best_weight = penalty.weight }
+  @rounds_left = 0
+}
+
 // Says whether the total keeps rising, as it would for ever if no tree kept the limits.
 pub fn Tuning.is_soaring(self) -> Bool { @doublings == doublings_to_soar }
 

@@ -1,14 +1,15 @@
 // The pieces that a search divides the trees into, and how one is refined.
 
-import ./bounds
+import ./bounds { Bound }
 import ./kruskal
 import ./limits { Limit, all_allow }
 import ./listing { PartId, Split }
 import ./parts { Part, Place }
-import ./penalties { Tuning, max_rounds }
+import ./penalties { Penalty, Tuning, are_for, max_rounds }
 import ./proofs/exchange
 import ./proofs/splitting
 import ./regions { Packed, Region, times_held }
+import ./rounds { Round }
 import ./scale { Grain, Scale, open_costs }
 import ./spantrees { Graph, Tree }
 import ./spread { Spread }
@@ -36,6 +37,15 @@ pub fn Problem.new(graph: Graph, whole: Part, take splits: List<Split>) -> Probl
   scale = Scale.new(graph, grain, [], [], Region { places: whole.places, lacks_own: false })
   spread = Spread.of(graph, scale.unit, whole.tree())
   Problem { graph, scale, spread, whole, splits, limits: [] }
+}
+
+// Finds a floor under a region's trees that keep the limits, or none if it's plain that none does.
+pub fn Problem.bound(self, region: Region, penalties: [Penalty]) -> Bound? {
+  proved require @can_bound(region, penalties)
+  claim if result is some(bound) { region.has(@graph, bound.tree) }
+  claim if result is some(bound) { @has_floor(region, bound.floor) } else { @has_none_in(region) }
+
+  bounds.of_region(@graph, @scale, @limits, penalties, region)
 }
 
 // Some trees, and a cost that none of them is below if it keeps the limits.
@@ -83,38 +93,26 @@ pub fn refine(
     if problem.allows(ids) { holders(result, ids) == Int(stored.packed.region.holds(ids)) }
   }
 
-  Problem { graph, scale, .. } = problem
   var base = copy problem.whole
   listing.narrow(edit base, problem.splits, stored.part)
   region = stored.packed.unpack(base.places)
 
   is_stale = stored.tuning.limit_count != problem.limits.size
   var tuning = if is_stale { latest.restarted(problem.limits.size) } else { stored.tuning }
-  bound = bounds.of_region(graph, scale, problem.limits, tuning.penalties, region) else return []
-  tree = bound.tree
-  floor = max(old_floor, bound.floor)
-
-  excesses = limits.excesses(graph, problem.limits, tree)
-  is_allowed = excesses.all(excess => excess <= 0)
-  is_cheapest = is_allowed and tree.cost <= floor
-  tuning.adjust(bound.total, excesses, problem.spread.usual_span)
-  if tuning.is_soaring()
-      and bounds.rules_out(graph, problem.limits, tuning.best_penalties(), region) {
-    return []
-  }
-
-  suspect = suspect_in(problem, region, tree, excesses) else stored.suspect
-  if not is_cheapest and tuning.rounds_left > 0 {
+  round = rounds.play(problem, region, old_floor, edit tuning) else return []
+  Round { floor, tree, .. } = round
+  suspect = round.suspect else stored.suspect
+  if tuning.rounds_left > 0 {
     // After a new limit, one region keeps its place until it's tuned. Then the others can start
     // from its weights, and most need only one round.
     shown = if latest.limit_count == tuning.limit_count { floor } else { old_floor }
     return [Piece { floor: shown, trees: :many(Stored { ..stored, tuning, suspect }) }]
   }
 
-  latest = tuning.restarted(tuning.limit_count)
-  Division { rest, is_taken } = divide(graph, region, tree, is_cheapest, suspect)
+  latest = tuning.restarted(problem.limits.size)
+  Division { rest, is_taken } = divide(problem.graph, region, tree, round.is_cheapest(), suspect)
   var refined = pack_all(problem, Stored { ..stored, tuning: latest }, base.places, rest, floor)
-  if is_taken and is_allowed { refined.push(Piece { floor: tree.cost, trees: :one(tree) }) }
+  if is_taken and round.is_allowed() { refined.push(Piece { floor: tree.cost, trees: :one(tree) }) }
   refined
 }
 
@@ -186,17 +184,4 @@ fn pack_all(
   }
 
   packed
-}
-
-// Returns the tree's cheapest open edge in the limit that it breaks by the most.
-fn suspect_in(problem: Problem, region: Region, tree: Tree, excesses: [Int]) -> Int? {
-  proved require excesses.size == problem.limits.size and problem.graph.has_edges(tree.edges)
-
-  worst = try excesses.find_max_by(excess => excess)
-  if excesses[worst] <= 0 { return none }
-
-  in_limit = Set.of(problem.limits[worst].edges)
-  tree.edges
-    .filter(id => in_limit.has(id) and region.is_open(id))
-    .min_by(id => problem.graph.edges[id].cost)
 }

@@ -16,6 +16,14 @@ pub spec fn Problem.has_true_scale(self) -> Bool {
   }
 }
 
+pub spec fn Problem.can_bound(self, region: Region, penalties: [Penalty]) -> Bool {
+  @is_valid() and parts.fixes_rules(@graph, region.places) and are_for(penalties, @limits.size)
+}
+
+pub spec fn Problem.has_none_in(self, region: Region) -> Bool {
+  every ids: List<Int> { not (@allows(ids) and region.holds(ids)) }
+}
+
 // The ids are one of the graph's trees, and keep all the limits.
 pub spec fn Problem.allows(self, ids: [Int]) -> Bool {
   @graph.has_tree(ids) and all_allow(@limits, ids)

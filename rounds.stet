@@ -1,0 +1,69 @@
+// One round of work on a region, which tries some penalties and tunes them for the next.
+
+import ./bounds
+import ./limits
+import ./penalties { Tuning }
+import ./pieces { Problem }
+import ./regions { Region }
+import ./spantrees { Tree }
+
+// A floor under the region, and one of its trees, with that tree's excess over each limit.
+pub data Round {
+  floor: i128,
+  tree: Tree,
+  excesses: List<Int>,
+  suspect: Int?,  // The edge to split the region by, if the penalties' tree broke a limit.
+}
+
+pub fn Round.is_allowed(self) -> Bool { @excesses.all(excess => excess <= 0) }
+
+pub fn Round.is_cheapest(self) -> Bool { @is_allowed() and @tree.cost <= @floor }
+
+// Returns none if no tree of the region keeps the limits.
+pub fn play(problem: Problem, region: Region, old_floor: i128, edit tuning: Tuning) -> Round? {
+  proved require problem.is_valid() and problem.has_floor(region, old_floor)
+  proved require tuning.limit_count == problem.limits.size and tuning.rounds_left > 0
+  claim tuning.limit_count == problem.limits.size
+  claim if result is some(round) {
+    round.is_true(problem, region) and tuning.rounds_left < old tuning.rounds_left
+  } else {
+    problem.has_none_in(region)
+  }
+
+  bound = try problem.bound(region, tuning.penalties)
+  excesses = limits.excesses(problem.graph, problem.limits, bound.tree)
+  suspect = suspect_in(problem, region, bound.tree, excesses)
+  var round = Round { floor: max(old_floor, bound.floor), tree: bound.tree, excesses, suspect }
+  if round.is_cheapest() {
+    tuning.accept()
+    return round
+  }
+
+  tuning.adjust(bound.total, round.excesses, problem.spread.usual_span)
+  if tuning.is_soaring()
+      and bounds.rules_out(problem.graph, problem.limits, tuning.best_penalties(), region) {
+    return none
+  }
+
+  round
+}
+
+// Returns the tree's cheapest open edge in the limit that it breaks by the most.
+fn suspect_in(problem: Problem, region: Region, tree: Tree, excesses: [Int]) -> Int? {
+  proved require excesses.size == problem.limits.size and problem.graph.has_edges(tree.edges)
+
+  worst = try excesses.find_max_by(excess => excess)
+  if excesses[worst] <= 0 { return none }
+
+  in_limit = Set.of(problem.limits[worst].edges)
+  tree.edges
+    .filter(id => in_limit.has(id) and region.is_open(id))
+    .min_by(id => problem.graph.edges[id].cost)
+}
+
+pub spec fn Round.is_true(self, problem: Problem, region: Region) -> Bool {
+  problem.has_floor(region, @floor)
+    and region.has(problem.graph, @tree)
+    and @excesses.size == problem.limits.size
+    and @excesses.all(excess => excess <= 0) == problem.allows(@tree.edges)
+}
