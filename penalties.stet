@@ -32,7 +32,14 @@ pub data Penalty {
 }
 
 // Returns the nearest weight to this. Any weight gives a true floor.
-fn weight_near(wanted: i128) -> Weight { wanted.clamp(0, max_weight) }
+pub fn weight_near(wanted: i128) -> Weight { wanted.clamp(0, max_weight) }
+
+pub fn reweighed(penalties: [Penalty], wanted: fn(Weight) -> i128) -> List<Penalty> {
+  claim result.size == penalties.size
+  claim every at, penalty in result { penalty.limit == penalties[at].limit }
+
+  penalties.map(penalty => Penalty { ..penalty, weight: weight_near(wanted(penalty.weight)) })
+}
 
 pub spec fn are_for(penalties: [Penalty], limit_count: Int) -> Bool {
   every penalty in penalties { penalty.limit < limit_count }

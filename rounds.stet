@@ -5,6 +5,7 @@ import ./limits
 import ./penalties { Tuning }
 import ./pieces { Problem }
 import ./regions { Region }
+import ./rounding
 import ./spantrees { Tree }
 
 // A floor under the region, and one of its trees, with that tree's excess over each limit.
@@ -45,7 +46,24 @@ pub fn play(problem: Problem, region: Region, old_floor: i128, edit tuning: Tuni
     return none
   }
 
+  if tuning.rounds_left == 0 { round.close_gap(problem, region, tuning) }
   round
+}
+
+// Tuning can leave a gap between the floor and every tree that it saw. Splitting the region closes
+// that in the end, but among ties it can take a split for each edge or far more, so this tries
+// a shortcut first.
+fn Round.close_gap(edit self, problem: Problem, region: Region, tuning: Tuning) {
+  proved require problem.is_valid() and @is_true(problem, region)
+  proved require tuning.limit_count == problem.limits.size
+  claim @is_true(problem, region)
+
+  penalties = tuning.best_penalties()
+  if penalties.is_empty() { return }
+
+  if rounding.coarser_floor(problem, region, penalties, @tree) is some(floor) {
+    @floor = max(@floor, floor)
+  }
 }
 
 // Returns the tree's cheapest open edge in the limit that it breaks by the most.

@@ -4,6 +4,9 @@
 import ./scale { Unit, distance, open_costs }
 import ./spantrees { Graph }
 
+// A cost is far off if the gap before it is this many times the span of the others.
+pub const far_ratio = 16
+
 pub data Spread {
   // Roughly how many units a tree's costs span, which suggests how large a penalty has to be.
   usual_span: i128,
@@ -30,7 +33,7 @@ fn gap_at(costs: [Int], cost: Int) -> u64? {
 }
 
 // Sorts the costs, and drops the repeats.
-fn each_once(take costs: List<Int>) -> List<Int> {
+pub fn each_once(take costs: List<Int>) -> List<Int> {
   costs.sort()
   costs.dedup()
   costs
