@@ -14,7 +14,8 @@
 8. Whenever I add limits or pause, no tree comes twice or after a dearer one, and none that keeps my limits is passed over.
 9. No tree that I draw is cheaper than a floor that I was given.
 10. Looking ahead never uses up a tree, and never makes one come twice.
-11. However far apart my costs are, I get every tree that keeps my limits, once, cheapest first, and none below a floor that I was given.
+11. Neither the unit of my costs, nor a far-off cost on an edge that's banned or in no limit, turns a quick search into a slow one.
+12. However far apart my costs are, I get every tree that keeps my limits, once, cheapest first, and none below a floor that I was given.
 
 ## Other rules
 - An edge from a node to itself is accepted, and is in no tree.

@@ -58,7 +58,8 @@ pub data Stored {
   part: PartId,
   packed: Packed,
   tuning: Tuning,
-  suspect: Int? = none,  // The edge to split it by, from the last tree that broke a limit.
+  suspect: Int? = none,      // The edge to split it by, from the last tree that broke a limit.
+  last_resort: Int? = none,  // A better one, from the last tree that had one.
 }
 
 // Returns a part's trees, with or without its cheapest.
@@ -101,19 +102,35 @@ pub fn refine(
   var tuning = if is_stale { latest.restarted(problem.limits.size) } else { stored.tuning }
   round = rounds.play(problem, region, old_floor, edit tuning) else return []
   Round { floor, tree, .. } = round
+  last_resort = last_resort_in(problem, region, tree.edges) else stored.last_resort
   suspect = round.suspect else stored.suspect
   if tuning.rounds_left > 0 {
     // After a new limit, one region keeps its place until it's tuned. Then the others can start
     // from its weights, and most need only one round.
     shown = if latest.limit_count == tuning.limit_count { floor } else { old_floor }
-    return [Piece { floor: shown, trees: :many(Stored { ..stored, tuning, suspect }) }]
+    return [Piece { floor: shown, trees: :many(Stored { ..stored, tuning, suspect, last_resort }) }]
   }
 
+  // With a last resort settled, the weights that paid for it would only mislead.
+  if last_resort is not none and not round.is_cheapest() { tuning = Tuning.new() }
   latest = tuning.restarted(problem.limits.size)
-  Division { rest, is_taken } = divide(problem.graph, region, tree, round.is_cheapest(), suspect)
+  Division { rest, is_taken } =
+    divide(problem.graph, region, tree, round.is_cheapest(), last_resort else suspect)
   var refined = pack_all(problem, Stored { ..stored, tuning: latest }, base.places, rest, floor)
   if is_taken and round.is_allowed() { refined.push(Piece { floor: tree.cost, trees: :one(tree) }) }
   refined
+}
+
+// Penalties may pay for a fraction of a last resort, which leaves the floor far too low until the
+// region is split by it. But if a tree has many, there are too many ways to choose them.
+fn last_resort_in(problem: Problem, region: Region, tree: [Int]) -> Int? {
+  proved require problem.graph.has_edges(tree)
+
+  if problem.limits.size == 1 { return none }  // It takes two penalties to pay for a fraction.
+  found = tree.filter(
+    id => problem.spread.is_last_resort(problem.graph.edges[id].cost) and region.is_open(id)
+  )
+  if found.size <= 2 { found.first() } else { none }
 }
 
 // Smaller regions, and whether a tree has been taken out of them.

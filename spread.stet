@@ -10,6 +10,8 @@ pub const far_ratio = 16
 pub data Spread {
   // Roughly how many units a tree's costs span, which suggests how large a penalty has to be.
   usual_span: i128,
+  // Any edge that costs more than this is a *last resort*.
+  dearest_ordinary: Int?,
 }
 
 // Goes by the small gaps around a cheapest tree's costs, since a mean or a range would go by the
@@ -21,7 +23,23 @@ pub fn Spread.of(graph: Graph, unit: Unit, tree: [Int]) -> Spread {
   chosen = tree.filter(id => graph.edges[id].rule == :optional).map(id => graph.edges[id].cost)
   gaps = chosen.filter_map(cost => gap_at(costs, cost)).sorted()
   usual_span = i128((gaps.get(gaps.size / 4) else unit) / unit) * each_once(chosen).size
-  Spread { usual_span }
+  dearest = chosen.max() else return Spread { usual_span, dearest_ordinary: none }
+  Spread { usual_span, dearest_ordinary: last_before_gap(costs, dearest, unit, usual_span) }
+}
+
+pub fn Spread.is_last_resort(self, cost: Int) -> Bool {
+  @dearest_ordinary is some(dearest) and cost > dearest
+}
+
+// Goes up these sorted costs from the start, until the next is far off.
+fn last_before_gap(costs: [Int], start: Int, unit: Unit, usual_span: i128) -> Int? {
+  var last = start
+  for cost in costs {
+    if cost > last and distance(cost, last) / unit / far_ratio > usual_span { return last }
+    last = max(last, cost)
+  }
+
+  none
 }
 
 // How far it is from one of these sorted costs to the nearest other.
