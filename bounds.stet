@@ -95,9 +95,9 @@ pub fn least_sum(
 }
 
 // Each edge's price, and the most that a tree which keeps the limits could pay in penalties.
-data Prices { prices: List<Price>, allowance: i128 }
+pub data Prices { prices: List<Price>, allowance: i128 }
 
-fn prices_of(graph: Graph, levels: [Level], limits: [Limit], penalties: [Penalty]) -> Prices {
+pub fn prices_of(graph: Graph, levels: [Level], limits: [Limit], penalties: [Penalty]) -> Prices {
   proved require levels.size == graph.edges.size and all_fit(graph, limits)
   proved require are_for(penalties, limits.size)
   claim result.prices.size == graph.edges.size and 0 <= result.allowance <= 1 << 123
@@ -145,7 +145,7 @@ fn price_of(prices: [Price], tree: [Int]) -> i128 {
 }
 
 // Returns a tree of the region whose price is no more than that of any that keeps the limits.
-fn least_priced(graph: Graph, prices: [Price], limits: [Limit], region: Region) -> Tree? {
+pub fn least_priced(graph: Graph, prices: [Price], limits: [Limit], region: Region) -> Tree? {
   proved require is_posed(graph, limits, region) and prices.size == graph.edges.size
   claim if result is some(tree) { region.has(graph, tree) }
   claim every ids: List<Int> {
@@ -162,7 +162,7 @@ fn least_priced(graph: Graph, prices: [Price], limits: [Limit], region: Region) 
 }
 
 // Returns Ints that are in the same order as the prices, and tie where they do.
-fn keys_of(prices: [Price]) -> List<Int> {
+pub fn keys_of(prices: [Price]) -> List<Int> {
   claim result.size == prices.size and every id, key in result {
     every other in 0..prices.size {
       if key <= result[other] { prices[id] <= prices[other] }
@@ -179,7 +179,7 @@ fn keys_of(prices: [Price]) -> List<Int> {
 
 // Requires and bans the edges that the places fix, and bans the rest of any limit that the required
 // edges fill. Returns none if they overfill one.
-fn rules_of(limits: [Limit], places: [Place]) -> List<Rule>? {
+pub fn rules_of(limits: [Limit], places: [Place]) -> List<Rule>? {
   proved require every limit in limits {
     is_distinct(limit.edges) and every id in limit.edges { 0 <= id < places.size }
   }

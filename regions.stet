@@ -13,6 +13,9 @@ pub fn Region.is_open(self, id: Int) -> Bool {
   @places.get(id) is some(place) and not place.is_fixed
 }
 
+// Says whether this is an edge of the tree that the places mark.
+pub fn Region.marks(self, id: Int) -> Bool { @places.get(id) is some(place) and place.is_in_tree }
+
 // Divides a region into the trees that lack an edge and those that have it.
 pub fn Region.split(self, id: Int) -> List<Region> {
   proved require @is_open(id)

@@ -7,6 +7,7 @@ import ./pieces { Problem }
 import ./regions { Region }
 import ./rounding
 import ./spantrees { Tree }
+import ./ties
 
 // A floor under the region, and one of its trees, with that tree's excess over each limit.
 pub data Round {
@@ -52,7 +53,7 @@ pub fn play(problem: Problem, region: Region, old_floor: i128, edit tuning: Tuni
 
 // Tuning can leave a gap between the floor and every tree that it saw. Splitting the region closes
 // that in the end, but among ties it can take a split for each edge or far more, so this tries
-// a shortcut first.
+// some shortcuts first.
 fn Round.close_gap(edit self, problem: Problem, region: Region, tuning: Tuning) {
   proved require problem.is_valid() and @is_true(problem, region)
   proved require tuning.limit_count == problem.limits.size
@@ -61,12 +62,31 @@ fn Round.close_gap(edit self, problem: Problem, region: Region, tuning: Tuning) 
   penalties = tuning.best_penalties()
   if penalties.is_empty() { return }
 
+  if ties.balanced_tree(problem, region, penalties) is some(tree) {
+    @consider(problem, proof_only(region), tree)
+    if @is_cheapest() { return }
+  }
+
   if rounding.coarser_floor(problem, region, penalties, @tree) is some(floor) {
     @floor = max(@floor, floor)
   }
 }
 
-// Returns the tree's cheapest open edge in the limit that it breaks by the most.
+// Takes this tree in place of the round's, if it keeps the limits and is better.
+fn Round.consider(edit self, problem: Problem, region: ProofOnly<Region>, tree: Tree) {
+  proved require problem.is_valid() and @is_true(problem, region)
+  proved require region.has(problem.graph, tree)
+  claim @is_true(problem, region)
+
+  excesses = limits.excesses(problem.graph, problem.limits, tree)
+  if excesses.all(excess => excess <= 0) and (tree.cost < @tree.cost or not @is_allowed()) {
+    @tree = tree
+    @excesses = excesses
+  }
+}
+
+// Returns the tree's cheapest open edge in the limit that it breaks by the most. If the region
+// lacks a tree, it's best to pick an edge that tells the two apart.
 fn suspect_in(problem: Problem, region: Region, tree: Tree, excesses: [Int]) -> Int? {
   proved require excesses.size == problem.limits.size and problem.graph.has_edges(tree.edges)
 
@@ -76,7 +96,7 @@ fn suspect_in(problem: Problem, region: Region, tree: Tree, excesses: [Int]) -> 
   in_limit = Set.of(problem.limits[worst].edges)
   tree.edges
     .filter(id => in_limit.has(id) and region.is_open(id))
-    .min_by(id => problem.graph.edges[id].cost)
+    .min_by(id => (region.lacks_own and region.marks(id), problem.graph.edges[id].cost))
 }
 
 pub spec fn Round.is_true(self, problem: Problem, region: Region) -> Bool {
