@@ -49,7 +49,7 @@ pub type Tuning {
   pub readonly limit_count: Size,
   pub readonly penalties: List<Penalty>,
   pub readonly rounds_left: Size = max_rounds,
-  best_total: Total? = none,
+  pub readonly best_total: Total? = none,
   stalls: Size = 0,
   planes: Planes = Planes {},
   stride: F64 = 0.0,

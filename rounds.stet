@@ -6,6 +6,7 @@ import ./penalties { Tuning }
 import ./pieces { Problem }
 import ./regions { Region }
 import ./rounding
+import ./runners_up
 import ./spantrees { Tree }
 import ./ties
 
@@ -69,6 +70,13 @@ fn Round.close_gap(edit self, problem: Problem, region: Region, tuning: Tuning) 
 
   if rounding.coarser_floor(problem, region, penalties, @tree) is some(floor) {
     @floor = max(@floor, floor)
+  }
+
+  if penalties is [penalty]
+      and tuning.best_total is some(total)
+      and runners_up.bound(problem, region, penalty, total) is some(bound) {
+    @floor = max(@floor, bound.floor)
+    @consider(problem, proof_only(region), bound.tree)
   }
 }
 
