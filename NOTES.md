@@ -23,7 +23,7 @@
 - Trees of equal cost come in an order that's unspecified, but is the same on every run. For that order, "the same limits" are those added in the same order and between the same trees, during a pause or not.
 - A tree that a look has shown is the one that the next look or draw gives, in one step, unless a new limit rules it out.
 - A look that pauses is like a draw that pauses, and the next look or draw carries on from there.
-- A single limit that no tree keeps ends the listing promptly, whatever the costs.
+- A single limit that no tree keeps ends the listing promptly, whatever the costs and however many trees were drawn before it.
 - Multiplying every cost by one positive number, adding one number to them all or changing a banned edge's cost changes neither a search's trees nor its steps.
 - Ties are counted only at the cheapest cost.
 - A graph with no nodes has one tree, with no edges.

@@ -103,6 +103,7 @@ pub fn Tuning.adjust(edit self, total: Total, excesses: [Int], usual_span: i128)
 
   // Among ties, a tree breaks limits by chance. Small penalties on those would be carried along
   // with a real gain, and be slow to wear off, so they wait until the gains stop.
+  known_count = @penalties.size
   if not is_better { @penalize_broken(excesses) }
 
   moves = @penalties.map(penalty => F64(penalty.weight - penalty.best_weight))
@@ -118,9 +119,13 @@ pub fn Tuning.adjust(edit self, total: Total, excesses: [Int], usual_span: i128)
     }
   }
 
+  // The old planes don't tilt with a new penalty, so they can hide all that it would gain.
   has_moved = @pick_weights()
+  is_hidden = not has_moved and @penalties.size > known_count
+  if is_hidden { @planes = Planes {} }
+
   @stalls = if is_best { 0 } else { @stalls + 1 }
-  is_done = @stalls >= max_stalls or not (has_moved or is_better)
+  is_done = @stalls >= max_stalls or not (has_moved or is_better or is_hidden)
   @rounds_left = if is_done { 0 } else { @rounds_left - 1 }
 }
 

@@ -1,6 +1,7 @@
 // The pieces that a search divides the trees into, and how one is refined.
 
 import ./bounds { Bound }
+import ./guide { Guide }
 import ./kruskal
 import ./limits { Limit, all_allow }
 import ./listing { PartId, Split }
@@ -76,18 +77,12 @@ pub fn of_part(
 }
 
 // Tries one round of penalties on a region. Returns up to three pieces, with the most promising
-// last, which share out its trees that keep the limits. `latest` is the last tuning to be finished.
-pub fn refine(
-  problem: Problem,
-  old_floor: i128,
-  stored: Stored,
-  edit latest: Tuning,
-) -> List<Piece> {
+// last, which share out its trees that keep the limits.
+pub fn refine(problem: Problem, guide: Guide, old_floor: i128, stored: Stored) -> List<Piece> {
   spec limit_count = problem.limits.size
 
   proved require problem.is_valid() and problem.is_sound_region(old_floor, stored)
-  proved require latest.limit_count <= limit_count
-  claim latest.limit_count <= limit_count
+  proved require guide.is_sound(problem)
   claim every piece in result { problem.is_sound(piece) }
   claim total_work(result, limit_count) < stored.work(limit_count)
   claim every ids: List<Int> {
@@ -99,24 +94,21 @@ pub fn refine(
   region = stored.packed.unpack(base.places)
 
   is_stale = stored.tuning.limit_count != problem.limits.size
-  var tuning = if is_stale { latest.restarted(problem.limits.size) } else { stored.tuning }
-  round = rounds.play(problem, region, old_floor, edit tuning) else return []
+  var tuning = if is_stale { guide.tuning.restarted(problem.limits.size) } else { stored.tuning }
+  round = rounds.play(problem, region, max(old_floor, guide.floor), edit tuning) else return []
   Round { floor, tree, .. } = round
   last_resort = last_resort_in(problem, region, tree.edges) else stored.last_resort
   suspect = round.suspect else stored.suspect
   if tuning.rounds_left > 0 {
-    // After a new limit, one region keeps its place until it's tuned. Then the others can start
-    // from its weights, and most need only one round.
-    shown = if latest.limit_count == tuning.limit_count { floor } else { old_floor }
-    return [Piece { floor: shown, trees: :many(Stored { ..stored, tuning, suspect, last_resort }) }]
+    return [Piece { floor, trees: :many(Stored { ..stored, tuning, suspect, last_resort }) }]
   }
 
   // With a last resort settled, the weights that paid for it would only mislead.
   if last_resort is not none and not round.is_cheapest() { tuning = Tuning.new() }
-  latest = tuning.restarted(problem.limits.size)
+  tuning = tuning.restarted(problem.limits.size)
   Division { rest, is_taken } =
     divide(problem.graph, region, tree, round.is_cheapest(), last_resort else suspect)
-  var refined = pack_all(problem, Stored { ..stored, tuning: latest }, base.places, rest, floor)
+  var refined = pack_all(problem, Stored { ..stored, tuning }, base.places, rest, floor)
   if is_taken and round.is_allowed() { refined.push(Piece { floor: tree.cost, trees: :one(tree) }) }
   refined
 }

@@ -20,6 +20,10 @@ pub data Round {
 
 pub fn Round.is_allowed(self) -> Bool { @excesses.all(excess => excess <= 0) }
 
+pub fn Round.breaks(self, limit: Size) -> Bool {
+  @excesses.get(limit) is some(excess) and excess > 0
+}
+
 pub fn Round.is_cheapest(self) -> Bool { @is_allowed() and @tree.cost <= @floor }
 
 // Returns none if no tree of the region keeps the limits.

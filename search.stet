@@ -2,14 +2,15 @@
 //
 // The trees that are still to come wait in a queue, in pieces that each have a floor. A step takes
 // the piece with the lowest floor. If that's a single tree, it's the next one. Otherwise it's
-// refined into pieces that are smaller, or have higher floors.
+// refined into pieces that are smaller, or have higher floors. After a new limit, the first steps
+// go to a guide that all the pieces share.
 //
 // Which of several ties comes first depends on how the pieces were cut, and so on the limits that
 // there were at the time. To keep a pause from changing the order, a new limit undoes any steps
 // since the last tree, as if it had been added before them.
 
+import ./guide { Guide }
 import ./limits { Limit, all_allow }
-import ./penalties { Tuning }
 import ./pieces { Piece, Problem, holders }
 import ./queue { Queue }
 import ./spantrees { Tree }
@@ -18,13 +19,13 @@ pub type Search {
   pub readonly problem: Problem,
   known: Set<Limit> = Set(),
   queue: Queue,  // This is committed at each tree.
-  // The last tuning to be finished, and what that was when the last tree was given.
-  latest: Tuning = Tuning.new(),
-  settled: Tuning = Tuning.new(),
+  // The guide as it was when the last tree was given, and the one for any limits since then.
+  settled: Guide = Guide.new(),
+  draft: Guide? = none,
 }
   claim @problem.is_valid() and @queue.is_sound(@problem)
   claim every limit in @known { @problem.limits.has(limit) }
-  claim @latest.limit_count <= @problem.limits.size and @settled.limit_count <= @problem.limits.size
+  claim @settled.is_sound(@problem) and if @draft is some(draft) { draft.is_for(@problem) }
   // An undo neither loses a tree nor brings one back.
   claim every ids: List<Int> {
     if @problem.allows(ids) { @queue.waiting(ids) == @queue.committed(ids) }
@@ -37,7 +38,10 @@ pub spec fn Search.waiting(self, ids: [Int]) -> Int { @queue.waiting(ids) }
 pub spec fn Search.work(self) -> Int {
   claim result >= 0
 
-  @queue.work(@problem.limits.size)
+  if @queue.lowest_floor() is none { return 0 }
+  limit_count = @problem.limits.size
+  @queue.work(limit_count)
+    + if @draft is some(draft) { draft.work() } else { @settled.work_to_extend(limit_count) }
 }
 
 pub spec fn Search.is_floor(self, cost: Int) -> Bool {
@@ -77,11 +81,8 @@ pub fn Search.add_limit(edit self, take limit: Limit) {
   if not @known.add(limit) { return }
 
   // A search that has ended stays that way.
-  if @queue.has_changed() and @queue.floor() is not none {
-    @queue.undo()
-    @latest = @settled
-  }
-
+  if @queue.has_changed() and @queue.floor() is not none { @queue.undo() }
+  @draft = none
   @problem.limits.push(limit)
   proof queue.another_limit_is_harmless(@queue, before.problem, @problem)
 }
@@ -96,7 +97,7 @@ pub fn Search.floor(self) -> i128? {
   @queue.floor()
 }
 
-// Works on one piece, and returns it if it's the next tree.
+// Works on the guide, or once that's ready on one piece, which it returns if it's the next tree.
 pub fn Search.step(edit self) -> Tree? {
   spec before = old self
 
@@ -112,16 +113,27 @@ pub fn Search.step(edit self) -> Tree? {
     }
   }
 
+  if @queue.floor() is none { return none }
+  if @draft is none and @settled.tuning.limit_count < @problem.limits.size {
+    @draft = @settled.extended(@problem)
+  }
+
+  if edit @draft is some(draft) and not draft.is_ready() {
+    if draft.step(@problem) == :impossible { @queue = Queue.new() }
+    return none
+  }
+
   proof queue.floor_is_true(@queue, @problem)
   piece = try @queue.pop()
   match piece.trees {
     // A limit may have been added since this was found.
     :one(tree) => if limits.are_kept(@problem.graph, @problem.limits, tree) {
       @queue.commit()
-      @settled = @latest
+      if @draft.take() is some(draft) { @settled = draft }
       return tree
     }
-    :many(stored) => @queue.push_all(pieces.refine(@problem, piece.floor, stored, edit @latest))
+    :many(stored) =>
+      @queue.push_all(pieces.refine(@problem, @draft else @settled, piece.floor, stored))
   }
 
   none
