@@ -166,6 +166,27 @@ fn greatest_degree(graph: Graph, tree: Tree) -> Int {
   degrees.max() else 0
 }
 
+// Each edge of a grid comes in two cables, and there's only enough of the cheap one for half.
+fn splits_two_cables(side: Size, count: Int) -> Bool {
+  edges = grid(side, 1).edges.flat_map(edge => [Edge { ..edge, cost: 1 }, Edge { ..edge, cost: 2 }])
+  most = side * side / 2
+  var trees = Graph.new(side * side, edges).trees()
+  trees.add_limit(List.filled_by(edges.size / 2, at => 2 * at), most)
+  for _ in 0..count {
+    if trees.next()?.cost != most + 2 * (side * side - 1 - most) { return false }
+  }
+
+  true
+}
+
+// Draws `before` trees, and then allows one edge fewer than a tree has.
+fn ends_at_once(graph: Graph, before: Int) -> Bool {
+  var trees = graph.trees()
+  for _ in 0..before { _ = trees.next() }
+  trees.add_limit(List.filled_by(graph.edges.size, id => id), graph.node_count - 2)
+  trees.next_within(1) == :none_left
+}
+
 fn pauses(graph: Graph, most: Int, steps: Int) -> Bool {
   var trees = graph.trees()
   for ids in edges_by_node(graph) { trees.add_limit(ids, most) }
@@ -229,6 +250,14 @@ fn main() {
   run("limit the same to 3 a node, after 20,000 trees, and list 2,000", () => {
     keeps_degrees(complete(50, 1000), 3, 20_000, 2000)
   })
+
+  run("list 20 with one limit, in a grid of 200 with two cables", () => splits_two_cables(200, 20))
+  run("list 1 of the same in a grid of a million", () => splits_two_cables(1000, 1))
+  run(
+    "end a complete graph of 50 after 200,000 trees",
+    () => ends_at_once(complete(50, 1000), 200_000),
+  )
+  run("end a grid of a million by one limit", () => ends_at_once(sparse, 1))
 
   run("take 20,000 steps toward a path that joins 20 nodes to 22", () => {
     pauses(bipartite(20, 22, 1), 2, 20_000)
