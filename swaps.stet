@@ -51,7 +51,8 @@ inline fn Pricing.price_of(self, graph: Graph, id: Int) -> Price {
   }
 }
 
-pub fn best_swap_at(graph: Graph, ranked: [Int], part: Part, pricing: Pricing) -> Swap? {
+// This is inline so that a listing with no limits does no more work than its costs need.
+pub inline fn best_swap_at(graph: Graph, ranked: [Int], part: Part, pricing: Pricing) -> Swap? {
   spec prices = pricing.listed(graph)
 
   proved require kruskal.is_ranked(graph, ranked) and parts.is_sound(graph, part.places)
