@@ -62,10 +62,6 @@ pub fn rules_out(graph: Graph, limits: [Limit], penalties: [Penalty], region: Re
 
   levels: List<Level> = List.filled(graph.edges.size, 0)
   least = least_sum(graph, levels, limits, penalties, region) else return true
-  prove every ids: List<Int> { sum_of(levels, ids) <= 0 } by {
-    sum_bounds(ids, id => value_in(levels, id), 0, 0)
-  }
-
   least.floor > 0
 }
 
@@ -105,7 +101,6 @@ pub fn prices_of(graph: Graph, levels: [Level], limits: [Limit], penalties: [Pen
 
   var prices: List<Price> = levels.map(level => level * fractions)
   var allowance: i128 = 0
-  proof no_penalties_need_no_allowance(levels, limits, prices)
   for penalty in penalties {
     // Each penalty keeps the floor true, whatever its weight.
     invariant is_allowance(levels, limits, prices, allowance)

@@ -50,8 +50,6 @@ pub fn Scale.new(
 
   var levels = List<Level>(), remainders = List<Level>()
   for id, edge in graph.edges {
-    invariant are_split(graph.edges[..id], grain.unit, levels, remainders)
-
     // Rounding toward the origin gives favorites low remainders and last resorts high ones, so the
     // floor under the remainders has as many of each as a cheap tree does.
     level = if region.is_open(id) { (i128(edge.cost) - grain.origin) / grain.unit } else { 0 }

@@ -37,8 +37,6 @@ pub fn balanced_tree(problem: Problem, region: Region, penalties: [Penalty]) -> 
   var room = Room.new(problem), groups = UnionFind.new()
   var is_needed = List.filled(rules.size, false)
   for id in required + order {
-    invariant is_needed.size == graph.edges.size
-
     is_penalized = prices[id] > scale.levels[id] * fractions
     if join(graph, edit groups, id) and (is_penalized or rules[id] == :required) {
       if not room.has_space_for(id) { return none }

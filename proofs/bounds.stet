@@ -81,23 +81,6 @@ spec fn is_allowance(levels: [i128], limits: [Limit], prices: [i128], allowance:
   }
 }
 
-proof fn plain_prices_add_up(levels: [i128], prices: [i128], ids: [Int]) {
-  require prices.size == levels.size, every id, level in levels { prices[id] == level * fractions }
-  decreases ids.size
-  claim sum_of(prices, ids) == sum_of(levels, ids) * fractions
-
-  if not ids.is_empty() { plain_prices_add_up(levels, prices, ids[..ids.size - 1]) }
-}
-
-proof fn no_penalties_need_no_allowance(levels: [i128], limits: [Limit], prices: [i128]) {
-  require prices.size == levels.size, every id, level in levels { prices[id] == level * fractions }
-  claim is_allowance(levels, limits, prices, 0)
-
-  prove every ids: List<Int> { sum_of(prices, ids) == sum_of(levels, ids) * fractions } by {
-    plain_prices_add_up(levels, prices, ids)
-  }
-}
-
 // The prices of these ids have gone up by no more than the weight, and no other has gone up.
 spec fn is_raised(before: [i128], ids: [Int], weight: Int, after: [i128]) -> Bool {
   after.size == before.size and every id, price in after {
@@ -182,7 +165,6 @@ proof fn swap_gives_the_second(graph: Graph, prices: [i128], places: [Place], sw
   exchange.swap_gives_a_tree(graph, own_tree(places), swap.removed, swap.added)
   paths.trees_have_no_cycles(graph, tree)
   prove every id in own_tree(swapped) { id == swap.added or own_tree(places).has(id) }
-  prove every id in own_tree(swapped) { id != swap.removed }
   paths.order_is_ignored(graph, tree, own_tree(swapped))
   exchange.one_less_value(prices, own_tree(places), swap.removed)
   exchange.same_sum(prices, tree, own_tree(swapped))

@@ -149,6 +149,8 @@ pub proof fn single_swaps_decide(graph: Graph, tree: [Int], other: [Int], least:
 
   costs = graph.edges.map(edge => i128(edge.cost))
   single_swaps_decide_at(graph, costs, tree, other, least)
+
+  // At those prices, each tree's price is its cost.
   sum_same(tree, id => graph.edge(id).cost, id => value_in(costs, id))
   sum_same(other, id => graph.edge(id).cost, id => value_in(costs, id))
 }
