@@ -1,7 +1,7 @@
 # Notes
 
 ## Open questions about the spec
-- **What if a limit is added after a look has shown a tree?** If the tree breaks the limit, rule 7 outranks "the next draw gives that same tree", and the tree is dropped. If it keeps the limit, it's still the next one. Either way, ties may then come in another order than if there had been no look.
+- **May a search be slow if several limits force it to use three or more out of dozens of last resorts?** Rule 11 says that a far-off cost mustn't slow a search, but finding the fewest that will do is hard in itself. A few such searches stall, and README.md warns of them.
 
 ## Rules that must always hold
 1. Every tree that I draw connects all my nodes with no cycle, and its cost is what its edges add up to.
@@ -22,8 +22,12 @@
 - Rules that can't be met, such as required edges that form a cycle, aren't an error. The graph just has no trees.
 - Trees of equal cost come in an order that's unspecified, but is the same on every run. For that order, "the same limits" are those added in the same order and between the same trees, during a pause or not.
 - A tree that a look has shown is the one that the next look or draw gives, in one step, unless a new limit rules it out.
+- A limit that's added after a look drops the shown tree if that breaks it, and else leaves it next. Ties may then come in another order.
+- Passing fewer than one step is the caller's mistake.
 - A look that pauses is like a draw that pauses, and the next look or draw carries on from there.
 - A single limit that no tree keeps ends the listing promptly, whatever the costs and however many trees were drawn before it.
+- One limit alone takes seconds on a graph of 40,000 nodes, whether or not costs tie.
+- Many small separate conflicts, several quotas that can't be met together among tied costs, and any limit on a large dense graph may be slow, so long as README.md warns of them.
 - Multiplying every cost by one positive number, adding one number to them all or changing a banned edge's cost changes neither a search's trees nor its steps.
 - Ties are counted only at the cheapest cost.
 - A graph with no nodes has one tree, with no edges.

@@ -71,6 +71,7 @@ demo/main.stet is a longer example, which plans cables between islands.
 
 - Add limits at any time. They all hold together, and may overlap. The listing goes on with the trees that keep them and that it hasn't given, or just ends if there are none.
 - An edge that's named twice counts once. A required edge counts. A banned edge, or one from a node to itself, counts for nothing.
+- **Give costs in any unit.** Multiplying them all by a positive number, or adding a number to them all, doesn't change a search's steps. You can mark a favorite or a last resort with a far-off cost.
 - A limit belongs to its listing. The graph's other calls and listings ignore it.
 - **With hard limits, `next` and `for` can run for longer than you'd ever wait.** `next_within` pauses instead, with a *floor*: a cost that no tree still to come is below. The floor never falls, and is never below the graph's cheapest tree or the last one drawn.
 - A pause doesn't change which trees come, or their order. To keep that so, a new limit that's added during a pause takes the search back to the last tree that was drawn or shown, though the floor stays. Repeating a limit changes nothing.
@@ -140,21 +141,29 @@ With no limits, drawing a tree takes time that's close to linear in the graph's 
 | Find the edges' roles in that grid, or that its count overflows | under 1 s |
 | Big count of a complete graph of 300 nodes, or of a grid of 60 by 60 | 0.4 s |
 
-**With limits,** a step finds one cheapest tree at adjusted costs, so its time and memory are close to linear in the size of the graph and the limits, apart from now and then growing or freeing the listing's lists. It takes 0.2 ms for 1,000 towns with 5,326 edges, and 0.3 s for a grid of a million nodes. How many steps a tree takes depends on the limits. These were timed by hand:
+**With limits,** a step finds one cheapest tree at adjusted costs, or now and then up to about ten. So its time and memory are close to linear in the size of the graph and the limits, apart from now and then growing or freeing the listing's lists. It takes 0.2 ms for 1,000 towns with 5,326 edges, and 0.3 s for a grid of a million nodes, or two to three times that if costs are over 10^14 units apart. How many steps a tree takes depends on the limits. These were timed by hand:
 
 | Job | Steps | Time |
 |-|-|-|
-| At most 2 edges at the cheap hub of a complete graph of 30 | 14 | under 1 ms |
-| At most 3 edges at each of the 1,000 towns | 22 | 5 ms |
-| The same, adding one town's limit each time that a tree fails | 151 | 35 ms |
-| The first 10,000 trees with those limits | 40,000 | 9 s |
-| At most 2 edges at each of 150 towns, all joined | 2,400 | 1 s |
+| At most 2 edges at the cheap hub of a complete graph of 30 | 12 | under 1 ms |
+| At most 3 edges at each of the 1,000 towns | 24 | 6 ms |
+| The same, adding one town's limit each time that a tree fails | 126 | 25 ms |
+| The first 10,000 trees with those limits | 37,000 | 9 s |
+| At most 2 edges at each of 150 towns, all joined | 1,100 | 0.5 s |
+| Two trees with only so much of the cheaper of two cables, in a grid of 200 by 200 | 15 | 0.2 s |
+
+**One limit alone isn't hard.** Each tree takes from a few steps to about a hundred, whether or not costs tie. A limit that no tree keeps ends the listing in one step, whatever the costs and however late it comes, or in at most one more for each limit that you add after it before drawing.
+
+**A late limit that can be met** takes what it would on a new listing, and usually about one more step for each tree that was drawn before it. That isn't a bound. Limits that are hard anyway, such as those for a path, often take 2 to 10 steps for each, and the worst that's been found took 100. Limiting the 1,000 towns after 200,000 draws takes 310,000 steps and 60 s, so add a limit as soon as you know it.
 
 **These limits can be slow,** since finding a tree that keeps limits is NP-hard:
-- **Tight ones that overlap all over the graph.** At most 2 edges at every node asks for a path through them all. For the 1,000 towns, that wasn't found in 200 s, by when the search held 235 MB.
+- **Tight ones that overlap all over the graph.** At most 2 edges at every node asks for a path through them all. For the 1,000 towns, that wasn't found in 200 s, by when the search held 170 MB.
 - **Ones that can't be met, for a reason that takes many of them to see,** such as a path through 20 nodes that are joined only to 22 others. The listing may not end in any time that you'd wait, and if all the costs tie, the floor won't rise either. So limit the steps too.
-- **Thousands that all bite at once,** or hundreds among many tied costs. At most 3 edges at each node takes 110 s in a grid of 300 by 300, 14 s in a grid of 100 by 100 with just three costs, and 6 s in a complete graph of 300 with just one.
-- **Ones that come late.** A new limit can cost a step or two for each tree that was drawn before it. Limiting the 1,000 towns after 200,000 draws takes 70 s, so add a limit as soon as you know it.
+- **Several quotas that can't be met together, among tied costs,** even if they share no edges. Six that allow 398 edges in all, in a grid of 20 by 20 that needs 399, may never end.
+- **Many small, separate conflicts.** Each group of three edges, of which no two may be used together, can triple the work. Ten such groups take 1 s, and twenty take longer than you'd wait. One limit of 1 on each group allows the same trees, and is quick.
+- **Thousands that all bite at once,** or hundreds among many tied costs. At most 3 edges at each node takes from 40 s to several minutes in a grid of 300 by 300, 17 s in a grid of 100 by 100 with just three costs, and 6 s in a complete graph of 300 with just one.
+- **Several that force a choice among dozens of last resorts.** Finding the fewest that will do is hard in itself. Of random searches that needed three or more out of 30, about one in 500 stalled.
+- **Any at all on a large, dense graph,** since each step looks at every edge. In a complete graph of 1,000, even a limit that rules nothing out makes 1,000 trees take a minute, and not 0.1 s.
 
 **A big count can take minutes,** since it needs a determinant for every 61 bits that the answer might have. That matters if thousands of nodes are on shared cycles, or for `big_cheapest_count`, if their edges also tie. These were timed by hand:
 
@@ -176,7 +185,7 @@ The claims are on the calls in spantrees.stet, and on `next`, `next_within`, `pe
 **Proved,** for every graph:
 - `Graph.new` succeeds exactly when every edge ends at the graph's nodes. If it fails, it names an edge and that edge's missing node.
 - Each tree that's returned is such a tree, and has no cycle. Its edges are in ascending order, and its cost is the sum of theirs.
-- You never draw a tree twice, or one that breaks a limit that you've added. Each draw is a cheapest of the trees that are left and keep the limits, and the listing only ends when there are none. So with no limits, it gives every tree. All this holds whenever you add limits, pause or look ahead.
+- You never draw a tree twice, or one that breaks a limit that you've added. Each draw is a cheapest of the trees that are left and keep the limits, and the listing only ends when there are none. So with no limits, it gives every tree. All this holds however far apart the costs are, and whenever you add limits, pause or look ahead.
 - `add_limit` succeeds exactly when the edges are the graph's and `most` isn't negative. It then rules out just the trees that have more than `most` of those edges. If it fails, it names the bad edge or number, and changes nothing.
 - No tree that's drawn is below an earlier floor. A floor never falls, and is never below the graph's cheapest tree or one that's been drawn.
 - A look uses up no tree. It shows a cheapest of those that are still to come, and only says that none is left if that's so. Every look or draw then gives that tree, even with one step, until it's drawn or a new limit rules it out.
@@ -194,6 +203,7 @@ The claims are on the calls in spantrees.stet, and on `next`, `next_within`, `pe
   - a plain determinant, which gives the ties too, for up to 28 nodes
   - known formulas for larger graphs, and graphs that are built to have a count at the edge of an Int, a modulus or a bound.
 - **That a look or a draw pauses once its steps are used up.** What a step costs, how soon a floor rises and all other speeds are only tested too.
+- That the unit of the costs doesn't change a search's steps, and that far-off costs, a single limit and late limits take the steps that "Speed" gives.
 - That repeating a limit during a pause doesn't set the search back, and that looking adds no steps to it.
 - That trees of equal cost come in the same order on every run, with or without pauses and looks, and that the first is the one that `cheapest_tree` gives. "Looking ahead" has the one exception.
 
@@ -208,7 +218,10 @@ The claims are on the calls in spantrees.stet, and on `next`, `next_within`, `pe
 | kruskal.stet | Finds the first tree |
 | listing.stet, parts.stet, swaps.stet | Split the remaining trees around each one that's drawn, and find each part's best edge swap |
 | limits.stet, search.stet, queue.stet, pieces.stet, regions.stet | Once there's a limit, search the remaining trees by branch and bound |
-| bounds.stet, penalties.stet, planes.stet | Find a floor under some trees, by putting a penalty on each limit's edges, and tune the penalties |
+| rounds.stet, bounds.stet, penalties.stet, planes.stet | Find a floor under some trees, by putting a penalty on each limit's edges, and tune the penalties |
+| guide.stet | Tunes new limits on the whole graph first, and finds those that no tree keeps |
+| scale.stet, spread.stet | Find the costs' unit, and how far apart the ordinary ones are |
+| ties.stet, rounding.stet, runners_up.stet | Close the gap that tuning leaves, by choosing among ties or raising the floor |
 | choices.stet, blocks.stet | Break a tree into independent choices, which give the edges' roles and the counts' factors |
 | counting.stet, multigraph.stet, kirchhoff.stet, modular.stet | Bound and count each choice's trees, by a sparse determinant modulo several primes |
 | definitions.stet, proofs/ | What the claims mean, and the lemmas that prove them. None of it is run |
