@@ -1,6 +1,7 @@
 import random
 import spantrees { Edge, Graph, NegativeMost, Tree, Trees, UnknownEdge }
 import ./model
+import ./searches { Job }
 import ./shapes
 
 fn costs_left(edit trees: Trees) -> List<i128> {
@@ -52,6 +53,19 @@ test "a limit that's refused changes nothing" {
   expect trees.next()?.cost == 7 and costs_left(edit trees).size == 15
 }
 
+test "a refusal says what's wrong, and names the first unknown edge before a negative most" {
+  var trees = shapes.four_towns().trees()
+  expect refusal_of(edit trees, [6], 0) == "edge 6 isn't in the graph"
+  expect refusal_of(edit trees, [0], -1) == "a limit's most can't be negative, and this one is -1"
+  expect refusal_of(edit trees, [7, 6], -1) == "edge 7 isn't in the graph"
+  expect trees.next()?.cost == 7
+}
+
+fn refusal_of(edit trees: Trees, edges: [Int], most: Int) -> Text? {
+  trees.add_limit(edges, most) catch e { return "{e}" }
+  none
+}
+
 test "a listing with no trees still refuses a bad limit" {
   var trees = Graph.new(3, [Edge { from: 0, to: 1, cost: 1 }]).trees()
   expect trees.add_limit([1], 0) fails UnknownEdge { edge: 1 }
@@ -95,6 +109,67 @@ test "a tree that ties with one that was drawn is neither lost nor repeated" {
   ruled_out = each(0, 1)
   trees.add_limit([others[ruled_out]], 0)
   expect (take trees).list() == [Tree { cost: 1, edges: [others[1 - ruled_out]] }]
+}
+
+// No more than one cable may end at town 0.
+fn with_one_cable_at_first_town(graph: Graph) -> Trees {
+  var trees = graph.trees()
+  trees.add_limit([0, 1, 2], 1)
+  trees
+}
+
+fn four_towns_costing(cost_of: fn(Int) -> Int) -> Graph {
+  Job { graph: shapes.four_towns() }.costing((_, edge) => cost_of(edge.cost)).graph
+}
+
+test "`first_where` only looks among the trees that keep the limits" {
+  graph = shapes.four_towns()
+  expect with_one_cable_at_first_town(graph).first_where(tree => tree.edges.has(5))
+    == Tree { cost: 41, edges: [0, 3, 5] }
+  expect with_one_cable_at_first_town(graph).first_where(tree => tree.cost < 25) is none
+}
+
+test "with a limit, negative costs still come from the cheapest upward" {
+  var trees = with_one_cable_at_first_town(four_towns_costing(cost => -cost))
+  expect costs_left(edit trees) == [-52, -50, -49, -44, -42, -41, -28, -26, -25]
+}
+
+test "with a limit, trees of equal cost come in the same order on every run" {
+  listed = with_one_cable_at_first_town(four_towns_costing(_ => 1)).list()
+  expect listed.all(tree => tree.cost == 3)
+  expect listed.map(tree => tree.edges) == [
+    [0, 3, 4],
+    [0, 4, 5],
+    [1, 4, 5],
+    [2, 4, 5],
+    [0, 3, 5],
+    [1, 3, 5],
+    [2, 3, 5],
+    [1, 3, 4],
+    [2, 3, 4],
+  ]
+}
+
+test "with no optional edge, a limit keeps the only tree or rules it out" {
+  graph = Graph.new(3, [
+    Edge { from: 0, to: 1, cost: 5, rule: :required },
+    Edge { from: 1, to: 2, cost: 7, rule: :required },
+    Edge { from: 0, to: 2, cost: 1, rule: :banned },
+  ])
+
+  var loose = graph.trees(), tight = graph.trees()
+  loose.add_limit([0, 1, 2], 2)
+  tight.add_limit([0, 1, 2], 1)
+  expect costs_left(edit loose) == [12] and tight.next() is none
+}
+
+test "a graph with no nodes only takes a limit of no edges, and keeps its one tree" {
+  var trees = Graph.new(0, []).trees()
+  trees.add_limit([], 0)
+  expect trees.add_limit([0], 0) fails UnknownEdge { edge: 0 }
+  empty = Tree { cost: 0, edges: [] }
+  expect trees.peek_within(1) == :tree(empty)
+  expect trees.next_within(1) == :tree(empty) and trees.next_within(1) == :none_left
 }
 
 test "whenever limits are added, each tree is a cheapest that the model has left" (seed: u64) {

@@ -124,6 +124,14 @@ test "a limit that's refused leaves the shown tree as it was" {
   expect trees.next_within(1) == look
 }
 
+test "a limit on a copy drops the shown tree from just that copy" {
+  var trees = shapes.four_towns().trees()
+  expect trees.peek_within(1) is :tree(shown) and shown.cost == 7
+  var stricter = copy trees
+  stricter.add_limit([0], 0)
+  expect stricter.next()?.cost == 14 and trees.next()?.cost == 7
+}
+
 test "ruling out the only tree after it's shown ends the listing" {
   var trees = Graph.new(2, [Edge { from: 0, to: 1, cost: 1 }]).trees()
   expect trees.peek_within(1) is :tree(_)

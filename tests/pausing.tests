@@ -61,6 +61,16 @@ test "a limit that's added after the end doesn't bring the search back" {
   expect trees.next_within(1) == :none_left
 }
 
+test "a copy that's made during a pause takes limits of its own" {
+  var trees = shapes.four_towns().trees()
+  trees.add_limit([0, 1, 2], 1)
+  expect trees.next_within(1) is :not_yet(_)
+  var stricter = copy trees
+  stricter.add_limit([3], 0)
+  expect (take stricter).map(tree => tree.cost) == [49, 50, 52]
+  expect (take trees).map(tree => tree.cost) == [25, 26, 28, 41, 42, 44, 49, 50, 52]
+}
+
 test "with pauses and limits in any order, the trees and floors suit the model" (seed: u64) {
   var rng = random.new(seed)
   for graph in model.small_graphs(seed) {
