@@ -1,6 +1,7 @@
 // A last resort or a favorite, which is marked by a far-off cost, mustn't make a search slow.
 
 import random
+import ./checking { Checked }
 import ./model
 import ./searches { Job, hub, ids_below }
 import ./shapes
@@ -79,25 +80,9 @@ test "with round costs and far-off ones, the trees and floors suit the model" (s
       100 * rng.below(3)
     }).graph
 
-    var trees = graph.trees(), left = model.all_trees(graph)
-    for _ in 0..1 + rng.below(3) {
-      limit = model.random_limit(edit rng, graph)
-      trees.add_limit(limit.edges, limit.most)
-      left.retain(tree => model.keeps_limit(tree, limit))
-    }
-
-    loop {
-      match trees.next_within(1) {
-        :tree(drawn) => {
-          expect left.has(drawn) and left.all(tree => drawn.cost <= tree.cost)
-          left.retain(tree => tree != drawn)
-        }
-        :not_yet(floor) => expect left.all(tree => floor <= tree.cost)
-        :none_left => break
-      }
-    }
-
-    expect left.is_empty()
+    var trees = Checked.new(graph)
+    for _ in 0..1 + rng.below(3) { trees.add_limit(model.random_limit(edit rng, graph)) }
+    while trees.next_within(1) is not :none_left {}
   }
 }
 

@@ -1,5 +1,6 @@
 import random
 import spantrees { Edge, Graph, NegativeMost, Tree, Trees, UnknownEdge }
+import ./checking { Checked }
 import ./model
 import ./searches { Job }
 import ./shapes
@@ -175,21 +176,11 @@ test "a graph with no nodes only takes a limit of no edges, and keeps its one tr
 test "whenever limits are added, each tree is a cheapest that the model has left" (seed: u64) {
   var rng = random.new(seed)
   for graph in model.small_graphs(seed) {
-    var trees = graph.trees(), left = model.all_trees(graph)
+    var trees = Checked.new(graph)
     odds = 2 + rng.below(12)
     loop {
-      if rng.below(odds) == 0 {
-        limit = model.random_limit(edit rng, graph)
-        trees.add_limit(limit.edges, limit.most)
-        left.retain(tree => model.keeps_limit(tree, limit))
-        continue
-      }
-
-      drawn = trees.next() else break
-      expect left.has(drawn) and left.all(tree => drawn.cost <= tree.cost)
-      left.retain(tree => tree != drawn)
+      while rng.below(odds) == 0 { trees.add_limit(model.random_limit(edit rng, graph)) }
+      if trees.next() is :none_left { break }
     }
-
-    expect left.is_empty()
   }
 }

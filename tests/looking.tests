@@ -1,5 +1,6 @@
 import random
 import spantrees { Draw, Edge, Graph, Tree, Trees, UnknownEdge }
+import ./checking { Checked }
 import ./model
 import ./shapes
 
@@ -163,37 +164,14 @@ test "looks take the steps that draws would, and give the same floors and ties" 
 test "with looks, draws and limits in any order, the answers suit the model" (seed: u64) {
   var rng = random.new(seed)
   for graph in model.small_graphs(seed) {
-    var trees = graph.trees(), left = model.all_trees(graph), shown: Tree? = none
-    var least = left.map(tree => tree.cost).min() else 0
+    var trees = Checked.new(graph)
     odds = 3 + rng.below(30)
     loop {
-      if rng.below(odds) == 0 {
-        limit = model.random_limit(edit rng, graph)
-        trees.add_limit(limit.edges, limit.most)
-        left.retain(tree => model.keeps_limit(tree, limit))
-        if shown is some(tree) and not left.has(tree) { shown = none }
-        continue
-      }
-
+      while rng.below(odds) == 0 { trees.add_limit(model.random_limit(edit rng, graph)) }
       is_look = rng.below(3) > 0
       steps = 1 + rng.below(2)
       answer = if is_look { trees.peek_within(steps) } else { trees.next_within(steps) }
-      if shown is some(tree) { expect answer == :tree(tree) }
-      cost = match answer {
-        :tree(given) => {
-          expect left.has(given)
-          shown = if is_look { given } else { none }
-          if not is_look { left.retain(tree => tree != given) }
-          given.cost
-        }
-        :not_yet(floor) => floor
-        :none_left => break
-      }
-
-      expect least <= cost and left.all(tree => cost <= tree.cost)
-      least = cost
+      if answer is :none_left { break }
     }
-
-    expect left.is_empty()
   }
 }

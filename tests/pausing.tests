@@ -1,6 +1,7 @@
 import random
 import spantrees { Draw, Graph, Steps, Tree, Trees }
-import ./model { Limit }
+import ./checking { Checked }
+import ./model
 import ./shapes
 
 test "drawing a step at a time gives the same trees, with floors on the way" {
@@ -74,45 +75,18 @@ test "a copy that's made during a pause takes limits of its own" {
 test "with pauses and limits in any order, the trees and floors suit the model" (seed: u64) {
   var rng = random.new(seed)
   for graph in model.small_graphs(seed) {
-    var trees = graph.trees(), left = model.all_trees(graph)
-    var least = left.map(tree => tree.cost).min() else 0
+    var trees = Checked.new(graph)
     odds = 3 + rng.below(30)
     loop {
-      if rng.below(odds) == 0 {
-        limit = model.random_limit(edit rng, graph)
-        trees.add_limit(limit.edges, limit.most)
-        left.retain(tree => model.keeps_limit(tree, limit))
-        continue
-      }
-
-      draw = if rng.below(8) > 0 {
-        trees.next_within(1 + rng.below(2))
-      } else {
-        unpaused(edit trees)
-      }
-
-      cost = match draw {
-        :tree(drawn) => {
-          expect left.has(drawn)
-          left.retain(tree => tree != drawn)
-          drawn.cost
-        }
-        :not_yet(floor) => floor
-        :none_left => break
-      }
-
-      expect least <= cost and left.all(tree => cost <= tree.cost)
-      least = cost
+      while rng.below(odds) == 0 { trees.add_limit(model.random_limit(edit rng, graph)) }
+      draw = if rng.below(8) > 0 { trees.next_within(1 + rng.below(2)) } else { trees.next() }
+      if draw is :none_left { break }
     }
 
-    expect left.is_empty()
-    last = model.random_limit(edit rng, graph)
-    trees.add_limit(last.edges, last.most)
+    trees.add_limit(model.random_limit(edit rng, graph))
     expect trees.next_within(1) == :none_left
   }
 }
-
-fn unpaused(edit trees: Trees) -> Draw { :tree(trees.next() else return :none_left) }
 
 // Takes up to this many steps, but stops short of one that would give a tree.
 fn pause_after(edit trees: Trees, steps: Int) {
