@@ -6,7 +6,9 @@ import ./model
 import ./searches { Job, hub, ids_below }
 import ./shapes
 
-fn towns() -> Job { searches.grid(20).varied().limited_at_each_node(3) }
+fn towns() -> Job {
+  searches.across_first_grid(20).varied().limited_at_each_node(3)
+}
 
 test "the towns are quick beside one far-off cost" {
   expect towns().run(1, 200).costs() == [114_653]

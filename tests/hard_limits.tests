@@ -1,47 +1,31 @@
 // Limits that rule out far too many trees to go through.
 
 import random
-import spantrees { Edge, Graph, Tree, Trees }
+import spantrees { Edge, Graph, Tree }
 import ./model
 import ./reference
+import ./searches { Job, complete, ids_below }
 import ./shapes
-
-// Each pair of nodes is joined, at the cost that goes with the lower of the two.
-fn complete_with(node_count: Size, cost_at: fn(Int) -> Int) -> Graph {
-  edges = shapes.complete(node_count).edges.map(edge => Edge { ..edge, cost: cost_at(edge.from) })
-  Graph.new(node_count, edges)
-}
-
-fn limited(graph: Graph, node_count: Int, most: Int) -> Trees {
-  var trees = graph.trees()
-  for node in 0..node_count { trees.add_limit(shapes.edges_at(graph, node), most) }
-  trees
-}
-
-// Counting steps makes a slow search fail, however fast the machine is.
-fn cost_within(take trees: Trees, steps: Int) -> i128? {
-  if trees.next_within(steps) is :tree(tree) { tree.cost } else { none }
-}
 
 test "a limit on a cheap hub is seen through, whatever the costs and however many nodes have one" {
   (near, far) = each((1, 2), (1_000_003, 2_000_001), (Int.min_value(), Int.max_value()))
-  graph = complete_with(30, node => if node == 0 { near } else { far })
-  expect cost_within(limited(graph, 1, 2), 300) == i128(near) * 2 + i128(far) * 27
-  expect cost_within(limited(graph, 1, 15), 300) == i128(near) * 15 + i128(far) * 14
+  job = complete(30).costing((_, edge) => if edge.from == 0 { near } else { far })
+  expect job.limited_at([0], 2).run(1, 300).costs() == [i128(near) * 2 + i128(far) * 27]
+  expect job.limited_at([0], 15).run(1, 300).costs() == [i128(near) * 15 + i128(far) * 14]
   if far < Int.max_value() {
-    expect cost_within(limited(graph, 30, 2), 2000) == i128(near) * 2 + i128(far) * 27
+    expect job.limited_at_each_node(2).run(1, 2000).costs() == [i128(near) * 2 + i128(far) * 27]
   }
 }
 
 // No hub's penalty can rise alone, since the next hub would take over.
 test "limits on several hubs are seen through together" {
-  graph = complete_with(40, node => if node < 4 { node + 1 } else { 9 })
-  expect cost_within(limited(graph, 4, 5), 1000) == 5 * (1 + 2 + 3 + 4) + 19 * 9
+  job = complete(40).costing((_, edge) => if edge.from < 4 { edge.from + 1 } else { 9 })
+  expect job.limited_at(ids_below(4), 5).run(1, 1000).costs() == [5 * (1 + 2 + 3 + 4) + 19 * 9]
 }
 
 test "a limit that leaves too few edges ends the listing at once" {
   var trees = shapes.complete(30).trees()
-  trees.add_limit(List.filled_by(435, id => id), 28)
+  trees.add_limit(ids_below(435), 28)
   expect trees.next_within(10) == :none_left
 }
 
@@ -68,13 +52,13 @@ fn crowded_towns(graph: Graph, tree: Tree) -> List<Int> {
     cables[graph.edges[id].to] += 1
   }
 
-  List.filled_by(cables.size, town => town).filter(town => cables[town] > 3)
+  ids_below(cables.size).filter(town => cables[town] > 3)
 }
 
 test "a thousand towns can each be limited to three cables" {
   graph = thousand_towns()
   expect graph.edges.size == 5326 and graph.cheapest_tree()?.cost == 53_598_260
-  expect cost_within(limited(graph, 1000, 3), 200) == 53_689_044
+  expect Job { graph }.limited_at_each_node(3).run(1, 200).costs() == [53_689_044]
 }
 
 test "limiting towns only as trees fail there ends at the same cost" {
@@ -112,7 +96,7 @@ test "on larger graphs, limits give what's left by filtering a listing with none
     left.retain(tree => tree != drawn)
     if rng.below(4) > 0 { continue }
 
-    edges = List.filled_by(graph.edges.size, id => id).filter(_ => rng.below(3) == 0)
+    edges = ids_below(graph.edges.size).filter(_ => rng.below(3) == 0)
     limit = model.Limit { most: max(drawn.edges.count(id => edges.has(id)) - 1, 0), edges }
     trees.add_limit(limit.edges, limit.most)
     left.retain(tree => model.keeps_limit(tree, limit))

@@ -5,11 +5,8 @@ import ./searches { Job, ids_below }
 
 fn fifty() -> Job { searches.complete(50).varied() }
 
-test "a late limit that no tree keeps ends the listing within two steps a tree" {
-  var trees = fifty().graph.trees()
-  for _ in 0..10_000 { _ = trees.next() }
-  trees.add_limit(ids_below(1225), 48)
-  expect trees.next_within(20_100) == :none_left
+test "a late limit that no tree keeps ends the listing in one step" {
+  expect fifty().limited(ids_below(1225), 48).run(1, 1, drawn: 10_000).has_ended
 }
 
 test "late limits that call for a path give the same cost, in a few steps a tree" {

@@ -2,7 +2,7 @@
 
 import random
 import spantrees { Edge, Graph }
-import ./searches { Job, grid, ids_below }
+import ./searches { Job, across_first_grid, ids_below }
 import ./shapes
 
 // Gives each edge twice, as a cheap cable and a dearer one, and limits the cheap ones.
@@ -17,11 +17,12 @@ fn with_two_cables(job: Job, most: Int, extra_for: fn(Int) -> Int) -> Job {
 }
 
 test "there's only so much of the cheap cable, in a grid of 200" {
-  expect with_two_cables(grid(200), 20_000, _ => 1).run(2, 40).costs() == [59_998, 59_998]
+  expect with_two_cables(across_first_grid(200), 20_000, _ => 1).run(2, 40).costs()
+    == [59_998, 59_998]
 }
 
 test "only so many edges may run across a grid of 200" {
-  job = grid(200).varied().limited(ids_below(39_800), 10_000)
+  job = across_first_grid(200).varied().limited(ids_below(39_800), 10_000)
   expect job.run(1, 40).costs() == [12_833_399]
 }
 
@@ -40,7 +41,7 @@ test "with any one limit and any ties, each tree takes few steps" (seed: u64) {
   var rng = random.new(seed)
   spread = 1 + rng.below(6)
   shape = match rng.below(3) {
-    0 => grid(20)
+    0 => across_first_grid(20)
     1 => searches.complete(40)
     else => Job { graph: shapes.bundles(List.filled(400, 2)) }
   }

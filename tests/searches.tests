@@ -34,10 +34,14 @@ pub fn Job.limited(self, edges: List<Int>, most: Int) -> Job {
   Job { ..self, limits: @limits + [Limit { edges, most }] }
 }
 
-pub fn Job.limited_at_each_node(self, most: Int) -> Job {
-  nodes = ids_below(@graph.node_count)
+// Gives each of these nodes a limit on its edges.
+pub fn Job.limited_at(self, nodes: [Int], most: Int) -> Job {
   added = nodes.map(node => Limit { edges: shapes.edges_at(@graph, node), most })
   Job { ..self, limits: @limits + added }
+}
+
+pub fn Job.limited_at_each_node(self, most: Int) -> Job {
+  @limited_at(ids_below(@graph.node_count), most)
 }
 
 // The edge comes last, and is in no limit. It may end at a new node.
@@ -57,8 +61,8 @@ pub fn ids_below(count: Size) -> List<Int> { List.filled_by(count, id => id) }
 
 pub fn complete(node_count: Size) -> Job { Job { graph: shapes.complete(node_count) } }
 
-// The edges that run across come first.
-pub fn grid(side: Size) -> Job {
+// Unlike `shapes.grid`, this numbers all the edges that run across before those that run down.
+pub fn across_first_grid(side: Size) -> Job {
   nodes = ids_below(side * side)
   across = nodes.filter(node => node % side > 0).map(node => (node - 1, node))
   down = nodes.filter(node => node >= side).map(node => (node - side, node))
@@ -83,7 +87,12 @@ pub fn hub(near: Int, far: Int) -> Job {
 pub fn random_job(seed: u64) -> Job {
   var rng = random.new(seed)
   spread = [2, 3, 10, 1000][rng.below(4)]
-  shape = if rng.below(2) == 0 { grid(4 + rng.below(6)) } else { complete(8 + rng.below(12)) }
+  shape = if rng.below(2) == 0 {
+    across_first_grid(4 + rng.below(6))
+  } else {
+    complete(8 + rng.below(12))
+  }
+
   var job = shape.costing((_, _) => rng.below(spread))
   ids = ids_below(job.graph.edges.size)
   cheapest = job.graph.cheapest_tree()?.edges else panic("the graph is connected")
