@@ -2,7 +2,7 @@
 // some cycle has both. So a spanning tree is any choice of one spanning tree from each block, and
 // an edge that's alone in its block is in every tree.
 
-part proofs/search, proofs/bridges
+part proofs/depth_first, proofs/bridges
 
 // An edge between two different nodes. It keeps its id when the nodes are renumbered.
 pub data Link { from: Int, to: Int, id: Int } where from != to

@@ -6,7 +6,7 @@
 
 import ./bounds
 import ./penalties { Penalty, Tuning, max_rounds }
-import ./pieces { Problem }
+import ./problem { Problem }
 import ./proofs/paths
 import ./regions { Region }
 import ./rounds

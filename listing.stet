@@ -10,7 +10,8 @@
 import ./kruskal
 import ./limits { Limit, all_allow }
 import ./parts { Part, Place, Swap, is_other_tree, own_tree }
-import ./pieces { Piece, Problem, holders }
+import ./pieces { Piece, holders }
+import ./problem { Problem }
 import ./proofs/paths
 import ./proofs/splitting
 import ./search { Search }
@@ -341,7 +342,7 @@ fn pieces_of(problem: ProofOnly<Problem>, candidates: [Candidate]) -> List<Piece
       and is_replayed(problem.whole.places, problem.splits, candidate.split)
   }
 
-  claim every piece in result { problem.is_sound(piece) }
+  claim every piece in result { piece.is_sound(problem) }
   claim every ids: List<Int> { holders(result, ids) == waiting(candidates, ids) }
 
   var left = List<Piece>()

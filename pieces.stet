@@ -1,53 +1,17 @@
 // The pieces that a search divides the trees into, and how one is refined.
 
-import ./bounds { Bound }
 import ./guide { Guide }
-import ./kruskal
-import ./limits { Limit, all_allow }
-import ./listing { PartId, Split }
-import ./parts { Part, Place }
-import ./penalties { Penalty, Tuning, are_for, max_rounds }
+import ./listing { PartId }
+import ./parts { Place }
+import ./penalties { Tuning, max_rounds }
+import ./problem { Problem }
 import ./proofs/exchange
 import ./proofs/splitting
 import ./regions { Packed, Region, times_held }
 import ./rounds { Round }
-import ./scale { Grain, Scale, open_costs }
 import ./spantrees { Graph, Tree }
-import ./spread { Spread }
 
 part proofs/pieces
-
-// What's being searched. `whole` and `splits` rebuild the parts that the listing had when it got
-// its first limit.
-pub data Problem {
-  graph: Graph,
-  scale: Scale,
-  spread: Spread,
-  whole: Part,
-  splits: List<Split>,
-  limits: List<Limit>,
-}
-
-pub fn Problem.new(graph: Graph, whole: Part, take splits: List<Split>) -> Problem {
-  proved require graph.node_count <= kruskal.max_nodes and parts.is_whole(graph, whole.places)
-  claim result.graph == graph and result.whole == whole and result.splits == old splits
-  claim result.has_true_scale() and result.limits.is_empty()
-
-  costs = open_costs(graph)
-  grain = Grain.of(costs) else Grain { origin: costs.first() else 0, unit: 1 }
-  scale = Scale.new(graph, grain, [], [], Region { places: whole.places, lacks_own: false })
-  spread = Spread.of(graph, scale.unit, whole.tree())
-  Problem { graph, scale, spread, whole, splits, limits: [] }
-}
-
-// Finds a floor under a region's trees that keep the limits, or none if it's plain that none does.
-pub fn Problem.bound(self, region: Region, penalties: [Penalty]) -> Bound? {
-  proved require @can_bound(region, penalties)
-  claim if result is some(bound) { region.has(@graph, bound.tree) }
-  claim if result is some(bound) { @has_floor(region, bound.floor) } else { @has_none_in(region) }
-
-  bounds.of_region(@graph, @scale, @limits, penalties, region)
-}
 
 // Some trees, and a cost that none of them is below if it keeps the limits.
 pub data Piece { floor: i128, trees: Contents }
@@ -81,9 +45,9 @@ pub fn of_part(
 pub fn refine(problem: Problem, guide: Guide, old_floor: i128, stored: Stored) -> List<Piece> {
   spec limit_count = problem.limits.size
 
-  proved require problem.is_valid() and problem.is_sound_region(old_floor, stored)
+  proved require problem.is_valid() and stored.is_sound(problem, old_floor)
   proved require guide.is_sound(problem)
-  claim every piece in result { problem.is_sound(piece) }
+  claim every piece in result { piece.is_sound(problem) }
   claim total_work(result, limit_count) < stored.work(limit_count)
   claim every ids: List<Int> {
     if problem.allows(ids) { holders(result, ids) == Int(stored.packed.region.holds(ids)) }
@@ -169,20 +133,20 @@ fn pack_all(
   spec limit_count = problem.limits.size
   spec region = outer.packed.region
 
-  proved require problem.is_sound_region(floor, outer) and base == problem.places_of(outer.part)
+  proved require outer.is_sound(problem, floor) and base == problem.places_of(outer.part)
   proved require outer.tuning.limit_count == limit_count
   proved require every smaller in rest { smaller.is_within(region) }
   proved require every ids: List<Int> {
     if problem.allows(ids) { times_held(rest, ids) <= Int(region.holds(ids)) }
   }
 
-  claim every piece in result { problem.is_sound(piece) }
+  claim every piece in result { piece.is_sound(problem) }
   claim total_work(result, limit_count) <= rest.size * most_work(region.depth() - 1)
   claim every ids: List<Int> { holders(result, ids) == times_held(rest, ids) }
 
   var packed = List<Piece>()
   for at, smaller in rest {
-    invariant every piece in packed { problem.is_sound(piece) }
+    invariant every piece in packed { piece.is_sound(problem) }
     invariant total_work(packed, limit_count) <= at * most_work(region.depth() - 1)
     invariant every ids: List<Int> { holders(packed, ids) == times_held(rest[..at], ids) }
 

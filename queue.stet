@@ -1,6 +1,7 @@
 // A priority queue of pieces, whose changes since the last commit can be undone.
 
-import ./pieces { Piece, Problem, holders, total_work }
+import ./pieces { Piece, holders, total_work }
+import ./problem { Problem }
 
 data Entry {
   piece: Piece,
@@ -65,7 +66,7 @@ pub fn Queue.pop(edit self) -> Piece? {
   claim if result is none { identical(self, old self) }
   claim if result is some(piece) {
     every problem: Problem {
-      if (old self).is_sound(problem) { @is_sound(problem) and problem.is_sound(piece) }
+      if (old self).is_sound(problem) { @is_sound(problem) and piece.is_sound(problem) }
     }
   }
 
@@ -133,8 +134,8 @@ pub spec fn Queue.lowest_floor(self) -> i128? { @entries.items().first()?.piece.
 
 // That covers the pieces that an undo would bring back.
 pub spec fn Queue.is_sound(self, problem: Problem) -> Bool {
-  (every entry in @entries.items() { problem.is_sound(entry.piece) })
-    and every entry in @taken { problem.is_sound(entry.piece) }
+  (every entry in @entries.items() { entry.piece.is_sound(problem) })
+    and every entry in @taken { entry.piece.is_sound(problem) }
 }
 
 pub spec fn Queue.is_as_sound_as(self, other: Queue) -> Bool {
@@ -145,7 +146,7 @@ pub spec fn Queue.is_as_sound_as(self, other: Queue) -> Bool {
 
 pub spec fn Queue.is_after_adding(self, before: Queue, added: [Piece]) -> Bool {
   (every problem: Problem {
-    if before.is_sound(problem) and (every piece in added { problem.is_sound(piece) }) {
+    if before.is_sound(problem) and (every piece in added { piece.is_sound(problem) }) {
       @is_sound(problem)
     }
   })

@@ -6,7 +6,7 @@
 
 import ./bounds
 import ./penalties { Penalty, Weight, fractions, reweighed }
-import ./pieces { Problem }
+import ./problem { Problem }
 import ./regions { Region }
 import ./scale { Grain, Scale, distance }
 import ./spantrees { Tree }

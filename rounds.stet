@@ -3,7 +3,7 @@
 import ./bounds
 import ./limits
 import ./penalties { Tuning }
-import ./pieces { Problem }
+import ./problem { Problem }
 import ./regions { Region }
 import ./rounding
 import ./runners_up

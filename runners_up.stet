@@ -10,7 +10,7 @@ import ./bounds { Bound }
 import ./limits { Limit, shared, sharing_is_mutual }
 import ./parts { Place }
 import ./penalties { Penalty, Total, weight_near }
-import ./pieces { Problem }
+import ./problem { Problem }
 import ./proofs/paths { is_distinct }
 import ./regions { Region }
 

@@ -11,7 +11,8 @@
 
 import ./guide { Guide }
 import ./limits { Limit, all_allow }
-import ./pieces { Piece, Problem, holders }
+import ./pieces { Piece, holders }
+import ./problem { Problem }
 import ./queue { Queue }
 import ./spantrees { Tree }
 
@@ -52,7 +53,7 @@ pub spec fn Search.is_floor(self, cost: Int) -> Bool {
 
 // Takes over from a listing with no limits. The pieces have the trees that it hasn't given.
 pub fn Search.new(take problem: Problem, left: [Piece]) -> Search {
-  proved require problem.is_valid() and every piece in left { problem.is_sound(piece) }
+  proved require problem.is_valid() and every piece in left { piece.is_sound(problem) }
   claim result.problem == old problem
   claim every ids: List<Int> { result.waiting(ids) == holders(left, ids) }
 

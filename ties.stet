@@ -7,7 +7,7 @@
 import graph { UnionFind }
 import ./bounds
 import ./penalties { Penalty, fractions, reweighed }
-import ./pieces { Problem }
+import ./problem { Problem }
 import ./regions { Region }
 import ./spantrees { Graph, Rule, Tree }
 import ./swaps { Price }

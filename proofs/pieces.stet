@@ -2,58 +2,21 @@
 
 part of pieces
 
-pub spec fn Problem.is_valid(self) -> Bool {
-  @graph.node_count <= kruskal.max_nodes
-    and parts.is_whole(@graph, @whole.places)
-    and @has_true_scale()
-    and limits.all_fit(@graph, @limits)
-    and listing.can_replay(@whole.places, @splits)
-}
-
-pub spec fn Problem.has_true_scale(self) -> Bool {
-  @scale.levels.size == @graph.edges.size and every ids: List<Int> {
-    if @graph.has_tree(ids) { @scale.is_under(@graph, ids) }
+pub spec fn Piece.is_sound(self, problem: Problem) -> Bool {
+  graph = problem.graph
+  match @trees {
+    :one(tree) => graph.has_tree(tree.edges) and graph.adds_up(tree) and @floor == tree.cost
+    :many(stored) => stored.is_sound(problem, @floor)
   }
 }
 
-pub spec fn Problem.can_bound(self, region: Region, penalties: [Penalty]) -> Bool {
-  @is_valid() and parts.fixes_rules(@graph, region.places) and are_for(penalties, @limits.size)
-}
-
-pub spec fn Problem.has_none_in(self, region: Region) -> Bool {
-  every ids: List<Int> { not (@allows(ids) and region.holds(ids)) }
-}
-
-// The ids are one of the graph's trees, and keep all the limits.
-pub spec fn Problem.allows(self, ids: [Int]) -> Bool {
-  @graph.has_tree(ids) and all_allow(@limits, ids)
-}
-
-pub spec fn Problem.places_of(self, part: PartId) -> [Place] {
-  listing.places_of(@whole.places, @splits, part)
-}
-
-pub spec fn Problem.is_sound(self, piece: Piece) -> Bool {
-  match piece.trees {
-    :one(tree) => @graph.has_tree(tree.edges) and @graph.adds_up(tree) and piece.floor == tree.cost
-    :many(stored) => @is_sound_region(piece.floor, stored)
-  }
-}
-
-// The region can be unpacked and tuned, and its floor is true.
-pub spec fn Problem.is_sound_region(self, floor: Int, stored: Stored) -> Bool {
-  listing.is_known(@splits, stored.part)
-    and stored.packed.is_from(@places_of(stored.part))
-    and stored.tuning.limit_count <= @limits.size
-    and stored.tuning.rounds_left > 0
-    and @has_floor(stored.packed.region, floor)
-}
-
-// The region keeps the edges' rules, and has no allowed tree that's below the floor.
-pub spec fn Problem.has_floor(self, region: Region, floor: Int) -> Bool {
-  parts.fixes_rules(@graph, region.places) and every ids: List<Int> {
-    if @allows(ids) and region.holds(ids) { floor <= @graph.cost_of(ids) }
-  }
+// The region can be unpacked and tuned, and the floor is true of it.
+pub spec fn Stored.is_sound(self, problem: Problem, floor: Int) -> Bool {
+  listing.is_known(problem.splits, @part)
+    and @packed.is_from(problem.places_of(@part))
+    and @tuning.limit_count <= problem.limits.size
+    and @tuning.rounds_left > 0
+    and problem.has_floor(@packed.region, floor)
 }
 
 pub spec fn Piece.holds(self, ids: [Int]) -> Bool {
