@@ -5,18 +5,31 @@
 
 import ./planes { Planes }
 
+// The numbers from here to `max_replans` are tuned. Others would give the same costs, but after
+// other steps, and perhaps with ties in another order.
+
 // A region is split after this many rounds, or this many in a row that gain nothing.
 pub const max_rounds = 300
 const max_stalls = 20
 
-// These were chosen by timing many kinds of limits.
+// The first stride is the usual span of the costs divided by this. It errs on the short side.
+const strides_in_a_span = 6.0
+
+// A round that gains this share of what was planned shows that the planes can be trusted further
+// out, so the stride doubles. After this many doublings, there may be no top to reach.
+const good_share_of_gain = 0.3
 const doublings_to_soar = 3
+
+// If the lowest plane promises less than this share of a plan's gain, the plan is unsure. It's made
+// again, with the stride divided by this, up to this many times.
+const sure_share_of_gain = 0.1
+const stride_cut = 4.0
 const max_replans = 16
 
 // Weights and prices are in this many fractions of a unit, since the best ones may not be whole.
 pub const fractions = 1 << 16
 
-// This is far more than the gap between any two costs.
+// This has to be more than the gap between any two costs' prices, and keep a total within an i128.
 const max_weight: i128 = 1 << 88
 
 pub type Weight = i128 where 0 <= it <= max_weight
@@ -113,7 +126,7 @@ pub fn Tuning.adjust(edit self, total: Total, excesses: [Int], usual_span: i128)
     @best_total = total
     @planes.move_origin(moves, gain)
     for edit penalty in @penalties { penalty.best_weight = penalty.weight }
-    if is_better and gain >= 0.3 * @planned_gain {
+    if is_better and gain >= good_share_of_gain * @planned_gain {
       @stride *= 2.0
       @doublings += 1
     }
@@ -131,7 +144,8 @@ pub fn Tuning.adjust(edit self, total: Total, excesses: [Int], usual_span: i128)
 
 // A stride that's too short soon grows, but one that's far too long can waste every round.
 fn Tuning.first_stride(self, usual_span: i128) -> F64 {
-  usual = F64(usual_span) * F64(fractions) / 6.0 + 1.0
+  // The 1 is needed, since a stride of 0 could never grow.
+  usual = F64(usual_span) * F64(fractions) / strides_in_a_span + 1.0
   heaviest = @penalties.map(penalty => penalty.weight).max() else return usual
   min(usual, F64(heaviest))
 }
@@ -154,8 +168,8 @@ fn Tuning.pick_weights(edit self) -> Bool {
 
   // With too long a stride, planning runs out of shifts before it finds a way up.
   for _ in 0..max_replans {
-    if plan.least_gain >= 0.1 * plan.gain { break }
-    @stride /= 4.0
+    if plan.least_gain >= sure_share_of_gain * plan.gain { break }
+    @stride /= stride_cut
     plan = @planes.plan(weights, @stride)
   }
 

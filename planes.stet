@@ -8,6 +8,12 @@
 const max_planes = 32
 const max_shifts = 100
 
+// A blend is good enough once the lowest plane promises this share of its gain. This is tuned too.
+const settled_share_of_gain = 0.98
+
+// This has to be well over a float's relative error, which is about 1e-16 for each operation.
+const rounding_margin = 1e-13
+
 type Plane {
   // How far it's above the best total so far, at the weights that gave that total.
   height: F64,
@@ -38,7 +44,7 @@ pub fn Planes.add(edit self, take slopes: List<F64>, moves: [F64], gain: F64) {
 // A plane that was seen from far away has lost digits. Raising it by more than that keeps it above
 // the region's total, so it can't hide the best weights, and nearer planes take its place.
 fn height_from(above: F64, below: F64) -> F64 {
-  max(above - below, 0.0) + (above.abs() + below.abs()) * 1e-13
+  max(above - below, 0.0) + (above.abs() + below.abs()) * rounding_margin
 }
 
 // A blend of two planes is still above the region's total, so this only blurs the picture.
@@ -90,7 +96,7 @@ pub fn Planes.plan(edit self, weights: [F64], stride: F64) -> Plan {
       if plane.share > 0.0 and heights[at] > heights[high] { high = at }
     }
 
-    if high == low or heights[low] >= 0.98 * plan.gain { break }
+    if high == low or heights[low] >= settled_share_of_gain * plan.gain { break }
 
     tilts = List.filled_by(weights.size, at => @seen[low].slope(at) - @seen[high].slope(at))
     var steepness = 0.0
