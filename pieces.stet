@@ -84,7 +84,7 @@ fn last_resort_in(problem: Problem, region: Region, tree: [Int]) -> Int? {
 
   if problem.limits.size == 1 { return none }  // It takes two penalties to pay for a fraction.
   found = tree.filter(
-    id => problem.spread.is_last_resort(problem.graph.edges[id].cost) and region.is_open(id)
+    id => problem.cutoff.is_far_in_graph(problem.graph.edges[id].cost) and region.is_open(id)
   )
   if found.size <= 2 { found.first() } else { none }
 }

@@ -2,12 +2,13 @@
 
 import ./bounds { Bound }
 import ./kruskal
+import ./last_resorts { Cutoff }
 import ./limits { Limit, all_allow }
 import ./listing { PartId, Split }
 import ./parts { Part, Place }
 import ./penalties { Penalty, are_for }
 import ./regions { Region }
-import ./scale { Grain, Scale, open_costs }
+import ./scale { Grain, Scale }
 import ./spantrees { Graph }
 import ./spread { Spread }
 
@@ -15,7 +16,8 @@ import ./spread { Spread }
 pub data Problem {
   graph: Graph,
   scale: Scale,
-  spread: Spread,
+  usual_span: i128,  // See `Spread`.
+  cutoff: Cutoff,
   whole: Part,
   splits: List<Split>,
   limits: List<Limit>,
@@ -26,11 +28,17 @@ pub fn Problem.new(graph: Graph, whole: Part, take splits: List<Split>) -> Probl
   claim result.graph == graph and result.whole == whole and result.splits == old splits
   claim result.has_true_scale() and result.limits.is_empty()
 
-  costs = open_costs(graph)
+  costs = optional_costs(graph)
   grain = Grain.of(costs) else Grain { origin: costs.first() else 0, unit: 1 }
   scale = Scale.new(graph, grain, [], [], Region { places: whole.places, lacks_own: false })
-  spread = Spread.of(graph, scale.unit, whole.tree())
-  Problem { graph, scale, spread, whole, splits, limits: [] }
+  spread = Spread.of(graph, costs, scale.unit, whole.tree())
+  cutoff = Cutoff.of(spread, scale.unit)
+  Problem { graph, scale, usual_span: spread.usual_span, cutoff, whole, splits, limits: [] }
+}
+
+// The costs of the edges that a tree of the graph may have or lack.
+fn optional_costs(graph: Graph) -> List<Int> {
+  graph.edges.filter(edge => edge.rule == :optional and edge.from != edge.to).map(edge => edge.cost)
 }
 
 // Finds a floor under a region's trees that keep the limits, or none if it's plain that none does.

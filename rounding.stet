@@ -5,12 +5,12 @@
 // hundreds. All of this is guesswork, which is safe because any grain gives a true scale.
 
 import ./bounds
+import ./last_resorts
 import ./penalties { Penalty, Weight, are_for, fractions, reweighed }
 import ./problem { Problem }
 import ./regions { Region }
 import ./scale { Grain, Scale, Unit, distance }
 import ./spantrees { Tree }
-import ./spread { each_once, far_ratio }
 
 // To see which edges are at stake, each weight is moved up and down by one part in this many. This
 // is tuned, and any other number would give floors that are just as true.
@@ -63,7 +63,8 @@ fn grain_at_stake(problem: Problem, region: Region, nudged: Nudged) -> Grain? {
   claim if result is some(grain) { grain.unit > problem.scale.unit }
 
   at_stake = lacked_by(nudged.lighter, nudged.heavier) + lacked_by(nudged.heavier, nudged.lighter)
-  grain = try Grain.of(without_last_resorts(open_costs(problem, region, at_stake)))
+  ordinary = last_resorts.without_locally_far(open_costs(problem, region, at_stake))
+  grain = try Grain.of(ordinary)
   if grain.unit > problem.scale.unit { grain } else { none }
 }
 
@@ -113,6 +114,7 @@ fn floor_in(problem: Problem, region: Region, grain: Grain, shares: Shares) -> i
   bounds.of_region(problem.graph, coarse, problem.limits, shares.on_levels, region)?.floor
 }
 
+// The costs of those of these edges that the region doesn't fix.
 fn open_costs(problem: Problem, region: Region, ids: [Int]) -> List<Int> {
   proved require region.places.size == problem.graph.edges.size
 
@@ -123,18 +125,6 @@ fn open_costs(problem: Problem, region: Region, ids: [Int]) -> List<Int> {
 fn lacked_by(tree: Tree, other: Tree) -> List<Int> {
   in_tree = Set.of(tree.edges)
   other.edges.filter(id => not in_tree.has(id))
-}
-
-fn without_last_resorts(take all: List<Int>) -> List<Int> {
-  var costs = each_once(all)
-  while costs is [cheapest, .., next, dearest]
-      and distance(dearest, cheapest) > i128(distance(next, cheapest)) * far_ratio {
-    decreases costs.size
-
-    _ = costs.pop()
-  }
-
-  costs
 }
 
 // Roughly how many times this many levels go into the weight.

@@ -46,7 +46,7 @@ pub fn play(problem: Problem, region: Region, old_floor: i128, edit tuning: Tuni
     return round
   }
 
-  tuning.adjust(bound.total, round.excesses, problem.spread.usual_span)
+  tuning.adjust(bound.total, round.excesses, problem.usual_span)
   if tuning.is_soaring()
       and bounds.rules_out(problem.graph, problem.limits, tuning.best_penalties(), region) {
     return none

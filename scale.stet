@@ -81,11 +81,6 @@ pub spec fn Scale.is_under(self, graph: Graph, ids: [Int]) -> Bool {
   @base + sum_of(@levels, ids) * @unit <= graph.cost_of(ids)
 }
 
-// The costs of the edges that a tree may have or lack.
-pub fn open_costs(graph: Graph) -> List<Int> {
-  graph.edges.filter(edge => edge.rule == :optional and edge.from != edge.to).map(edge => edge.cost)
-}
-
 spec fn are_split(edges: [Edge], unit: Int, levels: [Level], remainders: [Level]) -> Bool {
   levels.size == edges.size
     and remainders.size == edges.size
