@@ -4,6 +4,7 @@ import ./guide { Guide }
 import ./listing { PartId }
 import ./parts { Place }
 import ./penalties { Tuning, max_rounds }
+import ./pivots { Pivot }
 import ./problem { Problem }
 import ./proofs/exchange
 import ./proofs/splitting
@@ -19,13 +20,7 @@ pub data Piece { floor: i128, trees: Contents }
 pub type Contents = one(Tree) | many(Stored)
 
 // A region, as the changes that lead to it from one of the listing's parts, and the work on it.
-pub data Stored {
-  part: PartId,
-  packed: Packed,
-  tuning: Tuning,
-  suspect: Int? = none,      // The edge to split it by, from the last tree that broke a limit.
-  last_resort: Int? = none,  // A better one, from the last tree that had one.
-}
+pub data Stored { part: PartId, packed: Packed, tuning: Tuning, pivot: Pivot? = none }
 
 // Returns a part's trees, with or without its cheapest.
 pub fn of_part(
@@ -61,32 +56,26 @@ pub fn refine(problem: Problem, guide: Guide, old_floor: i128, stored: Stored) -
   var tuning = if is_stale { guide.tuning.restarted(problem.limits.size) } else { stored.tuning }
   round = rounds.play(problem, region, max(old_floor, guide.floor), edit tuning) else return []
   Round { floor, tree, .. } = round
-  last_resort = last_resort_in(problem, region, tree.edges) else stored.last_resort
-  suspect = round.suspect else stored.suspect
+  pivot = pivots.after_round(problem, region, round, stored.pivot)
   if tuning.rounds_left > 0 {
-    return [Piece { floor, trees: :many(Stored { ..stored, tuning, suspect, last_resort }) }]
+    return [Piece { floor, trees: :many(Stored { ..stored, tuning, pivot }) }]
   }
 
-  // With a last resort settled, the weights that paid for it would only mislead.
-  if last_resort is not none and not round.is_cheapest() { tuning = Tuning.new() }
-  tuning = tuning.restarted(problem.limits.size)
   Division { rest, is_taken } =
-    divide(problem.graph, region, tree, round.is_cheapest(), last_resort else suspect)
-  var refined = pack_all(problem, Stored { ..stored, tuning }, base.places, rest, floor)
+    divide(problem.graph, region, tree, round.is_cheapest(), pivot?.edge())
+  outer = Stored { ..stored, tuning: handed_down(tuning, round, pivot) }
+  var refined = pack_all(problem, outer, base.places, rest, floor)
   if is_taken and round.is_allowed() { refined.push(Piece { floor: tree.cost, trees: :one(tree) }) }
   refined
 }
 
-// Penalties may pay for a fraction of a last resort, which leaves the floor far too low until the
-// region is split by it. But if a tree has many, there are too many ways to choose them.
-fn last_resort_in(problem: Problem, region: Region, tree: [Int]) -> Int? {
-  proved require problem.graph.has_edges(tree)
+// The tuning that a region's smaller ones start from, after its last round.
+fn handed_down(tuning: Tuning, round: Round, pivot: Pivot?) -> Tuning {
+  claim result.limit_count == tuning.limit_count and result.rounds_left == max_rounds
 
-  if problem.limits.size == 1 { return none }  // It takes two penalties to pay for a fraction.
-  found = tree.filter(
-    id => problem.cutoff.is_far_in_graph(problem.graph.edges[id].cost) and region.is_open(id)
-  )
-  if found.size <= 2 { found.first() } else { none }
+  is_spoiled = not round.is_cheapest() and pivot is some(used) and used.spoils_weights()
+  if is_spoiled { return Tuning.new().restarted(tuning.limit_count) }
+  tuning.restarted(tuning.limit_count)
 }
 
 // Smaller regions, and whether a tree has been taken out of them.
@@ -94,7 +83,7 @@ data Division { rest: List<Region>, is_taken: Bool }
 
 // Takes the tree out if it's the region's cheapest or its only one, and otherwise splits the
 // region.
-fn divide(graph: Graph, region: Region, tree: Tree, is_cheapest: Bool, suspect: Int?) -> Division {
+fn divide(graph: Graph, region: Region, tree: Tree, is_cheapest: Bool, pivot: Int?) -> Division {
   proved require graph.has_tree(tree.edges) and region.holds(tree.edges)
   proved require region.places.size == graph.edges.size
   claim result.rest.size <= 2 and every smaller in result.rest { smaller.is_within(region) }
@@ -110,7 +99,7 @@ fn divide(graph: Graph, region: Region, tree: Tree, is_cheapest: Bool, suspect: 
     return Division { rest: region.without(tree), is_taken: true }
   }
 
-  if suspect is some(id) and region.is_open(id) {
+  if pivot is some(id) and region.is_open(id) {
     return Division { rest: region.split(id), is_taken: false }
   }
 

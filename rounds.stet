@@ -3,6 +3,7 @@
 import ./bounds
 import ./limits
 import ./penalties { Tuning }
+import ./pivots
 import ./problem { Problem }
 import ./regions { Region }
 import ./rounding
@@ -15,7 +16,7 @@ pub data Round {
   floor: i128,
   tree: Tree,
   excesses: List<Int>,
-  suspect: Int?,  // The edge to split the region by, if the penalties' tree broke a limit.
+  suspect: Int?,  // An edge to blame, if the penalties' tree broke a limit.
 }
 
 pub fn Round.is_allowed(self) -> Bool { @excesses.all(excess => excess <= 0) }
@@ -39,7 +40,7 @@ pub fn play(problem: Problem, region: Region, old_floor: i128, edit tuning: Tuni
 
   bound = try problem.bound(region, tuning.penalties)
   excesses = limits.excesses(problem.graph, problem.limits, bound.tree)
-  suspect = suspect_in(problem, region, bound.tree, excesses)
+  suspect = pivots.suspect_in(problem, region, bound.tree, excesses)
   var round = Round { floor: max(old_floor, bound.floor), tree: bound.tree, excesses, suspect }
   if round.is_cheapest() {
     tuning.accept()
@@ -95,20 +96,6 @@ fn Round.consider(edit self, problem: Problem, region: ProofOnly<Region>, tree: 
     @tree = tree
     @excesses = excesses
   }
-}
-
-// Returns the tree's cheapest open edge in the limit that it breaks by the most. If the region
-// lacks a tree, it's best to pick an edge that tells the two apart.
-fn suspect_in(problem: Problem, region: Region, tree: Tree, excesses: [Int]) -> Int? {
-  proved require excesses.size == problem.limits.size and problem.graph.has_edges(tree.edges)
-
-  worst = try excesses.find_max_by(excess => excess)
-  if excesses[worst] <= 0 { return none }
-
-  in_limit = Set.of(problem.limits[worst].edges)
-  tree.edges
-    .filter(id => in_limit.has(id) and region.is_open(id))
-    .min_by(id => (region.lacks_own and region.marks(id), problem.graph.edges[id].cost))
 }
 
 pub spec fn Round.is_true(self, problem: Problem, region: Region) -> Bool {
