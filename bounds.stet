@@ -1,29 +1,31 @@
 // Finds a cost that none of a region's trees is below, if it keeps the limits.
 //
-// This is a Lagrangian bound. An edge's *price* is its cost, plus a penalty for each limit that
+// This is a Lagrangian bound. An edge's price is its level, plus a penalty for each limit that
 // it's in. A tree that keeps a limit pays that penalty no more than `most` times, so the region's
-// least price, less that allowance, is a floor under the cost of any tree that keeps them all.
-// Prices are i128s, so that costs at both ends of an Int's range still leave room for penalties.
+// least price, less that allowance, is a floor under the levels of any tree that keeps them all.
+// A scale turns that into a cost.
 
 import ./kruskal
 import ./limits { Limit, all_allow, all_fit, shared, sharing_is_mutual }
+import ./measures { Level, Price, Total, Weight, fractions, keys_of, max_price }
 import ./parts { Part, Place, own_tree }
-import ./penalties { Penalty, Total, Weight, are_for, fractions }
+import ./penalties { Penalty, are_for }
 import ./proofs/exchange { sum_of, value_in }
 import ./proofs/paths { is_distinct, less }
 import ./proofs/splitting
 import ./regions { Region, agrees }
 import ./scale { Scale }
 import ./spantrees { Graph, Rule, Tree }
-import ./swaps { Price, max_price }
+import ./swaps
 
 part proofs/bounds
 
-// What an edge adds to a sum. Usually that's its cost, in a scale's units.
-pub type Level = i128 where -(1 << 64) <= it <= 1 << 64
-
-// A floor, and the total and the tree that it came from. That tree may well break a limit.
+// A floor, which is a cost, and the total and the tree that it came from. That tree may well break
+// a limit.
 pub data Bound { floor: i128, total: Total, tree: Tree }
+
+// The same in levels, before a scale has turned them into a cost.
+pub data LevelBound { least_levels: i128, total: Total, tree: Tree }
 
 // Returns none if it's plain that no tree of the region keeps the limits.
 pub fn of_region(
@@ -42,14 +44,14 @@ pub fn of_region(
     }
   }
 
-  least = try least_sum(graph, scale.levels, limits, penalties, region)
+  bound = try in_levels(graph, scale.levels, limits, penalties, region)
   prove every ids: List<Int> {
     if graph.has_tree(ids) { i128.min_value() <= graph.cost_of(ids) }
   } by {
     paths.cost_fits(graph, ids)
   }
 
-  Bound { floor: scale.floor_at(least.floor), total: least.total, tree: least.tree }
+  Bound { floor: scale.cost_of_levels(bound.least_levels), total: bound.total, tree: bound.tree }
 }
 
 // Says whether the penalties show that no tree of the region keeps the limits, since each would pay
@@ -61,24 +63,24 @@ pub fn rules_out(graph: Graph, limits: [Limit], penalties: [Penalty], region: Re
   }
 
   levels: List<Level> = List.filled(graph.edges.size, 0)
-  least = least_sum(graph, levels, limits, penalties, region) else return true
-  least.floor > 0
+  bound = in_levels(graph, levels, limits, penalties, region) else return true
+  bound.least_levels > 0
 }
 
-// Like `of_region`, but the floor is under the sum of a tree's levels.
-pub fn least_sum(
+// Like `of_region`, but it bounds the sum of a tree's levels.
+pub fn in_levels(
   graph: Graph,
   levels: [Level],
   limits: [Limit],
   penalties: [Penalty],
   region: Region,
-) -> Bound? {
+) -> LevelBound? {
   proved require is_posed(graph, limits, region) and are_for(penalties, limits.size)
   proved require levels.size == graph.edges.size
   claim if result is some(bound) { region.has(graph, bound.tree) }
   claim every ids: List<Int> {
     if is_sought(graph, limits, region, ids) {
-      result is some(bound) and bound.floor <= sum_of(levels, ids)
+      result is some(bound) and bound.least_levels <= sum_of(levels, ids)
     }
   }
 
@@ -87,7 +89,7 @@ pub fn least_sum(
   total = price_of(prices, tree.edges) - allowance
 
   // Levels are whole, so this rounds up.
-  Bound { floor: -(-total).floor_div(fractions), total, tree }
+  LevelBound { least_levels: -(-total).floor_div(fractions), total, tree }
 }
 
 // Each edge's price, and the most that a tree which keeps the limits could pay in penalties.
@@ -154,22 +156,6 @@ pub fn least_priced(graph: Graph, prices: [Price], limits: [Limit], region: Regi
   proof revision_has_the_region(graph, revised, limits, region.places, rules)
   edges = try cheapest_in(revised, prices, region)
   Tree { cost: graph.total_cost(edges), edges }
-}
-
-// Returns Ints that are in the same order as the prices, and tie where they do.
-pub fn keys_of(prices: [Price]) -> List<Int> {
-  claim result.size == prices.size and every id, key in result {
-    every other in 0..prices.size {
-      if key <= result[other] { prices[id] <= prices[other] }
-    }
-  }
-
-  if prices.all(price => Int.min_value() <= price <= Int.max_value()) {
-    return prices.map(price => Int(price))
-  }
-
-  sorted = prices.sorted()
-  prices.map(price => sorted.partition_point(other => other < price))
 }
 
 // Requires and bans the edges that the places fix, and bans the rest of any limit that the required

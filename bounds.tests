@@ -10,10 +10,11 @@ fn triangle() -> Graph {
   ])
 }
 
+// On a scale whose unit is 1, these are the costs, and a bound in levels is a floor.
 const levels: List<Level> = [1, 2, 4, 8]
 
 fn floor_of(limits: [Limit], places: List<Place>, lacks_own: Bool = false) -> i128? {
-  least_sum(triangle(), levels, limits, [], Region { places, lacks_own })?.floor
+  in_levels(triangle(), levels, limits, [], Region { places, lacks_own })?.least_levels
 }
 
 test "a region's floor is the cost of its cheapest tree" {
@@ -34,7 +35,7 @@ test "a limit that a region fills bans its other edges, and one that it overfill
 fn penalized_floor(weight: Weight) -> i128? {
   limits = [Limit { edges: [0, 1], most: 1 }]
   region = Region { places: List.filled(4, :spare), lacks_own: false }
-  least_sum(triangle(), levels, limits, [Penalty { limit: 0, weight }], region)?.floor
+  in_levels(triangle(), levels, limits, [Penalty { limit: 0, weight }], region)?.least_levels
 }
 
 test "a penalty raises the floor, which is rounded up, but never past a tree that's allowed" {
@@ -48,8 +49,4 @@ test "a penalty that every tree pays too often shows that none is allowed, whate
   penalties = [Penalty { limit: 0, weight: each(1, 1 << 30, 1 << 88) }]
   expect rules_out(triangle(), [Limit { edges: [0, 1, 2, 3], most: 1 }], penalties, region)
   expect not rules_out(triangle(), [Limit { edges: [0, 1, 2, 3], most: 2 }], penalties, region)
-}
-
-test "prices that don't fit in an Int keep their order and their ties" {
-  expect keys_of([1 << 70, -(1 << 70), 5, 1 << 70, (1 << 70) + 1]) == [2, 0, 1, 2, 4]
 }

@@ -3,6 +3,7 @@
 // Any penalties give a true floor, as bounds.stet explains, so this only decides how soon the floor
 // rises. Each round tries some weights, and learns from the tree that they give.
 
+import ./measures { Total, Weight, fractions, max_weight }
 import ./planes { Planes }
 
 // The numbers from here to `max_replans` are tuned. Others would give the same costs, but after
@@ -25,17 +26,6 @@ const doublings_to_soar = 3
 const sure_share_of_gain = 0.1
 const stride_cut = 4.0
 const max_replans = 16
-
-// Weights and prices are in this many fractions of a unit, since the best ones may not be whole.
-pub const fractions = 1 << 16
-
-// This has to be more than the gap between any two costs' prices, and keep a total within an i128.
-const max_weight: i128 = 1 << 88
-
-pub type Weight = i128 where 0 <= it <= max_weight
-
-// A tree's price, less the penalties that the limits allow it. Higher totals give higher floors.
-pub type Total = i128 where -(1 << 124) <= it <= 1 << 124
 
 // A weight that's added to the price of each of a limit's edges.
 pub data Penalty {

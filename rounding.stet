@@ -6,7 +6,8 @@
 
 import ./bounds
 import ./last_resorts
-import ./penalties { Penalty, Weight, are_for, fractions, reweighed }
+import ./measures { Weight, fractions }
+import ./penalties { Penalty, are_for, reweighed }
 import ./problem { Problem }
 import ./regions { Region }
 import ./scale { Grain, Scale, Unit, distance }

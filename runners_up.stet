@@ -8,8 +8,9 @@
 
 import ./bounds { Bound }
 import ./limits { Limit, shared, sharing_is_mutual }
+import ./measures { Total }
 import ./parts { Place }
-import ./penalties { Penalty, Total, weight_near }
+import ./penalties { Penalty, weight_near }
 import ./problem { Problem }
 import ./proofs/paths { is_distinct }
 import ./regions { Region }

@@ -3,8 +3,9 @@
 // Floors are rounded up to a whole unit, and a search among ties can't end without that. Working
 // in units also makes it take the same steps whether the costs are in dollars or in cents.
 
-import ./bounds { Level }
+import ./bounds
 import ./limits { Limit }
+import ./measures { Level }
 import ./penalties { Penalty, are_for }
 import ./proofs/exchange { sum_of }
 import ./regions { Region }
@@ -57,8 +58,9 @@ pub fn Scale.new(
     remainders.push(edge.cost - level * grain.unit)
   }
 
-  // If no tree is sought, any base is true.
-  base = bounds.least_sum(graph, remainders, limits, penalties, region)?.floor else 0
+  // A remainder is a level whose unit is 1, so a sum of them is a cost. If no tree is sought, any
+  // base is true.
+  base = bounds.in_levels(graph, remainders, limits, penalties, region)?.least_levels else 0
   prove every ids: List<Int> {
     if graph.has_edges(ids) {
       graph.cost_of(ids) == sum_of(levels, ids) * grain.unit + sum_of(remainders, ids)
@@ -71,10 +73,10 @@ pub fn Scale.new(
 }
 
 // Returns a floor under the trees whose levels add up to at least this.
-pub fn Scale.floor_at(self, level: i128) -> i128 {
-  claim result == @base + level * @unit or result == i128.min_value()
+pub fn Scale.cost_of_levels(self, levels: i128) -> i128 {
+  claim result == @base + levels * @unit or result == i128.min_value()
 
-  level.checked_mul(@unit)?.checked_add(@base) else i128.min_value()
+  levels.checked_mul(@unit)?.checked_add(@base) else i128.min_value()
 }
 
 pub spec fn Scale.is_under(self, graph: Graph, ids: [Int]) -> Bool {

@@ -6,6 +6,7 @@
 // linear time.
 
 import ./kruskal
+import ./measures { Price, max_price }
 import ./parts { Part, Place, Swap, can_swap, own_tree }
 import ./proofs/exchange { rise, value_in }
 import ./proofs/leaves { degree, ends_at, far_end, is_word, xor, xor_at }
@@ -13,11 +14,6 @@ import ./proofs/paths { less }
 import ./spantrees { Graph }
 
 part proofs/rooting, proofs/covering
-
-// No price is further from 0, so a tree's total fits in an i128.
-pub const max_price: i128 = 1 << 90
-
-pub type Price = i128 where -max_price <= it <= max_price
 
 // A node of a tree that's been given a root.
 type Node {

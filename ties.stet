@@ -7,11 +7,11 @@
 import graph { UnionFind }
 import ./bounds
 import ./kruskal
-import ./penalties { Penalty, are_for, fractions, reweighed }
+import ./measures { Price, fractions, keys_of }
+import ./penalties { Penalty, are_for, reweighed }
 import ./problem { Problem }
 import ./regions { Region }
 import ./spantrees { Graph, Rule, Tree }
-import ./swaps { Price }
 
 // With more penalties than this, the guess is seldom worth its time. This is tuned.
 const max_penalties = 16
@@ -23,7 +23,7 @@ pub fn balanced_tree(problem: Problem, region: Region, penalties: [Penalty]) -> 
   if penalties.size > max_penalties { return none }
   Problem { graph, scale, limits, .. } = problem
   prices = bounds.prices_of(graph, scale.levels, limits, in_whole_levels(penalties)).prices
-  keys = bounds.keys_of(prices)
+  keys = keys_of(prices)
   rules = try bounds.rules_of(limits, region.places)
   required = edges_with(rules, :required)
   var optional = edges_with(rules, :optional), room = Room.new(problem)
