@@ -7,10 +7,10 @@
 
 import ./kruskal
 import ./limits { Limit, all_allow, all_fit, shared, sharing_is_mutual }
-import ./measures { Level, Price, Total, Weight, fractions, keys_of, max_price }
+import ./measures { Level, Measure, Price, Total, Weight, fractions, max_price, sum_of }
 import ./parts { Part, Place, own_tree }
 import ./penalties { Penalty, are_for }
-import ./proofs/exchange { sum_of, value_in }
+import ./proofs/exchange
 import ./proofs/paths { is_distinct, less }
 import ./proofs/splitting
 import ./regions { Region, agrees }
@@ -152,9 +152,9 @@ pub fn least_priced(graph: Graph, prices: [Price], limits: [Limit], region: Regi
   }
 
   rules = try rules_of(limits, region.places)
-  revised = graph.revised(rules, keys_of(prices))
+  revised = graph.with_rules(rules)
   proof revision_has_the_region(graph, revised, limits, region.places, rules)
-  edges = try cheapest_in(revised, prices, region)
+  edges = try least_priced_edges(revised, prices, region)
   Tree { cost: graph.total_cost(edges), edges }
 }
 
@@ -194,9 +194,9 @@ table rule_of(place: Place) -> Rule {
 }
 
 // Returns the graph's tree with the least price, or the next if the region lacks that one.
-fn cheapest_in(graph: Graph, prices: [Price], region: Region) -> List<Int>? {
+fn least_priced_edges(graph: Graph, prices: [Price], region: Region) -> List<Int>? {
   proved require graph.node_count <= kruskal.max_nodes and region.places.size == graph.edges.size
-  proved require swaps.are_in_order(graph, prices)
+  proved require prices.size == graph.edges.size
   claim if result is some(tree) { graph.has_tree(tree) and not region.lacks(tree) }
   claim every ids: List<Int> {
     if graph.has_tree(ids) and not region.lacks(ids) {
@@ -204,15 +204,16 @@ fn cheapest_in(graph: Graph, prices: [Price], region: Region) -> List<Int>? {
     }
   }
 
-  ranked = kruskal.ranked_edges(graph)
-  first = try kruskal.cheapest_tree(graph, ranked)
+  by_price = Measure.prices(prices)
+  ranked = kruskal.ranked_edges(graph, by_price)
+  first = try kruskal.cheapest_tree(graph, proof_only(by_price), ranked)
   spec first_ids = first
   var part = Part.whole(graph, first)
-  proof splitting.whole_is_sound(graph, ranked, first_ids, part.places)
+  proof splitting.whole_is_sound(graph, by_price, ranked, first_ids, part.places)
   proof others_add(graph, prices, part.places, 0)
   if region.lacks_own and part.marks_same_tree(region.places) {
     prove every ids: List<Int> { region.lacks(ids) == parts.is_own_tree(part.places, ids) }
-    swap = swaps.best_swap_at(graph, ranked, part, :prices(prices)) else {
+    swap = swaps.best_swap_by(graph, by_price, ranked, part) else {
       proof whole_has_no_others(graph, part.places)
       return none
     }

@@ -20,8 +20,8 @@ pub fn of_cheapest_trees(graph: Graph) -> List<Block>? {
   claim (result is none) == graph.has_no_trees()
   claim if result is some(found) { blocks.are_sound(found) and shows_roles(graph, found) }
 
-  ranked = kruskal.ranked_edges(graph)
-  _tree = try kruskal.cheapest_tree(graph, ranked)
+  ranked = kruskal.ranked_edges(graph, :costs)
+  _tree = try kruskal.cheapest_tree(graph, proof_only(:costs), ranked)
   tiers = ranked.chunks_by(id => rank_of(graph, id))
   prove tiers == ranked.chunks_by(id => some((graph.edge(id).rule, graph.edge(id).cost)))
   proof runs_are_tiers(ranked, id => some((graph.edge(id).rule, graph.edge(id).cost)))
@@ -35,8 +35,8 @@ pub fn of_all_trees(graph: Graph) -> List<Block>? {
   claim (result is none) == graph.has_no_trees()
   claim if result is some(found) { blocks.are_sound(found) }
 
-  ranked = kruskal.ranked_edges(graph)
-  _tree = try kruskal.cheapest_tree(graph, ranked)
+  ranked = kruskal.ranked_edges(graph, :costs)
+  _tree = try kruskal.cheapest_tree(graph, proof_only(:costs), ranked)
   prove graph.has_tree(roles.in_order(graph, _tree))
   tiers = ranked.chunks_by(id => graph.edges.get(id)?.rule)
   proof runs_are_tiers(ranked, id => graph.edges.get(id)?.rule)

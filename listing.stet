@@ -47,10 +47,10 @@ pub type Trees {
   // The next tree, if a look has already taken it from the parts or the search.
   shown: Tree? = none,
 }
-  claim kruskal.is_ranked(@graph, @ranked)
+  claim kruskal.is_ranked(@graph, :costs, @ranked)
   claim if @whole is none { @graph.has_no_trees() }
   claim if @whole is some(whole) {
-    parts.is_whole(@graph, whole.places) and parts.is_sound(@graph, whole.places)
+    parts.is_whole(@graph, whole.places) and parts.is_sound(@graph, :costs, whole.places)
   }
   // Every part can be rebuilt from the splits.
   claim if @whole is some(whole) {
@@ -147,12 +147,13 @@ internal fn Trees.new(take graph: Graph) -> Trees {
   claim result.graph == old graph and result.drawn().is_empty() and result.has_no_limits()
   claim result.shown_tree() is none
 
-  ranked = kruskal.ranked_edges(graph)
-  tree = kruskal.cheapest_tree(graph, ranked) else return Trees { graph, ranked, whole: none }
+  ranked = kruskal.ranked_edges(graph, :costs)
+  tree = kruskal.cheapest_tree(graph, proof_only(:costs), ranked)
+    else return Trees { graph, ranked, whole: none }
   spec first = tree
   floor = graph.total_cost(tree)
   whole = Part.whole(graph, tree)
-  proof splitting.whole_is_sound(graph, ranked, first, whole.places)
+  proof splitting.whole_is_sound(graph, :costs, ranked, first, whole.places)
   proof first_floor(graph, first, whole.places)
   Trees { graph, ranked, whole, floor }
 }
@@ -451,7 +452,7 @@ fn Trees.split_cheapest(edit self) -> Tree? {
 
 // Returns a part's cheapest tree.
 pub fn tree_of(graph: Graph, part: Part) -> Tree {
-  proved require parts.is_sound(graph, part.places)
+  proved require parts.is_sound(graph, :costs, part.places)
   claim result.edges == own_tree(part.places)
     and graph.has_tree(result.edges)
     and graph.adds_up(result)
@@ -495,7 +496,8 @@ fn dequeue(edit candidates: Heap<Candidate>) -> Candidate? {
 
 // Returns the way to a part's second cheapest tree, if it has one. `cost` is that of its cheapest.
 fn candidate_of(graph: Graph, ranked: [Int], id: PartId, part: Part, cost: i128) -> Candidate? {
-  proved require kruskal.is_ranked(graph, ranked) and parts.is_sound(graph, part.places)
+  proved require kruskal.is_ranked(graph, :costs, ranked)
+    and parts.is_sound(graph, :costs, part.places)
   proved require cost == graph.cost_of(own_tree(part.places))
   claim if result is some(found) {
     found.split.part == id and found.split.places == part.places and is_ready(graph, found)

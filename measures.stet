@@ -5,6 +5,8 @@
 // - A *price* is a level with penalties added, in fractions of a level. So are weights and totals.
 // - A *key* only stands for a price's place in their order, so it means nothing to add keys up.
 
+import ./spantrees { Graph }
+
 pub type Level = i128 where -(1 << 64) <= it <= 1 << 64
 
 // A level has this many fractions, since the best weights may not be whole.
@@ -39,3 +41,50 @@ pub fn keys_of(prices: [Price]) -> List<Int> {
   sorted = prices.sorted()
   prices.map(price => sorted.partition_point(other => other < price))
 }
+
+// What trees are compared by.
+pub type Measure = costs | prices([Price])
+
+pub inline fn Measure.of_edge(self, graph: Graph, id: Int) -> Price {
+  proved require 0 <= id < graph.edges.size and @fits(graph)
+  claim result == @value(graph, id)
+
+  match self {
+    :costs => graph.edges[id].cost
+    :prices(prices) => prices[id]
+  }
+}
+
+pub spec fn Measure.fits(self, graph: Graph) -> Bool {
+  if self is :prices(prices) { prices.size == graph.edges.size }
+}
+
+pub spec fn Measure.value(self, graph: Graph, id: Int) -> Int {
+  match self {
+    :costs => graph.edge(id).cost
+    :prices(prices) => value_in(prices, id)
+  }
+}
+
+pub spec fn Measure.sum(self, graph: Graph, ids: [Int]) -> Int {
+  match self {
+    :costs => graph.cost_of(ids)
+    :prices(prices) => sum_of(prices, ids)
+  }
+}
+
+// What a swap adds to a tree's sum.
+pub spec fn Measure.rise(self, graph: Graph, removed: Int, added: Int) -> Int {
+  @value(graph, added) - @value(graph, removed)
+}
+
+// No tree of the graph has a smaller sum.
+pub spec fn Measure.is_least(self, graph: Graph, ids: [Int]) -> Bool {
+  every other: List<Int> {
+    if graph.has_tree(other) { @sum(graph, ids) <= @sum(graph, other) }
+  }
+}
+
+pub spec fn value_in(values: [i128], id: Int) -> Int { values.get(id) else 0 }
+
+pub spec fn sum_of(values: [i128], ids: [Int]) -> Int { ids.sum(id => value_in(values, id)) }

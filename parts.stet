@@ -1,6 +1,7 @@
 // The listing divides a graph's trees into *parts*. A part is all the trees that have some edges
 // and lack some others, and it's described by a cheapest tree among them.
 
+import ./measures { Measure }
 import ./proofs/exchange { can_replace }
 import ./proofs/paths { is_distinct, less }
 import ./spantrees { Graph, is_ascending }
@@ -105,8 +106,10 @@ pub spec fn own_tree(places: [Place]) -> [Int] {
 }
 
 // The part keeps the edges' rules, and has a spanning tree that no swap makes cheaper.
-pub spec fn is_sound(graph: Graph, places: [Place]) -> Bool {
-  fixes_rules(graph, places) and graph.is_spanning(own_tree(places)) and swaps_add(graph, places, 0)
+pub spec fn is_sound(graph: Graph, measure: Measure, places: [Place]) -> Bool {
+  fixes_rules(graph, places)
+    and graph.is_spanning(own_tree(places))
+    and swaps_add(graph, measure, places, 0)
 }
 
 // The swap gives another of the part's trees.
@@ -118,26 +121,26 @@ pub spec fn can_swap(graph: Graph, places: [Place], removed: Int, added: Int) ->
     and can_replace(graph, own_tree(places), removed, added)
 }
 
-pub spec fn increase_by(graph: Graph, removed: Int, added: Int) -> Int {
-  graph.edge(added).cost - graph.edge(removed).cost
-}
-
-// Every swap in the part adds at least this much to the cost.
-pub spec fn swaps_add(graph: Graph, places: [Place], least: Int) -> Bool {
+// Every swap in the part adds at least this much, by this measure.
+pub spec fn swaps_add(graph: Graph, measure: Measure, places: [Place], least: Int) -> Bool {
   every removed in 0..places.size {
     every added in 0..places.size {
-      if can_swap(graph, places, removed, added) { increase_by(graph, removed, added) >= least }
+      if can_swap(graph, places, removed, added) { measure.rise(graph, removed, added) >= least }
     }
   }
 }
 
-pub spec fn is_best_swap(graph: Graph, places: [Place], swap: Swap) -> Bool {
+pub spec fn is_best_swap(graph: Graph, measure: Measure, places: [Place], swap: Swap) -> Bool {
   can_swap(graph, places, swap.removed, swap.added)
-    and swaps_add(graph, places, increase_by(graph, swap.removed, swap.added))
+    and swaps_add(graph, measure, places, measure.rise(graph, swap.removed, swap.added))
+}
+
+pub spec fn cost_added(graph: Graph, swap: Swap) -> Int {
+  Measure.costs.rise(graph, swap.removed, swap.added)
 }
 
 pub spec fn cost_after(graph: Graph, places: [Place], swap: Swap) -> Int {
-  graph.cost_of(own_tree(places)) + increase_by(graph, swap.removed, swap.added)
+  graph.cost_of(own_tree(places)) + cost_added(graph, swap)
 }
 
 pub spec fn has_no_swaps(graph: Graph, places: [Place]) -> Bool {

@@ -5,9 +5,8 @@
 
 import ./bounds
 import ./limits { Limit }
-import ./measures { Level }
+import ./measures { Level, sum_of }
 import ./penalties { Penalty, are_for }
-import ./proofs/exchange { sum_of }
 import ./regions { Region }
 import ./spantrees { Edge, Graph }
 

@@ -105,7 +105,7 @@ pub fn Graph.cheapest_tree(self) -> Tree? {
   claim if result is some(tree) { @none_is_cheaper(tree.edges) }
   claim (result is none) == @has_no_trees()
 
-  ids = try kruskal.cheapest_tree(self, kruskal.ranked_edges(self))
+  ids = try kruskal.cheapest_tree(self, proof_only(:costs), kruskal.ranked_edges(self, :costs))
   @tree_of(ids)
 }
 
@@ -208,12 +208,12 @@ internal fn Graph.total_cost(self, ids: [Int]) -> i128 {
   cost
 }
 
-// Returns a graph whose edges join the same nodes as this one's, but have other rules and costs.
-internal fn Graph.revised(self, rules: [Rule], costs: [Int]) -> Graph {
-  proved require rules.size == @edges.size and costs.size == @edges.size
+// Returns a graph whose edges are this one's, but have other rules.
+internal fn Graph.with_rules(self, rules: [Rule]) -> Graph {
+  proved require rules.size == @edges.size
   claim paths.has_same_ends(self, result)
-  claim every id, edge in result.edges { edge.rule == rules[id] and edge.cost == costs[id] }
+  claim every id, edge in result.edges { edge.rule == rules[id] }
 
-  edges = List.filled_by(@edges.size, id => Edge { ..@edges[id], rule: rules[id], cost: costs[id] })
+  edges = List.filled_by(@edges.size, id => Edge { ..@edges[id], rule: rules[id] })
   Graph { node_count: @node_count, edges }
 }

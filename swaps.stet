@@ -6,9 +6,8 @@
 // linear time.
 
 import ./kruskal
-import ./measures { Price, max_price }
+import ./measures { Measure, Price, max_price }
 import ./parts { Part, Place, Swap, can_swap, own_tree }
-import ./proofs/exchange { rise, value_in }
 import ./proofs/leaves { degree, ends_at, far_end, is_word, xor, xor_at }
 import ./proofs/paths { less }
 import ./spantrees { Graph }
@@ -27,56 +26,39 @@ type Node {
 
 // Returns the swap that adds least to the cost, or none if the part has only one tree.
 pub fn best_swap(graph: Graph, ranked: [Int], part: Part) -> Swap? {
-  proved require kruskal.is_ranked(graph, ranked) and parts.is_sound(graph, part.places)
-  claim if result is some(found) { parts.is_best_swap(graph, part.places, found) }
+  proved require kruskal.is_ranked(graph, :costs, ranked)
+    and parts.is_sound(graph, :costs, part.places)
+  claim if result is some(found) { parts.is_best_swap(graph, :costs, part.places, found) }
   claim if result is none { parts.has_no_swaps(graph, part.places) }
 
-  best_swap_at(graph, ranked, part, :costs)
+  best_swap_by(graph, :costs, ranked, part)
 }
 
-// What a swap is judged by. Prices needn't fit in an Int, but the costs have to be in their order.
-pub type Pricing = costs | prices([Price])
-
-inline fn Pricing.price_of(self, graph: Graph, id: Int) -> Price {
-  proved require 0 <= id < graph.edges.size and @listed(graph).size == graph.edges.size
-  claim result == @listed(graph)[id]
-
-  match self {
-    :costs => graph.edges[id].cost
-    :prices(prices) => prices[id]
-  }
-}
-
-// This is inline so that a listing with no limits does no more work than its costs need.
-pub inline fn best_swap_at(graph: Graph, ranked: [Int], part: Part, pricing: Pricing) -> Swap? {
-  spec prices = pricing.listed(graph)
-
-  proved require kruskal.is_ranked(graph, ranked) and parts.is_sound(graph, part.places)
-  proved require are_in_order(graph, prices)
-  claim if result is some(found) {
-    can_swap(graph, part.places, found.removed, found.added)
-      and swaps_add_at(graph, prices, part.places, rise(prices, found.removed, found.added))
-  }
-
+// The same by any measure. It's inline so that a listing with no limits does no more work than its
+// costs need.
+pub inline fn best_swap_by(graph: Graph, measure: Measure, ranked: [Int], part: Part) -> Swap? {
+  proved require measure.fits(graph) and kruskal.is_ranked(graph, measure, ranked)
+  proved require parts.is_sound(graph, measure, part.places)
+  claim if result is some(found) { parts.is_best_swap(graph, measure, part.places, found) }
   claim if result is none { parts.has_no_swaps(graph, part.places) }
 
   tree = part.tree()
   proof paths.order_is_ignored(graph, own_tree(part.places), tree)
   var nodes = rooted(graph, tree)
-  spec var cover = Cover { graph, prices, tree: own_tree(part.places), open: [] }
+  spec var cover = Cover { graph, measure, tree: own_tree(part.places), open: [] }
   spec first_nodes = nodes
   prove is_rooted(graph, cover.tree, first_nodes)
 
   var uncovered = 0, dearest_chosen: Price = -max_price
   for edit node in nodes {
-    invariant cover.is_of(graph, prices, part.places)
+    invariant cover.is_of(graph, measure, part.places)
 
     if node.turn == tree.size { continue }  // The root has no edge to a parent.
     if part.places[node.edge_to_parent].is_fixed {
       node.shortcut = node.parent
     } else {
       uncovered += 1
-      dearest_chosen = max(dearest_chosen, pricing.price_of(graph, node.edge_to_parent))
+      dearest_chosen = max(dearest_chosen, measure.of_edge(graph, node.edge_to_parent))
       spec cover.open = cover.open + [node.edge_to_parent]
     }
   }
@@ -84,7 +66,7 @@ pub inline fn best_swap_at(graph: Graph, ranked: [Int], part: Part, pricing: Pri
   var best: Swap? = none, least_increase = i128.max_value()
   proof search_starts(part.places, cover, first_nodes, nodes, dearest_chosen, least_increase)
   for at, added in ranked {
-    invariant cover.is_of(graph, prices, part.places)
+    invariant cover.is_of(graph, measure, part.places)
     invariant has_shortcuts(cover, nodes)
     invariant cover.open.size <= uncovered and are_chosen(cover, part.places, dearest_chosen)
     invariant is_found(cover, part.places, best, least_increase)
@@ -93,10 +75,10 @@ pub inline fn best_swap_at(graph: Graph, ranked: [Int], part: Part, pricing: Pri
     if part.places[added] != :spare { continue }
 
     edge = graph.edges[added]
-    price = pricing.price_of(graph, added)
+    value = measure.of_edge(graph, added)
 
     // No swap saves anything, since the tree is the part's cheapest.
-    least_possible = max(price - dearest_chosen, 0)
+    least_possible = max(value - dearest_chosen, 0)
     if uncovered == 0 or least_possible >= least_increase {
       proof rest_are_no_better(cover, part.places, ranked, at, dearest_chosen, least_increase)
       return best
@@ -106,7 +88,7 @@ pub inline fn best_swap_at(graph: Graph, ranked: [Int], part: Part, pricing: Pri
     var upper = skip_covered(edit nodes, edge.to, proof_only(cover))
     proof path_starts(cover, added, lower, upper)
     while lower != upper {
-      invariant cover.is_of(graph, prices, part.places)
+      invariant cover.is_of(graph, measure, part.places)
       invariant has_shortcuts(cover, nodes) and is_top(nodes, lower) and is_top(nodes, upper)
       invariant is_rest_of_path(cover, added, lower, upper)
       invariant cover.open.size <= uncovered and are_chosen(cover, part.places, dearest_chosen)
@@ -118,7 +100,7 @@ pub inline fn best_swap_at(graph: Graph, ranked: [Int], part: Part, pricing: Pri
       removed = nodes[lower].edge_to_parent
       proof path_goes_up(cover, nodes, added, lower, upper)
       spec least_before = least_increase
-      increase = price - pricing.price_of(graph, removed)
+      increase = value - measure.of_edge(graph, removed)
       if increase < least_increase {
         best = Swap { removed, added }
         least_increase = increase

@@ -15,7 +15,7 @@ fn square() -> Graph {
 
 test "the best swap needn't add the cheapest spare edge, and never removes a kept one" {
   graph = square()
-  ranked = kruskal.ranked_edges(graph)
+  ranked = kruskal.ranked_edges(graph, :costs)
   var part = Part.whole(graph, [0, 1, 2])
   expect best_swap(graph, ranked, part) == Swap { removed: 2, added: 4 }
   part.keep(2)
@@ -29,13 +29,15 @@ test "an edge that was swapped out never comes back" {
   graph = square()
   var part = Part.whole(graph, [0, 1, 2])
   part.make_swap(Swap { removed: 2, added: 4 })
-  expect best_swap(graph, kruskal.ranked_edges(graph), part) == Swap { removed: 1, added: 3 }
+  expect best_swap(graph, kruskal.ranked_edges(graph, :costs), part)
+    == Swap { removed: 1, added: 3 }
 }
 
 test "the best swap gives the model's second cheapest tree" (seed: u64) {
   for graph in model.small_graphs(seed) {
-    ranked = kruskal.ranked_edges(graph)
-    var part = Part.whole(graph, kruskal.cheapest_tree(graph, ranked) else continue)
+    ranked = kruskal.ranked_edges(graph, :costs)
+    var part =
+      Part.whole(graph, kruskal.cheapest_tree(graph, proof_only(:costs), ranked) else continue)
     trees = model.all_trees(graph).sorted_by(tree => tree.cost)
     match best_swap(graph, ranked, part) {
       some(best) => {

@@ -122,21 +122,21 @@ proof fn penalty_is_allowed_for(
 }
 
 // If every swap adds this much to the price, so does every other tree.
-proof fn others_add(graph: Graph, prices: [i128], places: [Place], least: Int) {
-  require parts.is_whole(graph, places), parts.is_sound(graph, places)
-  require least >= 0, swaps.swaps_add_at(graph, prices, places, least)
+proof fn others_add(graph: Graph, prices: [Price], places: [Place], least: Int) {
+  require parts.is_whole(graph, places), graph.is_spanning(own_tree(places))
+  require least >= 0, parts.swaps_add(graph, :prices(prices), places, least)
   claim every ids: List<Int> {
     if graph.has_tree(ids) {
       sum_of(prices, own_tree(places)) + (if parts.is_own_tree(places, ids) { 0 } else { least })
         <= sum_of(prices, ids)
     }
   } by {
-    exchange.single_swaps_decide_at(graph, prices, own_tree(places), ids, least)
+    exchange.single_swaps_decide(graph, :prices(prices), own_tree(places), ids, least)
   }
 }
 
 proof fn whole_has_no_others(graph: Graph, places: [Place]) {
-  require parts.is_whole(graph, places), parts.is_sound(graph, places)
+  require parts.is_whole(graph, places), graph.is_spanning(own_tree(places))
   require parts.has_no_swaps(graph, places)
   claim every ids: List<Int> {
     if graph.has_tree(ids) { parts.is_own_tree(places, ids) }
@@ -145,13 +145,12 @@ proof fn whole_has_no_others(graph: Graph, places: [Place]) {
   }
 }
 
-proof fn swap_gives_the_second(graph: Graph, prices: [i128], places: [Place], swap: parts.Swap) {
-  spec least = exchange.rise(prices, swap.removed, swap.added)
+proof fn swap_gives_the_second(graph: Graph, prices: [Price], places: [Place], swap: parts.Swap) {
+  spec least = Measure.prices(prices).rise(graph, swap.removed, swap.added)
   spec swapped = parts.after_swapping(places, swap)
 
-  require parts.is_whole(graph, places), parts.is_sound(graph, places)
-  require parts.can_swap(graph, places, swap.removed, swap.added)
-  require swaps.are_in_order(graph, prices), swaps.swaps_add_at(graph, prices, places, least)
+  require parts.is_whole(graph, places), parts.is_sound(graph, :prices(prices), places)
+  require parts.is_best_swap(graph, :prices(prices), places, swap)
 
   claim parts.fixes_rules(graph, swapped) and graph.is_spanning(own_tree(swapped))
   claim not parts.is_own_tree(places, own_tree(swapped))

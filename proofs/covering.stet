@@ -2,38 +2,11 @@
 
 part of swaps
 
-pub spec fn Pricing.listed(self, graph: Graph) -> [i128] {
-  match self {
-    :costs => graph.edges.map(edge => i128(edge.cost))
-    :prices(prices) => prices
-  }
-}
-
-// Each edge has a price, and ranking the edges by cost ranks them by price too.
-pub spec fn are_in_order(graph: Graph, prices: [i128]) -> Bool {
-  prices.size == graph.edges.size
-    and (every price in prices { -max_price <= price <= max_price })
-    and every id, edge in graph.edges {
-      every other in 0..prices.size {
-        if edge.cost <= graph.edges[other].cost { prices[id] <= prices[other] }
-      }
-    }
-}
-
-// Every swap in the part adds at least this much to the price.
-pub spec fn swaps_add_at(graph: Graph, prices: [i128], places: [Place], least: Int) -> Bool {
-  every removed in 0..places.size {
-    every added in 0..places.size {
-      if can_swap(graph, places, removed, added) { rise(prices, removed, added) >= least }
-    }
-  }
-}
-
 // How far a search has got. The tree's *open* edges are those that aren't kept or covered.
-spec data Cover { graph: Graph, prices: List<i128>, tree: List<Int>, open: List<Int> }
+spec data Cover { graph: Graph, measure: Measure, tree: List<Int>, open: List<Int> }
 
-spec fn Cover.is_of(self, graph: Graph, prices: [i128], places: [Place]) -> Bool {
-  identical(@graph, graph) and @prices == prices and @tree == own_tree(places)
+spec fn Cover.is_of(self, graph: Graph, measure: Measure, places: [Place]) -> Bool {
+  identical(@graph, graph) and identical(@measure, measure) and @tree == own_tree(places)
 }
 
 spec fn Cover.closing(self, id: Int) -> Cover { Cover { ..self, open: less(@open, id) } }
@@ -95,7 +68,9 @@ spec fn with_shortcut(nodes: [Node], at: Int, shortcut: Int) -> [Node] {
 
 spec fn are_chosen(cover: Cover, places: [Place], dearest: Int) -> Bool {
   every id in cover.open {
-    0 <= id < places.size and places[id] == :chosen and value_in(cover.prices, id) <= dearest
+    0 <= id < places.size
+      and places[id] == :chosen
+      and cover.measure.value(cover.graph, id) <= dearest
   }
 }
 
@@ -121,7 +96,7 @@ spec fn is_opened_up_to(
 spec fn is_found(cover: Cover, places: [Place], best: Swap?, increase: Int) -> Bool {
   if best is some(swap) {
     can_swap(cover.graph, places, swap.removed, swap.added)
-      and increase == rise(cover.prices, swap.removed, swap.added)
+      and increase == cover.measure.rise(cover.graph, swap.removed, swap.added)
   } else {
     increase == i128.max_value()
   }
@@ -134,7 +109,7 @@ spec fn is_searched(cover: Cover, places: [Place], tried: [Int], least: Int) -> 
   every removed in 0..places.size {
     every added in 0..places.size {
       if can_swap(cover.graph, places, removed, added) {
-        rise(cover.prices, removed, added) >= least
+        cover.measure.rise(cover.graph, removed, added) >= least
           or (cover.open.has(removed) and not tried.has(added))
       }
     }
@@ -258,11 +233,11 @@ proof fn first_cover_is_best(
   least: Int,
   new_least: Int,
 ) {
-  require kruskal.is_ranked(cover.graph, ranked), parts.fixes_rules(cover.graph, places)
-  require are_in_order(cover.graph, cover.prices)
+  require kruskal.is_ranked(cover.graph, cover.measure, ranked),
+    parts.fixes_rules(cover.graph, places)
   require 0 <= at < ranked.size, places[ranked[at]] == :spare
   require is_searched(cover, places, ranked[..at], least)
-  require new_least <= least, new_least <= rise(cover.prices, removed, ranked[at])
+  require new_least <= least, new_least <= cover.measure.rise(cover.graph, removed, ranked[at])
   claim is_searched(cover.closing(removed), places, ranked[..at], new_least)
 }
 
@@ -280,16 +255,18 @@ proof fn rest_are_no_better(
   dearest: Int,
   least: Int,
 ) {
-  require kruskal.is_ranked(cover.graph, ranked), parts.is_sound(cover.graph, places)
-  require are_in_order(cover.graph, cover.prices)
+  require kruskal.is_ranked(cover.graph, cover.measure, ranked),
+    parts.is_sound(cover.graph, cover.measure, places)
   require 0 <= at < ranked.size, places[ranked[at]] == :spare
   require is_searched(cover, places, ranked[..at], least), are_chosen(cover, places, dearest)
-  require cover.open.is_empty() or max(value_in(cover.prices, ranked[at]) - dearest, 0) >= least
-  claim swaps_add_at(cover.graph, cover.prices, places, least)
+  require cover.open.is_empty()
+    or max(cover.measure.value(cover.graph, ranked[at]) - dearest, 0) >= least
+  claim parts.swaps_add(cover.graph, cover.measure, places, least)
 }
 
 proof fn all_were_tried(cover: Cover, places: [Place], ranked: [Int], least: Int) {
-  require kruskal.is_ranked(cover.graph, ranked), parts.fixes_rules(cover.graph, places)
+  require kruskal.is_ranked(cover.graph, cover.measure, ranked),
+    parts.fixes_rules(cover.graph, places)
   require is_searched(cover, places, ranked, least)
-  claim swaps_add_at(cover.graph, cover.prices, places, least)
+  claim parts.swaps_add(cover.graph, cover.measure, places, least)
 }

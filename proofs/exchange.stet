@@ -1,5 +1,6 @@
 // Lemmas on swapping one edge of a spanning tree for another.
 
+import ../measures { Measure, sum_of, value_in }
 import ../spantrees { Graph }
 import ./paths { less }
 
@@ -127,47 +128,15 @@ pub proof fn no_tree_is_inside_another(graph: Graph, tree: [Int], other: [Int]) 
   paths.order_is_ignored(graph, tree, other)
 }
 
-// Each swap of `tree` toward `other` adds at least this much to its cost.
-pub spec fn swaps_add(graph: Graph, tree: [Int], other: [Int], least: Int) -> Bool {
-  every removed in tree {
-    every added in other {
-      if not other.has(removed)
-          and not tree.has(added)
-          and can_replace(graph, tree, removed, added) {
-        graph.edge(added).cost - graph.edge(removed).cost >= least
-      }
-    }
-  }
-}
-
-// This is why looking at single swaps is enough.
-pub proof fn single_swaps_decide(graph: Graph, tree: [Int], other: [Int], least: Int) {
-  require graph.is_spanning(tree), graph.is_spanning(other)
-  require least >= 0, swaps_add(graph, tree, other, least)
-  claim graph.cost_of(other) >= graph.cost_of(tree)
-  claim paths.has_same_ids(tree, other) or graph.cost_of(other) >= graph.cost_of(tree) + least
-
-  costs = graph.edges.map(edge => i128(edge.cost))
-  single_swaps_decide_at(graph, costs, tree, other, least)
-
-  // At those prices, each tree's price is its cost.
-  sum_same(tree, id => graph.edge(id).cost, id => value_in(costs, id))
-  sum_same(other, id => graph.edge(id).cost, id => value_in(costs, id))
-}
-
-pub spec fn value_in(values: [i128], id: Int) -> Int { values.get(id) else 0 }
-
-pub spec fn sum_of(values: [i128], ids: [Int]) -> Int { ids.sum(id => value_in(values, id)) }
-
-pub spec fn rise(prices: [i128], removed: Int, added: Int) -> Int {
-  value_in(prices, added) - value_in(prices, removed)
-}
-
-// That's so at any prices. The other tree can be brought back to this one by exchanges, and each of
-// those saves what one of this tree's swaps would add.
-pub proof fn single_swaps_decide_at(
+// This is why looking at single swaps is enough. If each swap of a tree toward another adds this
+// much, then so do they all together. The other tree can be brought back to this one by exchanges,
+// and each of those saves what one of this tree's swaps would add.
+//
+// The condition can't be `parts.swaps_add`, since it has to shrink with each exchange, and
+// Kruskal's algorithm has no part.
+pub proof fn single_swaps_decide(
   graph: Graph,
-  prices: [i128],
+  measure: Measure,
   tree: [Int],
   other: [Int],
   least: Int,
@@ -178,14 +147,15 @@ pub proof fn single_swaps_decide_at(
       if not other.has(removed)
           and not tree.has(added)
           and can_replace(graph, tree, removed, added) {
-        rise(prices, removed, added) >= least
+        measure.rise(graph, removed, added) >= least
       }
     }
   }
 
   decreases tree.count(id => not other.has(id))
-  claim sum_of(prices, other) >= sum_of(prices, tree)
-  claim paths.has_same_ids(tree, other) or sum_of(prices, other) >= sum_of(prices, tree) + least
+  claim measure.sum(graph, other) >= measure.sum(graph, tree)
+  claim paths.has_same_ids(tree, other)
+    or measure.sum(graph, other) >= measure.sum(graph, tree) + least
 
   paths.trees_have_no_cycles(graph, tree)
   paths.trees_have_no_cycles(graph, other)
@@ -193,12 +163,12 @@ pub proof fn single_swaps_decide_at(
     added = partner(graph, tree, other, tree[at])
     nearer = less(other, added) + [tree[at]]
     swap_gives_a_tree(graph, other, added, tree[at])
-    one_less_value(prices, other, added)
+    if measure is :prices(prices) { one_less_value(prices, other, added) }
     count_differs_at(tree, at, id => not other.has(id), id => not nearer.has(id))
-    single_swaps_decide_at(graph, prices, tree, nearer, least)
+    single_swaps_decide(graph, measure, tree, nearer, least)
   } else {
     no_tree_is_inside_another(graph, tree, other)
-    same_sum(prices, tree, other)
+    if measure is :prices(prices) { same_sum(prices, tree, other) }
   }
 }
 

@@ -50,8 +50,8 @@ spec fn is_ready(graph: Graph, candidate: Candidate) -> Bool {
   opaque
 
   Split { swap, places, .. } = candidate.split
-  parts.is_sound(graph, places)
-    and parts.is_best_swap(graph, places, swap)
+  parts.is_sound(graph, :costs, places)
+    and parts.is_best_swap(graph, :costs, places, swap)
     and candidate.cost == parts.cost_after(graph, places, swap)
 }
 
@@ -76,13 +76,15 @@ proof fn waiting_trees_cost_more(graph: Graph, candidates: [Candidate], least: I
 
   if candidates.first_where(each_one => is_other_tree(each_one.split.places, edges))
       is some(found) {
-    increase = parts.increase_by(graph, found.split.swap.removed, found.split.swap.added)
+    increase = parts.cost_added(graph, found.split.swap)
     splitting.others_cost_more(graph, found.split.places, increase, edges)
   }
 }
 
 proof fn own_tree_is_a_tree(graph: Graph, places: [Place], edges: [Int]) {
-  require parts.is_sound(graph, places), graph.is_spanning(edges), spantrees.is_ascending(edges)
+  require parts.is_sound(graph, :costs, places),
+    graph.is_spanning(edges),
+    spantrees.is_ascending(edges)
   require paths.has_same_ids(edges, own_tree(places))
   claim edges == own_tree(places) and graph.has_tree(edges)
 
@@ -101,7 +103,7 @@ spec fn stands_for_others(graph: Graph, candidate: Candidate?, places: [Place]) 
 }
 
 proof fn none_stands_for_no_others(graph: Graph, places: [Place]) {
-  require parts.is_sound(graph, places), parts.has_no_swaps(graph, places)
+  require parts.is_sound(graph, :costs, places), parts.has_no_swaps(graph, places)
   claim every edges: List<Int> {
     if graph.has_tree(edges) { not is_other_tree(places, edges) }
   } by {
@@ -120,7 +122,7 @@ spec fn is_next_draw(graph: Graph, before: [Tree], drawn: Tree?, after: [Tree]) 
 }
 
 proof fn first_draw(graph: Graph, places: [Place], candidates: [Candidate], tree: Tree) {
-  require parts.is_whole(graph, places), parts.is_sound(graph, places)
+  require parts.is_whole(graph, places), parts.is_sound(graph, :costs, places)
   require tree.edges == own_tree(places), graph.adds_up(tree)
   require every edges: List<Int> {
     if graph.has_tree(edges) {
@@ -176,7 +178,9 @@ proof fn later_draw(
 }
 
 proof fn first_floor(graph: Graph, tree: [Int], places: [Place]) {
-  require graph.is_spanning(tree), parts.is_sound(graph, places), parts.is_own_tree(places, tree)
+  require graph.is_spanning(tree),
+    parts.is_sound(graph, :costs, places),
+    parts.is_own_tree(places, tree)
   require graph.node_count <= kruskal.max_nodes
   claim every ids: List<Int> {
     if graph.is_cheapest(ids) { graph.cost_of(ids) <= graph.cost_of(tree) }

@@ -30,9 +30,11 @@ spec fn after_swap(graph: Graph, tree: [Int], removed: Int, added: Int) -> [Int]
   opaque
 
   require graph.is_cheapest(tree), tree.has(removed), can_replace(graph, tree, removed, added)
-  require removed != added, graph.edge(added).rule != :banned, not outranks(graph, removed, added)
+  require removed != added,
+    graph.edge(added).rule != :banned,
+    not outranks(graph, :costs, removed, added)
   claim graph.is_cheapest(result) and result.has(added) and not result.has(removed)
-  claim not outranks(graph, added, removed)
+  claim not outranks(graph, :costs, added, removed)
 
   proof if tree.has(added) {
     paths.edges_join_their_ends(graph, less(tree, removed), added)
@@ -65,7 +67,7 @@ spec fn rival(graph: Graph, tree: [Int], way: [Int], id: Int) -> Int {
 proof fn is_in_none(graph: Graph, better: [Int], id: Int, tree: [Int]) {
   require graph.is_cheapest(tree), graph.bypasses(better, id)
   require every other in better {
-    graph.edge(other).rule != :banned and outranks(graph, other, id)
+    graph.edge(other).rule != :banned and outranks(graph, :costs, other, id)
   }
 
   claim not tree.has(id)
@@ -79,7 +81,7 @@ spec fn tree_with(graph: Graph, better: [Int], id: Int, tree: [Int]) -> [Int] {
   opaque
 
   require graph.is_cheapest(tree), not graph.bypasses(better, id), graph.edge(id).rule != :banned
-  require every other in tree { better.has(other) or not outranks(graph, other, id) }
+  require every other in tree { better.has(other) or not outranks(graph, :costs, other, id) }
   claim graph.is_cheapest(result) and result.has(id)
 
   if tree.has(id) { return tree }
@@ -90,7 +92,7 @@ spec fn tree_with(graph: Graph, better: [Int], id: Int, tree: [Int]) -> [Int] {
 proof fn is_in_all(graph: Graph, rivals: [Int], id: Int, tree: [Int]) {
   require graph.is_cheapest(tree), not graph.bypasses(rivals, id), graph.edge(id).rule != :banned
   require every other in tree {
-    other == id or rivals.has(other) or outranks(graph, id, other)
+    other == id or rivals.has(other) or outranks(graph, :costs, id, other)
   }
 
   claim tree.has(id)
@@ -105,7 +107,7 @@ spec fn tree_without(graph: Graph, rivals: [Int], id: Int, tree: [Int]) -> [Int]
 
   require graph.is_cheapest(tree), graph.bypasses(rivals, id)
   require every other in rivals {
-    other != id and graph.edge(other).rule != :banned and not outranks(graph, id, other)
+    other != id and graph.edge(other).rule != :banned and not outranks(graph, :costs, id, other)
   }
 
   claim graph.is_cheapest(result) and not result.has(id)
@@ -120,16 +122,16 @@ pub spec fn is_its_tier(graph: Graph, earlier: [Int], tier: [Int], id: Int) -> B
     and tier.has(id)
     and not earlier.has(id)
     and (every other in earlier + tier {
-      graph.edge(other).rule != :banned and not outranks(graph, id, other)
+      graph.edge(other).rule != :banned and not outranks(graph, :costs, id, other)
     })
     and if graph.edge(id).rule == :optional {
-      (every other in earlier { outranks(graph, other, id) })
-        and (every other in tier { not outranks(graph, other, id) })
+      (every other in earlier { outranks(graph, :costs, other, id) })
+        and (every other in tier { not outranks(graph, :costs, other, id) })
         and every other, edge in graph.edges {
           edge.rule == :banned
             or earlier.has(other)
             or tier.has(other)
-            or outranks(graph, id, other)
+            or outranks(graph, :costs, id, other)
         }
     }
 }

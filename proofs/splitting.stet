@@ -1,21 +1,28 @@
 // Why a part's best swap gives its second cheapest tree, and a split leaves two sound parts.
 
 import ../kruskal
-import ../parts { Place, Swap, can_swap, increase_by, is_other_tree, is_sound, own_tree }
+import ../measures { Measure }
+import ../parts { Place, Swap, can_swap, is_other_tree, is_sound, own_tree }
 import ../spantrees { Graph, is_ascending }
 import ./exchange
 import ./paths { less }
 
-pub proof fn whole_is_sound(graph: Graph, ranked: [Int], tree: [Int], places: [Place]) {
-  require kruskal.is_ranked(graph, ranked), kruskal.is_greedy(graph, tree, ranked)
+pub proof fn whole_is_sound(
+  graph: Graph,
+  measure: Measure,
+  ranked: [Int],
+  tree: [Int],
+  places: [Place],
+) {
+  require kruskal.is_ranked(graph, measure, ranked), kruskal.is_greedy(graph, measure, tree, ranked)
   require graph.is_spanning(tree), parts.is_whole(graph, places), parts.is_own_tree(places, tree)
-  claim is_sound(graph, places)
+  claim is_sound(graph, measure, places)
 
   paths.trees_have_no_cycles(graph, tree)
   paths.order_is_ignored(graph, tree, own_tree(places))
   prove every removed in 0..places.size {
     every added in 0..places.size {
-      if can_swap(graph, places, removed, added) { increase_by(graph, removed, added) >= 0 }
+      if can_swap(graph, places, removed, added) { measure.rise(graph, removed, added) >= 0 }
     }
   } by {
     paths.more_edges_bypass_more(graph, less(tree, removed), less(own_tree(places), removed), added)
@@ -36,15 +43,16 @@ pub proof fn is_the_own_tree(graph: Graph, places: [Place], ids: [Int]) {
 }
 
 pub proof fn others_cost_more(graph: Graph, places: [Place], least: Int, other: [Int]) {
-  require is_sound(graph, places), least >= 0, parts.swaps_add(graph, places, least)
+  require is_sound(graph, :costs, places), least >= 0, parts.swaps_add(graph, :costs, places, least)
   require graph.is_spanning(other), is_other_tree(places, other)
   claim graph.cost_of(other) >= graph.cost_of(own_tree(places)) + least
 
-  exchange.single_swaps_decide(graph, own_tree(places), other, least)
+  exchange.single_swaps_decide(graph, :costs, own_tree(places), other, least)
 }
 
 pub proof fn no_swap_no_other(graph: Graph, places: [Place], other: [Int]) {
-  require is_sound(graph, places), parts.has_no_swaps(graph, places), graph.is_spanning(other)
+  require parts.fixes_rules(graph, places), parts.has_no_swaps(graph, places)
+  require graph.is_spanning(own_tree(places)), graph.is_spanning(other)
   claim not is_other_tree(places, other)
 
   tree = own_tree(places)
@@ -56,16 +64,16 @@ pub proof fn no_swap_no_other(graph: Graph, places: [Place], other: [Int]) {
 }
 
 pub proof fn split_is_sound(graph: Graph, places: [Place], swap: Swap) {
-  require is_sound(graph, places), parts.is_best_swap(graph, places, swap)
+  require is_sound(graph, :costs, places), parts.is_best_swap(graph, :costs, places, swap)
 
   spec kept = parts.after_keeping(places, swap.removed)
   spec swapped = parts.after_swapping(kept, swap)
-  claim is_sound(graph, kept) and own_tree(kept) == own_tree(places)
-  claim is_sound(graph, swapped)
+  claim is_sound(graph, :costs, kept) and own_tree(kept) == own_tree(places)
+  claim is_sound(graph, :costs, swapped)
   claim graph.cost_of(own_tree(swapped)) == parts.cost_after(graph, places, swap)
 
   is_the_own_tree(graph, kept, own_tree(places))
-  prove is_sound(graph, kept)
+  prove is_sound(graph, :costs, kept)
 
   tree = less(own_tree(places), swap.removed) + [swap.added]
   exchange.swap_gives_a_tree(graph, own_tree(places), swap.removed, swap.added)
@@ -75,7 +83,7 @@ pub proof fn split_is_sound(graph: Graph, places: [Place], swap: Swap) {
   // A swap from the new tree gives another of the old part's trees, and none of those is cheaper.
   prove every removed in 0..swapped.size {
     every added in 0..swapped.size {
-      if can_swap(graph, swapped, removed, added) { increase_by(graph, removed, added) >= 0 }
+      if can_swap(graph, swapped, removed, added) { Measure.costs.rise(graph, removed, added) >= 0 }
     }
   } by {
     other = less(own_tree(swapped), removed) + [added]
@@ -85,6 +93,6 @@ pub proof fn split_is_sound(graph: Graph, places: [Place], swap: Swap) {
       if place.is_fixed { other.has(id) == place.is_in_tree }
     }
 
-    others_cost_more(graph, places, increase_by(graph, swap.removed, swap.added), other)
+    others_cost_more(graph, places, parts.cost_added(graph, swap), other)
   }
 }

@@ -250,7 +250,7 @@ spec fn are_tiers(graph: Graph, ranked: [Int], tiers: [[Int]]) -> Bool {
 }
 
 proof fn ties_are_a_tier(graph: Graph, earlier: [Int], tier: [Int], later: [Int], id: Int) {
-  require kruskal.is_ranked(graph, earlier + tier + later), tier.has(id)
+  require kruskal.is_ranked(graph, :costs, earlier + tier + later), tier.has(id)
   require every other in tier { ties(graph, other, id) }
   require earlier.is_empty() or not ties(graph, earlier[earlier.size - 1], id)
   require later.is_empty() or not ties(graph, later[0], id)
@@ -265,7 +265,7 @@ proof fn tier_role_is_right(
   id: Int,
   role: Role,
 ) {
-  require kruskal.is_ranked(graph, ranked), are_tiers(graph, ranked, tiers)
+  require kruskal.is_ranked(graph, :costs, ranked), are_tiers(graph, ranked, tiers)
   require graph.is_cheapest(tree), has_tier_role(graph, tiers, id, role)
   claim 0 <= id < graph.edges.size and graph.has_role(id, role)
 
@@ -290,7 +290,7 @@ proof fn tiers_show_roles(
   found: [Block],
   tree: [Int],
 ) {
-  require kruskal.is_ranked(graph, ranked), are_tiers(graph, ranked, tiers)
+  require kruskal.is_ranked(graph, :costs, ranked), are_tiers(graph, ranked, tiers)
   require are_blocks_of_tiers(graph, tiers, found), graph.is_cheapest(tree)
   claim shows_roles(graph, found)
 
