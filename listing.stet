@@ -16,17 +16,10 @@ import ./proofs/paths
 import ./proofs/splitting
 import ./search { Search }
 import ./spantrees { Draw, Graph, NegativeMost, Steps, Tree, UnknownEdge, is_among }
+import ./splits { PartId, Split, can_replay, is_allowed, is_replayed, narrow }
 import ./swaps
 
 part proofs/listing
-
-// A part takes as much memory as the graph, so only the splits that led to it are stored. The
-// number is a position in the list of splits.
-pub type PartId = whole | keeping(Size) | swapping(Size)
-
-// A part and its best swap. `places` lets the proofs speak of the part as it was when that was
-// found.
-pub data Split { part: PartId, swap: Swap, places: ProofOnly<List<Place>> }
 
 // A split that's yet to be made, and the cost of the tree that it will give.
 data Candidate { cost: i128, split: Split }
@@ -519,30 +512,4 @@ fn increase(graph: Graph, swap: Swap) -> i128 {
   require 0 <= swap.removed < graph.edges.size, 0 <= swap.added < graph.edges.size
 
   i128(graph.edges[swap.added].cost) - graph.edges[swap.removed].cost
-}
-
-// Turns the whole into one of its parts. Each split on the way fixes another edge, so there are no
-// more of them than edges.
-pub fn narrow(edit part: Part, splits: [Split], target: PartId) {
-  proved require can_replay(part.places, splits)
-  proved require is_known(splits, target)
-  claim part.places == places_of(old part.places, splits, target)
-
-  var path: List<PartId> = [target]
-  while path[path.size - 1] is :keeping(at) | :swapping(at) {
-    invariant every i in 1..path.size { path[i] == parent_of(splits, path[i - 1]) }
-    decreases number_of(path[path.size - 1])
-
-    path.push(splits[at].part)
-  }
-
-  for i, step in reverse path {
-    invariant part.places == places_of(old part.places, splits, path[min(i, path.size - 1)])
-
-    match step {
-      :whole => {}
-      :keeping(at) => part.keep(splits[at].swap.removed)
-      :swapping(at) => part.make_swap(splits[at].swap)
-    }
-  }
 }

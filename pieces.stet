@@ -1,7 +1,6 @@
 // The pieces that a search divides the trees into, and how one is refined.
 
 import ./guide { Guide }
-import ./listing { PartId }
 import ./parts { Place }
 import ./penalties { Tuning, max_rounds }
 import ./pivots { Pivot }
@@ -11,6 +10,7 @@ import ./proofs/splitting
 import ./regions { Packed, Region, times_held }
 import ./rounds { Round }
 import ./spantrees { Graph, Tree }
+import ./splits { PartId }
 
 part proofs/pieces
 
@@ -49,7 +49,7 @@ pub fn refine(problem: Problem, guide: Guide, old_floor: i128, stored: Stored) -
   }
 
   var base = copy problem.whole
-  listing.narrow(edit base, problem.splits, stored.part)
+  splits.narrow(edit base, problem.splits, stored.part)
   region = stored.packed.unpack(base.places)
 
   is_stale = stored.tuning.limit_count != problem.limits.size

@@ -4,12 +4,12 @@ import ./bounds { Bound }
 import ./kruskal
 import ./last_resorts { Cutoff }
 import ./limits { Limit, all_allow }
-import ./listing { PartId, Split }
 import ./parts { Part, Place }
 import ./penalties { Penalty, are_for }
 import ./regions { Region }
 import ./scale { Grain, Scale }
 import ./spantrees { Graph }
+import ./splits { PartId, Split }
 import ./spread { Spread }
 
 // `whole` and `splits` rebuild the parts that the listing had when it got its first limit.
@@ -55,7 +55,7 @@ pub spec fn Problem.is_valid(self) -> Bool {
     and parts.is_whole(@graph, @whole.places)
     and @has_true_scale()
     and limits.all_fit(@graph, @limits)
-    and listing.can_replay(@whole.places, @splits)
+    and splits.can_replay(@whole.places, @splits)
 }
 
 pub spec fn Problem.has_true_scale(self) -> Bool {
@@ -78,7 +78,7 @@ pub spec fn Problem.allows(self, ids: [Int]) -> Bool {
 }
 
 pub spec fn Problem.places_of(self, part: PartId) -> [Place] {
-  listing.places_of(@whole.places, @splits, part)
+  splits.places_of(@whole.places, @splits, part)
 }
 
 // The region keeps the edges' rules, and has no allowed tree that's below the floor.

@@ -2,42 +2,6 @@
 
 part of listing
 
-pub spec fn is_known(splits: [Split], id: PartId) -> Bool { number_of(id) <= splits.size }
-
-// A part's number is more than that of the part that it was split from.
-spec fn number_of(id: PartId) -> Int {
-  if id is :keeping(at) | :swapping(at) { at + 1 } else { 0 }
-}
-
-spec fn parent_of(splits: [Split], id: PartId) -> PartId {
-  if id is :keeping(at) | :swapping(at) and at < splits.size { splits[at].part } else { :whole }
-}
-
-pub spec fn places_of(whole: [Place], splits: [Split], id: PartId) -> [Place] {
-  match id {
-    :keeping(at) if at < splits.size =>
-      parts.after_keeping(splits[at].places, splits[at].swap.removed)
-    :swapping(at) if at < splits.size => parts.after_swapping(splits[at].places, splits[at].swap)
-    else => whole
-  }
-}
-
-// Replaying the splits that led to this one's part gives the part that its swap was found in.
-spec fn is_replayed(whole: [Place], splits: [Split], split: Split) -> Bool {
-  is_known(splits, split.part) and split.places == places_of(whole, splits, split.part)
-}
-
-// Each split can be made again, after the earlier ones that led to it.
-pub spec fn can_replay(whole: [Place], splits: [Split]) -> Bool {
-  every at, split in splits {
-    number_of(split.part) <= at and is_replayed(whole, splits, split) and is_allowed(split)
-  }
-}
-
-spec fn is_allowed(split: Split) -> Bool {
-  split.places.get(split.swap.removed) == :chosen and split.places.get(split.swap.added) == :spare
-}
-
 proof fn split_is_recorded(whole: [Place], splits: [Split], added: Split, others: [Candidate]) {
   require can_replay(whole, splits), is_replayed(whole, splits, added), is_allowed(added)
   require every other in others { is_replayed(whole, splits, other.split) }

@@ -12,7 +12,7 @@ pub spec fn Piece.is_sound(self, problem: Problem) -> Bool {
 
 // The region can be unpacked and tuned, and the floor is true of it.
 pub spec fn Stored.is_sound(self, problem: Problem, floor: Int) -> Bool {
-  listing.is_known(problem.splits, @part)
+  splits.is_known(problem.splits, @part)
     and @packed.is_from(problem.places_of(@part))
     and @tuning.limit_count <= problem.limits.size
     and @tuning.rounds_left > 0
