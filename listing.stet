@@ -154,28 +154,10 @@ internal fn Trees.new(take graph: Graph) -> Trees {
 pub Trees is Iterator {
   // Returns a cheapest tree among those that keep the limits and haven't been drawn yet, or none if
   // there are no more. With hard limits, that can take very long, so see `next_within`.
+  // proved.stet shows how a caller gets from these claims to a whole listing.
   fn next(edit self) -> Tree? {
-    spec before = (old self).drawn()
-
     claim never panics
     claim terminates
-    claim @graph == old @graph
-    claim @drawn() == before + if result is some(tree) { [tree] } else { [] }
-    claim if result is some(tree) { @graph.has_tree(tree.edges) and @graph.adds_up(tree) }
-
-    // No tree comes twice, or after a dearer one.
-    claim if result is some(tree) {
-      every earlier in before { earlier.edges != tree.edges and earlier.cost <= tree.cost }
-    }
-
-    // No cheaper tree is passed over, and the listing doesn't end until it has given them all.
-    claim if @has_no_limits() and result is some(tree) {
-      @graph.cheaper_are_among(before, tree.cost)
-    }
-
-    claim if @has_no_limits() and result is none { @graph.all_are_among(before) }
-
-    // With limits, that's so of the trees that keep them, and no other tree comes.
     claim if result is some(tree) {
       (old self).has_next(tree)
     } else {
