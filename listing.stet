@@ -1,68 +1,27 @@
-// Lists trees from the cheapest upward, by Gabow's method.
+// A listing's public calls, and what they promise.
 //
-// The trees are divided into parts. In each part the cheapest tree has been listed and no other
-// has, so the next tree is the second cheapest of some part, which is one swap away. Listing it
-// splits that part in two: the trees that keep the removed edge, whose cheapest is the old tree,
-// and those that lack it, whose cheapest is the new one.
-//
-// A limit can put the next tree many swaps away, so the first one hands the parts over to a search.
+// The trees come from a splitter, until the first limit hands those that are left over to a search.
+// This module keeps what's the same for both: the floor, and the tree that a look has shown.
 
-import ./kruskal
 import ./limits { Limit, all_allow }
-import ./parts { Part, Place, Swap, is_other_tree, own_tree }
-import ./pieces { Piece, holders }
-import ./problem { Problem }
-import ./proofs/paths
-import ./proofs/splitting
 import ./search { Search }
 import ./spantrees { Draw, Graph, NegativeMost, Steps, Tree, UnknownEdge, is_among }
-import ./splits { PartId, Split, can_replay, is_allowed, is_replayed, narrow }
-import ./swaps
+import ./splitter { Splitter }
 
 part proofs/listing
 
-// A split that's yet to be made, and the cost of the tree that it will give.
-data Candidate { cost: i128, split: Split }
-
-fn is_cheaper(a: Candidate, b: Candidate) -> Bool { a.cost < b.cost }
+type Source = no_trees | splitter(Splitter) | search(Search)
 
 // An iterator over a graph's trees, which only works each one out when it's asked for.
 pub type Trees {
   pub readonly graph: Graph,
-  ranked: List<Int>,
-  whole: Part?,  // This is none if the graph has no trees.
-  has_started: Bool = false,
+  source: Source,
   floor: i128 = 0,  // No tree that's still to come costs less.
   history: ProofOnly<List<Tree>> = proof_only([]),
-  splits: List<Split> = [],
-  candidates: Heap<Candidate> = Heap(),
-  search: Search? = none,  // Once there's a limit, this takes the place of the two fields above.
-  // The next tree, if a look has already taken it from the parts or the search.
+  // The next tree, if a look has already taken it from the source.
   shown: Tree? = none,
 }
-  claim kruskal.is_ranked(@graph, :costs, @ranked)
-  claim if @whole is none { @graph.has_no_trees() }
-  claim if @whole is some(whole) {
-    parts.is_whole(@graph, whole.places) and parts.is_sound(@graph, :costs, whole.places)
-  }
-  // Every part can be rebuilt from the splits.
-  claim if @whole is some(whole) {
-    can_replay(whole.places, @splits) and every candidate in @candidates.items() {
-      is_replayed(whole.places, @splits, candidate.split)
-    }
-  }
-  claim every candidate in @candidates.items() { is_ready(@graph, candidate) }
-  claim is_heap(@candidates.items(), is_cheaper)
-  claim if @search is none and not @has_started {
-    @candidates.items().is_empty() and @history.is_empty() and @shown is none
-  }
-  claim if @search is none and @has_started {
-    accounts_for_all(@graph, @candidates.items(), @found())
-  }
-  claim if @search is some(search) {
-    search.problem.graph == @graph and search_accounts_for_all(search, @found())
-  }
-  claim @whole is none or @graph.node_count <= kruskal.max_nodes
+  claim @source.is_for(@graph) and accounts_for_all(@graph, @source, @found())
   claim @is_floor(@floor) and @is_past(@floor)
   claim if @shown is some(tree) {
     @is_to_come(tree.edges) and @graph.adds_up(tree) and tree.cost == @floor
@@ -74,7 +33,7 @@ pub spec fn Trees.drawn(self) -> [Tree] { @history }
 // The tree that a look has shown, until it's drawn or a limit rules it out.
 pub spec fn Trees.shown_tree(self) -> Tree? { @shown }
 
-// The trees that have left the parts or the search, apart from those that a limit ruled out.
+// The trees that have left the source, apart from those that a limit ruled out.
 spec fn Trees.found(self) -> [Tree] {
   if @shown is some(tree) { @history + [tree] } else { @history }
 }
@@ -82,12 +41,10 @@ spec fn Trees.found(self) -> [Tree] {
 // The highest floor or cost that the listing has given, or at first the cheapest tree's cost.
 pub spec fn Trees.last_floor(self) -> Int { @floor }
 
-pub spec fn Trees.has_no_limits(self) -> Bool { @search is none }
+pub spec fn Trees.has_no_limits(self) -> Bool { @source is not :search(_) }
 
 // `add_limit` says which trees these are.
-pub spec fn Trees.keeps_limits(self, ids: [Int]) -> Bool {
-  if @search is some(search) { all_allow(search.problem.limits, ids) } else { true }
-}
+pub spec fn Trees.keeps_limits(self, ids: [Int]) -> Bool { @source.keeps_limits(ids) }
 
 pub spec fn Trees.is_to_come(self, ids: [Int]) -> Bool {
   @graph.has_tree(ids) and @keeps_limits(ids) and not is_among(ids, @drawn())
@@ -115,7 +72,7 @@ pub spec fn Trees.is_past(self, cost: Int) -> Bool {
 pub spec fn Trees.work(self) -> Int {
   claim result >= 0
 
-  if @search is some(search) { search.work() } else { 0 }
+  if @source is :search(search) { search.work() } else { 0 }
 }
 
 // What every draw does, whether it gives a tree or not. A look is like a draw that gives none.
@@ -140,15 +97,8 @@ internal fn Trees.new(take graph: Graph) -> Trees {
   claim result.graph == old graph and result.drawn().is_empty() and result.has_no_limits()
   claim result.shown_tree() is none
 
-  ranked = kruskal.ranked_edges(graph, :costs)
-  tree = kruskal.cheapest_tree(graph, proof_only(:costs), ranked)
-    else return Trees { graph, ranked, whole: none }
-  spec first = tree
-  floor = graph.total_cost(tree)
-  whole = Part.whole(graph, tree)
-  proof splitting.whole_is_sound(graph, :costs, ranked, first, whole.places)
-  proof first_floor(graph, first, whole.places)
-  Trees { graph, ranked, whole, floor }
+  splitter = Splitter.new(graph) else return Trees { graph, source: :no_trees }
+  Trees { graph, floor: splitter.least_cost, source: :splitter(splitter) }
 }
 
 pub Trees is Iterator {
@@ -280,56 +230,20 @@ pub fn Trees.add_limit(edit self, edges: [Int], most: Int) fails UnknownEdge | N
     }
 
   limit = Limit.of(@graph, edges, most) else return
-  if @search is none { @start_search() }
+  @start_search()
   if @shown is some(tree) and not limit.is_kept_by(tree) { @shown = none }
-  if edit @search is some(search) { search.add_limit(limit) }
+  if edit @source is :search(search) { search.add_limit(limit) }
 }
 
-// Hands the parts over to a search, unless the graph has no trees.
+// Hands the trees that are left over to a search, if a splitter still has them.
 fn Trees.start_search(edit self) {
-  require @search is none
-  claim @graph == old @graph and @history == old @history and @floor == old @floor
-  claim @shown == old @shown
-  claim if @search is some(search) {
-    search.problem.limits.is_empty()
-  } else {
-    @graph.has_no_trees()
+  claim identical(self, Trees { ..old self, source: @source }) and @source is not :splitter(_)
+  claim every ids: List<Int> { @keeps_limits(ids) == (old self).keeps_limits(ids) }
+
+  if @source is not :splitter(_) { return }
+  if replace(edit @source, :no_trees) is :splitter(splitter) {
+    @source = :search(splitter.into_search(@graph))
   }
-
-  whole = @whole else return
-  problem = Problem.new(@graph, whole, replace(edit @splits, []))
-  left = if @has_started {
-    pieces_of(proof_only(problem), @candidates.unordered())
-  } else {
-    [pieces.of_part(:whole, proof_only(whole.places), @floor, lacks_own: false)]
-  }
-
-  prove every ids: List<Int> {
-    if @graph.has_tree(ids) { holders(left, ids) + times_drawn(@found(), ids) == 1 }
-  }
-
-  @search = Search.new(problem, left)
-  @candidates = Heap()
-}
-
-fn pieces_of(problem: ProofOnly<Problem>, candidates: [Candidate]) -> List<Piece> {
-  proved require every candidate in candidates {
-    is_ready(problem.graph, candidate)
-      and is_replayed(problem.whole.places, problem.splits, candidate.split)
-  }
-
-  claim every piece in result { piece.is_sound(problem) }
-  claim every ids: List<Int> { holders(result, ids) == waiting(candidates, ids) }
-
-  var left = List<Piece>()
-  for candidate in candidates {
-    proof candidate_is_a_floor(problem.graph, candidate)
-    left.push(
-      pieces.of_part(candidate.split.part, candidate.split.places, candidate.cost, lacks_own: true)
-    )
-  }
-
-  left
 }
 
 fn Trees.step(edit self) -> Draw {
@@ -344,154 +258,18 @@ fn Trees.step(edit self) -> Draw {
   claim if before.shown is some(tree) { result == :tree(tree) }
   claim @shown is none
 
-  if @shown.take() is some(tree) {
-    @history = proof_only(@history + [tree])
-    return :tree(tree)
-  }
-
-  if edit @search is some(search) {
-    spec searched = search
-    proof waiting_is_to_come(search, @history)
-    if search.step() is some(tree) {
-      prove searched.waiting(tree.edges) > 0 and before.is_to_come(tree.edges)
-      @floor = tree.cost
-      @history = proof_only(@history + [tree])
-      return :tree(tree)
+  proof waiting_is_to_come(@graph, @source, @found())
+  tree = @shown.take() else match edit @source {
+    :no_trees => return :none_left
+    :splitter(splitter) => splitter.next(@graph) else return :none_left
+    :search(search) => search.step() else {
+      @floor = max(@floor, search.floor() else return :none_left)
+      return :not_yet(@floor)
     }
-
-    @floor = max(@floor, search.floor() else return :none_left)
-    return :not_yet(@floor)
   }
 
-  drawn = if @has_started { @split_cheapest() } else { @first_tree() }
-  :tree(drawn else return :none_left)
-}
-
-fn Trees.first_tree(edit self) -> Tree? {
-  require not @has_started, @search is none, @shown is none
-  claim @shown is none
-  claim @search is none and old @floor <= @floor and if result is some(tree) { @floor == tree.cost }
-  claim @graph == old @graph and is_next_draw(@graph, old @history, result, @history)
-
-  whole = try @whole
-  tree = tree_of(@graph, whole)
-  enqueue(edit @candidates, candidate_of(@graph, @ranked, :whole, whole, tree.cost))
-  proof first_draw(@graph, whole.places, @candidates.items(), tree)
-  @has_started = true
-  @floor = tree.cost
-  @history = proof_only([tree])
-  tree
-}
-
-fn Trees.split_cheapest(edit self) -> Tree? {
-  require @has_started, @search is none, @shown is none
-  claim @shown is none
-  claim @search is none and old @floor <= @floor and if result is some(tree) { @floor == tree.cost }
-  claim @graph == old @graph and is_next_draw(@graph, old @history, result, @history)
-
-  whole = try @whole
-  var part = copy whole
-  cheapest = try dequeue(edit @candidates)
-  Candidate { cost, split } = cheapest
-  proof unfold is_ready(@graph, cheapest)
-  proof splitting.split_is_sound(@graph, split.places, split.swap)
-  proof split_is_recorded(whole.places, @splits, split, @candidates.items())
-  narrow(edit part, @splits, split.part)
-  at = @splits.size
-  @splits.push(split)
-
-  part.keep(split.swap.removed)
-  proof paths.cost_fits(@graph, own_tree(part.places))
-  kept_cost = cost - increase(@graph, split.swap)
-  enqueue(edit @candidates, candidate_of(@graph, @ranked, :keeping(at), part, kept_cost))
-
-  part.make_swap(split.swap)
-  enqueue(edit @candidates, candidate_of(@graph, @ranked, :swapping(at), part, cost))
-
-  tree = tree_of(@graph, part)
-  prove every edges: List<Int> {
-    if @graph.has_tree(edges) {
-      waiting(@candidates.items(), edges) + Int(edges == tree.edges)
-        == waiting(old @candidates.items(), edges)
-    }
-  } by {
-    parts.split_shares_out(split.places, split.swap, edges)
-    splitting.is_the_own_tree(@graph, part.places, edges)
-  }
-
-  proof later_draw(@graph, old @candidates.items(), @candidates.items(), @history, old @floor, tree)
+  prove before.is_to_come(tree.edges)
   @floor = tree.cost
   @history = proof_only(@history + [tree])
-  tree
-}
-
-// Returns a part's cheapest tree.
-pub fn tree_of(graph: Graph, part: Part) -> Tree {
-  proved require parts.is_sound(graph, :costs, part.places)
-  claim result.edges == own_tree(part.places)
-    and graph.has_tree(result.edges)
-    and graph.adds_up(result)
-
-  ids = part.tree()
-  proof paths.order_is_ignored(graph, own_tree(part.places), ids)
-  tree = graph.tree_of(ids)
-  proof own_tree_is_a_tree(graph, part.places, tree.edges)
-  tree
-}
-
-fn enqueue(edit candidates: Heap<Candidate>, candidate: Candidate?) {
-  proved require is_heap(candidates.items(), is_cheaper)
-  claim is_heap(candidates.items(), is_cheaper)
-  claim every item in candidates.items() { item == candidate or (old candidates).items().has(item) }
-  claim every edges: List<Int> {
-    waiting(candidates.items(), edges)
-      == waiting(old candidates.items(), edges) + Int(holds_tree(candidate, edges))
-  }
-
-  if candidate is some(added) { candidates.push(added, is_cheaper) }
-}
-
-fn dequeue(edit candidates: Heap<Candidate>) -> Candidate? {
-  proved require is_heap(candidates.items(), is_cheaper)
-  claim is_heap(candidates.items(), is_cheaper)
-  claim if result is none { (old candidates).items().is_empty() }
-  claim if result is some(removed) {
-    (old candidates).items().has(removed)
-      and every item in (old candidates).items() { removed.cost <= item.cost }
-  }
-
-  claim every item in candidates.items() { (old candidates).items().has(item) }
-  claim every edges: List<Int> {
-    waiting(old candidates.items(), edges)
-      == waiting(candidates.items(), edges) + Int(holds_tree(result, edges))
-  }
-
-  candidates.pop(is_cheaper)
-}
-
-// Returns the way to a part's second cheapest tree, if it has one. `cost` is that of its cheapest.
-fn candidate_of(graph: Graph, ranked: [Int], id: PartId, part: Part, cost: i128) -> Candidate? {
-  proved require kruskal.is_ranked(graph, :costs, ranked)
-    and parts.is_sound(graph, :costs, part.places)
-  proved require cost == graph.cost_of(own_tree(part.places))
-  claim if result is some(found) {
-    found.split.part == id and found.split.places == part.places and is_ready(graph, found)
-  }
-
-  claim stands_for_others(graph, result, part.places)
-
-  swap = swaps.best_swap(graph, ranked, part) else {
-    proof none_stands_for_no_others(graph, part.places)
-    return none
-  }
-
-  proof paths.cost_fits(graph, own_tree(part.places))
-  split = Split { part: id, swap, places: proof_only(part.places) }
-  Candidate { cost: cost + increase(graph, swap), split }
-}
-
-fn increase(graph: Graph, swap: Swap) -> i128 {
-  require 0 <= swap.removed < graph.edges.size, 0 <= swap.added < graph.edges.size
-
-  i128(graph.edges[swap.added].cost) - graph.edges[swap.removed].cost
+  :tree(tree)
 }

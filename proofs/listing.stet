@@ -1,183 +1,43 @@
-// What a listing knows about its splits and its candidates, and why each draw keeps that true.
+// What a listing knows about the source of its trees.
 
 part of listing
 
-proof fn split_is_recorded(whole: [Place], splits: [Split], added: Split, others: [Candidate]) {
-  require can_replay(whole, splits), is_replayed(whole, splits, added), is_allowed(added)
-  require every other in others { is_replayed(whole, splits, other.split) }
-  claim can_replay(whole, splits + [added])
-  claim every other in others { is_replayed(whole, splits + [added], other.split) }
-}
-
-// The candidate's swap and cost are those of its part's second cheapest tree.
-spec fn is_ready(graph: Graph, candidate: Candidate) -> Bool {
-  opaque
-
-  Split { swap, places, .. } = candidate.split
-  parts.is_sound(graph, :costs, places)
-    and parts.is_best_swap(graph, :costs, places, swap)
-    and candidate.cost == parts.cost_after(graph, places, swap)
-}
-
-// The number of parts that could still give a tree with these edges.
-spec fn waiting(candidates: [Candidate], edges: [Int]) -> Int {
-  candidates.count(candidate => is_other_tree(candidate.split.places, edges))
-}
-
-spec fn times_drawn(drawn: [Tree], edges: [Int]) -> Int { drawn.count(tree => tree.edges == edges) }
-
-// Each of the graph's trees is waiting in one part, or has been drawn once, but not both.
-spec fn accounts_for_all(graph: Graph, candidates: [Candidate], drawn: [Tree]) -> Bool {
-  every edges: List<Int> {
-    if graph.has_tree(edges) { waiting(candidates, edges) + times_drawn(drawn, edges) == 1 }
+spec fn Source.is_for(self, graph: Graph) -> Bool {
+  match self {
+    :no_trees => graph.has_no_trees()
+    :splitter(splitter) => splitter.graph == graph
+    :search(search) => search.problem.graph == graph
   }
 }
 
-proof fn waiting_trees_cost_more(graph: Graph, candidates: [Candidate], least: Int, edges: [Int]) {
-  require every candidate in candidates { is_ready(graph, candidate) and least <= candidate.cost }
-  require graph.is_spanning(edges), waiting(candidates, edges) > 0
-  claim least <= graph.cost_of(edges)
+spec fn Source.keeps_limits(self, ids: [Int]) -> Bool {
+  if self is :search(search) { all_allow(search.problem.limits, ids) } else { true }
+}
 
-  if candidates.first_where(each_one => is_other_tree(each_one.split.places, edges))
-      is some(found) {
-    increase = parts.cost_added(graph, found.split.swap)
-    splitting.others_cost_more(graph, found.split.places, increase, edges)
+spec fn Source.waiting(self, ids: [Int]) -> Int {
+  match self {
+    :no_trees => 0
+    :splitter(splitter) => splitter.waiting(ids)
+    :search(search) => search.waiting(ids)
   }
 }
 
-proof fn own_tree_is_a_tree(graph: Graph, places: [Place], edges: [Int]) {
-  require parts.is_sound(graph, :costs, places),
-    graph.is_spanning(edges),
-    spantrees.is_ascending(edges)
-  require paths.has_same_ids(edges, own_tree(places))
-  claim edges == own_tree(places) and graph.has_tree(edges)
+spec fn times_found(found: [Tree], ids: [Int]) -> Int { found.count(tree => tree.edges == ids) }
 
-  splitting.is_the_own_tree(graph, places, edges)
-}
-
-spec fn holds_tree(candidate: Candidate?, edges: [Int]) -> Bool {
-  candidate is some(found) and is_other_tree(found.split.places, edges)
-}
-
-// The candidate holds all the part's trees but its cheapest, so if it's none, there are no others.
-spec fn stands_for_others(graph: Graph, candidate: Candidate?, places: [Place]) -> Bool {
-  every edges: List<Int> {
-    if graph.has_tree(edges) { holds_tree(candidate, edges) == is_other_tree(places, edges) }
-  }
-}
-
-proof fn none_stands_for_no_others(graph: Graph, places: [Place]) {
-  require parts.is_sound(graph, :costs, places), parts.has_no_swaps(graph, places)
-  claim every edges: List<Int> {
-    if graph.has_tree(edges) { not is_other_tree(places, edges) }
-  } by {
-    splitting.no_swap_no_other(graph, places, edges)
-  }
-}
-
-// All that `next` claims about one draw.
-spec fn is_next_draw(graph: Graph, before: [Tree], drawn: Tree?, after: [Tree]) -> Bool {
-  tree = drawn else return after == before and graph.all_are_among(before)
-  after == before + [tree]
-    and graph.has_tree(tree.edges)
-    and graph.adds_up(tree)
-    and graph.cheaper_are_among(before, tree.cost)
-    and every earlier in before { earlier.edges != tree.edges and earlier.cost <= tree.cost }
-}
-
-proof fn first_draw(graph: Graph, places: [Place], candidates: [Candidate], tree: Tree) {
-  require parts.is_whole(graph, places), parts.is_sound(graph, :costs, places)
-  require tree.edges == own_tree(places), graph.adds_up(tree)
-  require every edges: List<Int> {
-    if graph.has_tree(edges) {
-      waiting(candidates, edges) == Int(is_other_tree(places, edges))
+// Each tree that keeps the limits is waiting in the source, or has been found once, but not both.
+spec fn accounts_for_all(graph: Graph, source: Source, found: [Tree]) -> Bool {
+  every ids: List<Int> {
+    if graph.has_tree(ids) and source.keeps_limits(ids) {
+      source.waiting(ids) + times_found(found, ids) == 1
     }
   }
-
-  claim accounts_for_all(graph, candidates, [tree])
-  claim graph.cheaper_are_among([], tree.cost) and graph.cheaper_are_among([tree], tree.cost)
-
-  prove every edges: List<Int> {
-    if graph.has_tree(edges) {
-      is_other_tree(places, edges) == (edges != tree.edges) and tree.cost <= graph.cost_of(edges)
-    }
-  } by {
-    splitting.is_the_own_tree(graph, places, edges)
-    if edges != tree.edges { splitting.others_cost_more(graph, places, 0, edges) }
-  }
 }
 
-proof fn later_draw(
-  graph: Graph,
-  candidates: [Candidate],
-  new_candidates: [Candidate],
-  before: [Tree],
-  floor: Int,
-  tree: Tree,
-) {
-  require accounts_for_all(graph, candidates, before)
-  require graph.cheaper_are_among(before, floor), every earlier in before { earlier.cost <= floor }
-  require every candidate in candidates {
-    is_ready(graph, candidate) and tree.cost <= candidate.cost
-  }
-
-  require graph.has_tree(tree.edges), graph.adds_up(tree)
-  require every edges: List<Int> {
-    if graph.has_tree(edges) {
-      waiting(new_candidates, edges) + Int(edges == tree.edges) == waiting(candidates, edges)
-    }
-  }
-
-  spec after = before + [tree]
-  claim accounts_for_all(graph, new_candidates, after) and is_next_draw(graph, before, tree, after)
-  claim floor <= tree.cost and graph.cheaper_are_among(after, tree.cost)
-
-  prove every edges: List<Int> {
-    if graph.has_tree(edges) and not spantrees.is_among(edges, before) {
-      tree.cost <= graph.cost_of(edges)
-    }
-  } by {
-    waiting_trees_cost_more(graph, candidates, tree.cost, edges)
-  }
-}
-
-proof fn first_floor(graph: Graph, tree: [Int], places: [Place]) {
-  require graph.is_spanning(tree),
-    parts.is_sound(graph, :costs, places),
-    parts.is_own_tree(places, tree)
-  require graph.node_count <= kruskal.max_nodes
+proof fn waiting_is_to_come(graph: Graph, source: Source, found: [Tree]) {
+  require accounts_for_all(graph, source, found)
   claim every ids: List<Int> {
-    if graph.is_cheapest(ids) { graph.cost_of(ids) <= graph.cost_of(tree) }
-  }
-
-  paths.trees_have_no_cycles(graph, tree)
-  paths.order_is_ignored(graph, tree, own_tree(places))
-}
-
-proof fn candidate_is_a_floor(graph: Graph, candidate: Candidate) {
-  require is_ready(graph, candidate)
-
-  spec split = candidate.split
-  claim parts.fixes_rules(graph, split.places)
-  claim every ids: List<Int> {
-    if graph.has_tree(ids) and is_other_tree(split.places, ids) {
-      candidate.cost <= graph.cost_of(ids)
+    if graph.has_tree(ids) and source.keeps_limits(ids) {
+      (source.waiting(ids) > 0) == not is_among(ids, found)
     }
-  } by {
-    waiting_trees_cost_more(graph, [candidate], candidate.cost, ids)
-  }
-}
-
-// Each tree that the limits allow is waiting in the search, or has been drawn once, but not both.
-spec fn search_accounts_for_all(search: Search, drawn: [Tree]) -> Bool {
-  every edges: List<Int> {
-    if search.problem.allows(edges) { search.waiting(edges) + times_drawn(drawn, edges) == 1 }
-  }
-}
-
-proof fn waiting_is_to_come(search: Search, drawn: [Tree]) {
-  require search_accounts_for_all(search, drawn)
-  claim every edges: List<Int> {
-    if search.problem.allows(edges) { (search.waiting(edges) > 0) == not is_among(edges, drawn) }
   }
 }
