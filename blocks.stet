@@ -86,7 +86,6 @@ pub fn split(node_count: Size, links: [Link]) -> List<Block> {
     invariant are_members_up_to(visits, members, blocks.map(block => Int(block.node_count)), turn)
     invariant every block in blocks { block.links.is_empty() and 0 < block.node_count <= turn + 1 }
 
-    spec before = (members, blocks.map(block => Int(block.node_count)))
     parent = visits[node].parent else continue
     var block = blocks.size
     if visits[node].earliest < visits[parent].turn and members[parent] is some(member) {
@@ -97,16 +96,6 @@ pub fn split(node_count: Size, links: [Link]) -> List<Block> {
 
     members[node] = Member { block, number: blocks[block].node_count }
     blocks[block].node_count += 1
-    proof member_is_added(
-      order,
-      visits,
-      before.0,
-      before.1,
-      turn,
-      block,
-      members,
-      blocks.map(block_now => Int(block_now.node_count)),
-    )
   }
 
   spec sizes = blocks.map(block => Int(block.node_count))
@@ -124,13 +113,6 @@ pub fn split(node_count: Size, links: [Link]) -> List<Block> {
     Member { block, number } = members[lower] else never
     to = if members[upper] is some(member) and member.block == block { member.number } else { 0 }
     blocks[block].links.push(Link { from: number, to, id: link.id })
-    prove every each_block in 0..blocks.size {
-      ids_in(visits, members, links[..at + 1], each_block)
-        == ids_in(visits, members, links[..at], each_block)
-          + if each_block == block { [link.id] } else { [] }
-    } by {
-      unfold ids_in(visits, members, links[..at + 1], each_block)
-    }
   }
 
   proof blocks_show_bridges(links, order, visits, members, sizes, blocks)
@@ -153,10 +135,9 @@ fn search(node_count: Size, links: [Link]) -> (List<Int>, List<Visit>) {
 
   var visits = List.filled(node_count, Visit.new(0, unvisited, none, node_count))
   var order = List<Int>(), path = List<Int>()
-  proof walk_starts(links, Walk { order, visits, path, untried })
   for root in 0..node_count {
-    invariant visits.size == node_count and path.is_empty()
-    invariant Walk { order, visits, path, untried }.is_valid(links)
+    // Each root's search starts from an empty path, with all that the earlier ones found.
+    invariant path.is_empty() and Walk { order, visits, path, untried }.is_valid(links)
 
     if visits[root].turn != unvisited { continue }
     spec idle = Walk { order, visits, path, untried }

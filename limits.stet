@@ -33,7 +33,6 @@ pub fn Limit.of(graph: Graph, ids: [Int], most: Int) -> Limit? fails UnknownEdge
       tree.count(id => ids.has(id)) == shared(tree, edges) <= edges.size
     }
   } by {
-    count_same(tree, id => ids.has(id), id => edges.has(id))
     sharing_is_mutual(tree, edges)
   }
 
@@ -110,8 +109,6 @@ pub proof fn sharing_is_mutual(ids: [Int], others: [Int]) {
 
   if not ids.is_empty() {
     rest = ids[..ids.size - 1]
-    last = ids[ids.size - 1]
     sharing_is_mutual(rest, others)
-    prove not rest.has(last)
   }
 }

@@ -195,7 +195,6 @@ internal fn Graph.tree_of(self, take ids: List<Int>) -> Tree {
 
   proof paths.trees_have_no_cycles(self, ids)
   edges = ids.sorted()
-  proof paths.order_is_ignored(self, old ids, edges)
   Tree { cost: @total_cost(edges), edges }
 }
 

@@ -163,6 +163,7 @@ fn rooted(graph: Graph, tree: [Int]) -> List<Node> {
   spec var left = tree
   proof nothing_is_plucked(graph, tree, nodes)
   for start in 0..nodes.size {
+    // The nodes and their degrees describe just the edges that are left.
     invariant is_partly_plucked(graph, tree, left, nodes, degrees)
 
     var leaf = start

@@ -52,39 +52,6 @@ spec fn are_members_up_to(visits: [Visit], members: [Member?], sizes: [Int], end
     }
 }
 
-proof fn member_is_added(
-  order: [Int],
-  visits: [Visit],
-  members: [Member?],
-  sizes: [Int],
-  turn: Int,
-  block: Int,
-  new_members: [Member?],
-  new_sizes: [Int],
-) {
-  require is_numbered(order, visits), 0 <= turn < order.size
-  require are_members_up_to(visits, members, sizes, turn), members.size == visits.size
-
-  spec node = order[turn]
-  spec grown = if joins_parent(visits, visits[node]) { sizes } else { sizes + [1] }
-
-  require visits[node].parent is some(parent)
-    and if joins_parent(visits, visits[node]) {
-      block == block_of(members, parent)
-    } else {
-      block == sizes.size
-    }
-
-  require 0 <= block < grown.size, grown[block] >= 1
-  require new_sizes == grown.with_item_at(block, grown[block] + 1), new_members.size == members.size
-  require new_members[node] is some(member)
-    and member.block == block
-    and member.number == grown[block]
-  require every other, member in members { other == node or new_members[other] == member }
-
-  claim are_members_up_to(visits, new_members, new_sizes, turn + 1)
-}
-
 proof fn link_has_a_block(
   links: [Link],
   order: [Int],
@@ -387,7 +354,6 @@ proof fn lone_link_is_a_bridge(
 
   link_goes_up(links, order, visits, link)
   prove every other in links { other == link or not escapes(visits, other, visits[node]) } by {
-    prove lower_end(visits, other) != node
     child = child_above(links, order, visits, node, lower_end(visits, other))
     prove joins_parent(visits, visits[child])
 

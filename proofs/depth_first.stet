@@ -170,13 +170,6 @@ spec fn Walk.pops(self, next: Int, after: Walk) -> Bool {
     and every node, list in @untried { node == @top() or after.untried[node] == list }
 }
 
-proof fn walk_starts(links: [Link], walk: Walk) {
-  require walk.order.is_empty(), walk.path.is_empty(), lists_neighbors(links, walk.untried)
-  require walk.visits.size == walk.untried.size
-  require every visit in walk.visits { visit.turn == unvisited }
-  claim walk.is_valid(links)
-}
-
 proof fn order_fits(order: [Int], visits: [Visit]) {
   require is_numbered(order, visits)
   claim order.size <= visits.size

@@ -30,7 +30,6 @@ pub proof fn swap_gives_a_tree(graph: Graph, tree: [Int], removed: Int, added: I
 
   paths.trees_have_no_cycles(graph, tree)
   paths.one_less_edge(graph, tree, removed)
-  tree_bypasses_all(graph, tree, added)
   paths.more_edges_bypass_more(graph, tree, less(tree, removed) + [removed], added)
 
   // The added edge joins the same two halves as the removed one did.
@@ -121,7 +120,6 @@ pub proof fn no_tree_is_inside_another(graph: Graph, tree: [Int], other: [Int]) 
   paths.trees_have_no_cycles(graph, tree)
   paths.trees_have_no_cycles(graph, other)
   prove every id in other { tree.has(id) } by {
-    tree_bypasses_all(graph, tree, id)
     paths.more_edges_bypass_more(graph, tree, less(other, id), id)
   }
 
@@ -183,7 +181,6 @@ pub proof fn one_less_value(values: [i128], ids: [Int], id: Int) {
     rest = ids[..ids.size - 1]
     one_less_value(values, rest, id)
     unfold less(ids, id)
-    unfold less(rest, id)
   }
 }
 

@@ -66,7 +66,6 @@ proof fn tried_them_all(graph: Graph, measure: Measure, ranked: [Int], tree: [In
       and measure.is_least(graph, tree)
   }
 
-  unfold is_forest_of(graph, measure, ranked, tree)
   if graph.node_count > 0 { paths.one_group_is_connected(graph, tree) }
   if tree.size < graph.node_count - 1 {
     if graph.connects_all(ranked) { paths.still_connects_all(graph, ranked, tree) }

@@ -203,9 +203,7 @@ pub proof fn one_less_edge(graph: Graph, ids: [Int], id: Int) {
   unfold less(ids, id)
   if not ids.is_empty() {
     rest = ids[..ids.size - 1]
-    last = ids[ids.size - 1]
     one_less_edge(graph, rest, id)
-    prove not rest.has(last)
   }
 }
 

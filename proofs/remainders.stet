@@ -57,20 +57,6 @@ proof fn one_more_modulus(wanted: Int, product: Int, modulus: Int, scale: Int) {
   // The number that's wanted is `number` plus `times` products, and gap * scale has the same
   // remainder as `times`.
   times = wanted / product
-  unit = product / modulus * scale + product % modulus * scale / modulus
-  prove product * scale == modulus * unit + 1
-  wraps = wanted / modulus
-    - 1
-    - number / modulus
-    + (wanted % modulus + modulus - number % modulus) / modulus
-  prove product * times == modulus * wraps + gap
-  prove gap * scale == times + modulus * (times * unit - wraps * scale)
-  remainder_is(
-    gap * scale,
-    modulus,
-    times / modulus + times * unit - wraps * scale,
-    times % modulus,
-  )
 
   // A whole modulus of products adds nothing to the new remainder.
   remainder_is(wanted, product * modulus, times / modulus, number + product * (times % modulus))

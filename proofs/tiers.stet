@@ -110,10 +110,6 @@ proof fn bridge_has_no_way_round(
   claim not graph.bypasses(less(earlier + tier, id), id)
 
   rest = less(earlier + tier, id)
-  prove every link in links {
-    side_of(graph, earlier, groups, sides, graph.edge(link.id).from) == sides.of.get(link.from)
-      and side_of(graph, earlier, groups, sides, graph.edge(link.id).to) == sides.of.get(link.to)
-  }
 
   prove every other in rest {
     side_of(graph, earlier, groups, sides, graph.edge(other).from)
