@@ -45,6 +45,7 @@ pub fn keys_of(prices: [Price]) -> List<Int> {
 // What trees are compared by.
 pub type Measure = costs | prices([Price])
 
+// The edge's cost or its price. A cost is within a price's range too.
 pub inline fn Measure.of_edge(self, graph: Graph, id: Int) -> Price {
   proved require 0 <= id < graph.edges.size and @fits(graph)
   claim result == @value(graph, id)
