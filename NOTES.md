@@ -18,5 +18,4 @@ These hold however far apart my costs are, and whenever I add limits, pause or l
 - An edge from a node to itself is accepted, and is in no tree.
 - A graph with no nodes has one tree, with no edges.
 - The order of trees of equal cost is unspecified. It's the same for the same limits, which are those added in the same order and between the same trees, during a pause or not.
-- Multiplying every cost by one positive number, adding one number to them all or changing a banned edge's cost changes neither a search's trees nor its steps.
 - Many small separate conflicts, several quotas that can't be met together among tied costs, and any limit on a large dense graph may be slow, so long as README.md warns of them.
